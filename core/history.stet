@@ -2,7 +2,9 @@
 // subtraction.
 
 // `running[i]` is the number of events before tick `oldest + i`.
-pub type History { pub readonly oldest: Int = 0, running: List<i128> = [0] }
+pub type History { pub readonly oldest: Int, running: List<i128> }
+
+pub fn History.new() -> History { History { oldest: 0, running: [0] } }
 
 // The number of ticks so far, including those that have been forgotten.
 pub fn History.now(self) -> Int { @oldest + @running.size - 1 }
