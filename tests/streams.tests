@@ -1,0 +1,38 @@
+// Random inputs for the tests. Generated lists are short and busy, so these are built from a seed:
+// long and mostly quiet, with thresholds close enough to the noise that many windows nearly hit.
+
+import random
+import ../core/hit { Threshold }
+
+pub data Stream { thresholds: List<Threshold>, counts: List<Int> }
+
+pub fn draw(edit rng: random.Rng) -> Stream {
+  noise = rng.below(4)
+  var counts = List.filled_by(rng.below(200), _ => rng.below(noise + 1))
+  for edit count in counts {
+    if rng.chance(0.03) { count += rng.below(12) }
+  }
+
+  var thresholds = List<Threshold>()
+  for _ in 0..=rng.below(8) {
+    length = 1 + rng.below(1 << rng.below(8))
+    count = length * noise / 2 + noise * length.isqrt() + 1 + rng.below(10)
+    if thresholds.all(other => other.length != length) {
+      thresholds.push(Threshold { length, count })
+    }
+  }
+
+  Stream { thresholds, counts }
+}
+
+// Cuts the counts into batches of uneven sizes, some of them empty.
+pub fn batches(counts: [Int], edit rng: random.Rng) -> List<List<Int>> {
+  var pieces = List<List<Int>>(), at = 0
+  while at < counts.size {
+    piece = counts[at..].first_items(rng.below(2 << rng.below(6)))
+    pieces.push(piece)
+    at += piece.size
+  }
+
+  pieces
+}
