@@ -1,5 +1,6 @@
 // The spec, done the slow and obvious way. This shares the package's records, and none of its code.
 
+import ../core/episodes { Episode }
 import ../core/hit { Hit, Threshold }
 
 // Checks every length at every tick.
@@ -20,3 +21,21 @@ pub fn hits(thresholds: [Threshold], counts: [Int]) -> List<Hit> {
 }
 
 pub fn in_order(found: [Hit]) -> List<Hit> { found.sorted_by(hit => (hit.start, hit.end)) }
+
+// Goes through the hits by their starts. One that overlaps no earlier hit begins a new episode.
+pub fn gather(found: [Hit]) -> List<Episode> {
+  var gathered = List<Episode>()
+  for hit in in_order(found) {
+    if edit gathered.last() is some(episode) and hit.start < episode.end {
+      episode.end = max(episode.end, hit.end)
+      episode.hit_count += 1
+      if hit.total * episode.peak.threshold > episode.peak.total * hit.threshold {
+        episode.peak = hit
+      }
+    } else {
+      gathered.push(Episode { start: hit.start, end: hit.end, hit_count: 1, peak: hit })
+    }
+  }
+
+  gathered
+}

@@ -1,0 +1,50 @@
+import ../tests/model
+
+fn window(start: Int, end: Int, total: i128 = 10) -> Hit {
+  Hit { start, end, total, threshold: 10 }
+}
+
+fn gather(hits: [Hit]) -> OpenEpisodes {
+  var open = OpenEpisodes()
+  for hit in hits { open.add(hit) }
+  open
+}
+
+test "hits that only touch are separate episodes" {
+  open = gather([window(2, 4), window(0, 2), window(4, 6)])
+  expect open.list().map(episode => episode.start) == [0, 2, 4]
+}
+
+test "a long hit joins the episodes that it bridges, and the best peak survives" {
+  open = gather([window(0, 2), window(4, 5, 30), window(7, 9), window(9, 10), window(1, 8, 20)])
+  expect open.list() == [
+    Episode { start: 0, end: 9, hit_count: 4, peak: window(4, 5, 30) },
+    Episode { start: 9, end: 10, hit_count: 1, peak: window(9, 10) },
+  ]
+}
+
+test "an episode is closed only if it ends by the given tick" {
+  var open = gather([window(0, 2), window(3, 6)]), closed = List<Episode>()
+  open.close_before(5, edit closed)
+  expect closed.map(episode => episode.end) == [2]
+  open.close_before(6, edit closed)
+  expect closed.map(episode => episode.end) == [2, 6] and open.list().is_empty()
+}
+
+type Start = Int where 0 <= it <= 40
+type Small = Int where 1 <= it <= 5
+
+test "hits in any order are gathered as the model does" (
+  drawn: List<(Start, Small, Small, Small)>,
+) {
+  hits = drawn.map(((start, length, threshold, excess)) => Hit {
+    start,
+    end: start + length,
+    total: threshold + excess - 1,
+    threshold,
+  })
+
+  // A stream has at most one hit for each window.
+  distinct = Map.of(hits, hit => ((hit.start, hit.end), hit)).values()
+  expect gather(distinct).list() == model.gather(distinct)
+}
