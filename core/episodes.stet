@@ -28,10 +28,11 @@ pub fn OpenEpisodes.add(edit self, hit: Hit) {
   @episodes.insert(at, joined)
 }
 
-// Moves the episodes that end at or before `tick` to `closed`. No later hit may start before
-// `tick`.
-pub fn OpenEpisodes.close_before(edit self, tick: Int, edit closed: List<Episode>) {
+// Removes and returns the episodes that end by `tick`. No later hit may start before `tick`.
+pub fn OpenEpisodes.close_before(edit self, tick: Int) -> List<Episode> {
+  var closed = List<Episode>()
   while not @episodes.is_empty() and @episodes[0].end <= tick { closed.push(@episodes.remove(0)) }
+  closed
 }
 
 fn join(a: Episode, b: Episode) -> Episode {

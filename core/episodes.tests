@@ -24,11 +24,10 @@ test "a long hit joins the episodes that it bridges, and the best peak survives"
 }
 
 test "an episode is closed only if it ends by the given tick" {
-  var open = gather([window(0, 2), window(3, 6)]), closed = List<Episode>()
-  open.close_before(5, edit closed)
-  expect closed.map(episode => episode.end) == [2]
-  open.close_before(6, edit closed)
-  expect closed.map(episode => episode.end) == [2, 6] and open.list().is_empty()
+  var open = gather([window(0, 2), window(3, 6)])
+  expect open.close_before(5).map(episode => episode.end) == [2]
+  expect open.close_before(6).map(episode => episode.end) == [6]
+  expect open.list().is_empty()
 }
 
 type Start = Int where 0 <= it <= 40

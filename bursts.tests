@@ -1,0 +1,81 @@
+import random
+import ./tests/model
+import ./tests/streams
+
+fn limit(length: Int, count: Int) -> Threshold { Threshold { length, count } }
+
+expect Detector([]) fails :empty
+expect Detector([limit(0, 1)]) fails :bad_length(_)
+expect Detector([limit(Int.max_value(), 1)]) fails :bad_length(_)
+expect Detector([limit(1, 0)]) fails :bad_count(_)
+expect Detector([limit(3, 5), limit(1, 5), limit(3, 6)]) fails :repeated_length(3)
+
+test "a batch with a negative count changes nothing" {
+  var detector = Detector([limit(1, 5)])
+  expect detector.push(0).is_empty()
+  expect detector.feed([9, -2]) fails NegativeCount { tick: 2, count: -2 }
+  expect detector.ticks() == 1
+  expect detector.finish().is_empty()
+}
+
+test "a window has to fit inside the stream" {
+  var detector = Detector([limit(3, 1), limit(tree.max_length, 1)])
+  expect detector.feed([9, 9]).is_empty()
+  expect detector.finish().is_empty()
+}
+
+test "a flush leaves an episode open while a longer window could join it" {
+  var detector = Detector([limit(1, 5), limit(4, 11)])
+  expect detector.feed([5, 0, 0]).is_empty() and detector.flush().is_empty()
+  expect detector.open_episodes().map(episode => (episode.start, episode.end)) == [(0, 1)]
+
+  peak = Hit { start: 3, end: 4, total: 6, threshold: 5 }
+  expect detector.feed([6, 0, 0]).is_empty()
+  expect detector.push(0) == [Episode { start: 0, end: 4, hit_count: 3, peak }]
+  expect detector.finish().is_empty()
+}
+
+test "the largest counts and thresholds don't overflow" {
+  huge = Int.max_value()
+  var detector = Detector([limit(2, huge), limit(3, huge)])
+  expect detector.feed([huge; 4]).is_empty()
+  peak = Hit { start: 0, end: 3, total: i128(huge) * 3, threshold: huge }
+  expect detector.finish() == [Episode { start: 0, end: 4, hit_count: 5, peak }]
+}
+
+test "it agrees with the model, however the counts are batched and flushed" (seed: u64) {
+  var rng = random.new(seed)
+  stream = streams.draw(edit rng)
+  expected = model.hits(stream.thresholds, stream.counts)
+  var detector = Detector(stream.thresholds), hits = List<Hit>(), closed = List<Episode>()
+  for batch in streams.batches(stream.counts, edit rng) {
+    closed += detector.feed(batch, found => hits.push(found))
+    if rng.chance(0.2) {
+      closed += detector.flush(found => hits.push(found))
+      expect model.in_order(hits) == expected.filter(found => found.end <= detector.ticks())
+    }
+
+    expect closed + detector.open_episodes() == model.gather(hits)
+  }
+
+  closed += detector.finish(found => hits.push(found))
+  expect model.in_order(hits) == expected
+  expect closed == model.gather(expected)
+}
+
+test "without a flush, hits and episodes still come promptly" {
+  length = each(1, 4, 5, 8, 14, 100, 386, 3000)
+  delay = min(length, 256)
+  var detector = Detector([limit(length, 1)]), ends = List<Int>(), closed = List<Episode>()
+  for tick in 0..length * 4 {
+    closed += detector.push(Int(tick == length - 1), found => {
+      expect tick + 1 - found.end < delay
+      ends.push(found.end)
+    })
+
+    episode_end = length * 2 - 1
+    if tick + 1 >= episode_end + length + delay { expect closed.size == 1 }
+  }
+
+  expect ends.size == length
+}
