@@ -3,32 +3,28 @@
 import ./history { History }
 import ./hit { Hit, Threshold }
 
-// This many windows are quicker to check one by one than to halve again.
-const few_windows = 8
-
-// Adds the hits among the windows whose ends are in `first_end..=last_end`.
-pub fn find_hits(
+// Adds the hits among the windows whose ends are in `first_end..=last_end`. It tries to rule out
+// `stride` windows at a time, and halves the stride whenever that fails.
+pub inline fn find_hits(
   history: History,
   threshold: Threshold,
   first_end: Int,
   last_end: Int,
   edit hits: List<Hit>,
 ) {
-  // No count is negative, so no window holds more than the region that covers them all.
-  if history.total(first_end - threshold.length, last_end) < threshold.count { return }
-
-  if last_end - first_end >= few_windows {
-    middle = first_end + (last_end - first_end) / 2
-    find_hits(history, threshold, first_end, middle, edit hits)
-    find_hits(history, threshold, middle + 1, last_end, edit hits)
-    return
-  }
-
-  for end in first_end..last_end + 1 {
+  var end = first_end, stride = last_end - first_end + 1
+  while end <= last_end {
     start = end - threshold.length
-    total = history.total(start, end)
-    if total >= threshold.count {
+    region_end = min(end + stride - 1, last_end)
+    total = history.total(start, region_end)
+    if total < threshold.count {
+      // No count is negative, so no window in the region holds more than the region does.
+      end = region_end + 1
+    } else if region_end > end {
+      stride /= 2
+    } else {
       hits.push(Hit { start, end, total, threshold: threshold.count })
+      end += 1
     }
   }
 }
