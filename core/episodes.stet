@@ -19,13 +19,19 @@ pub fn OpenEpisodes.add(edit self, hit: Hit) {
   var at = @episodes.size
   while at > 0 and @episodes[at - 1].start >= hit.end { at -= 1 }
 
-  var joined = Episode { start: hit.start, end: hit.end, hit_count: 1, peak: hit }
-  while at > 0 and @episodes[at - 1].end > hit.start {
-    at -= 1
-    joined = join(@episodes.remove(at), joined)
+  alone = Episode { start: hit.start, end: hit.end, hit_count: 1, peak: hit }
+  if at == 0 or @episodes[at - 1].end <= hit.start {
+    @episodes.insert(at, alone)
+    return
   }
 
-  @episodes.insert(at, joined)
+  at -= 1
+  @episodes[at].absorb(alone)
+  while at > 0 and @episodes[at - 1].end > hit.start {
+    later = @episodes.remove(at)
+    at -= 1
+    @episodes[at].absorb(later)
+  }
 }
 
 // Removes and returns the episodes that end by `tick`. No later hit may start before `tick`.
@@ -35,11 +41,9 @@ pub fn OpenEpisodes.close_before(edit self, tick: Int) -> List<Episode> {
   closed
 }
 
-fn join(a: Episode, b: Episode) -> Episode {
-  Episode {
-    start: min(a.start, b.start),
-    end: max(a.end, b.end),
-    hit_count: a.hit_count + b.hit_count,
-    peak: if outranks(b.peak, a.peak) { b.peak } else { a.peak },
-  }
+fn Episode.absorb(edit self, other: Episode) {
+  @start = min(@start, other.start)
+  @end = max(@end, other.end)
+  @hit_count += other.hit_count
+  if outranks(other.peak, @peak) { @peak = other.peak }
 }
