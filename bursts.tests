@@ -79,3 +79,18 @@ test "without a flush, hits and episodes still come promptly" {
 
   expect ends.size == length
 }
+
+test "it agrees with the model on hundreds of lengths, and on long ones, in one large batch" {
+  set_time_limit(120s)
+  lengths = each(List.filled_by(200, at => at + 1), [385, 386, 769, 770, 1793, 1794])
+  thresholds = lengths.map(length => limit(length, length + length.isqrt() + 3))
+  var rng = random.new(7)
+  counts = List.filled_by(2500, tick => rng.below(3) + if tick % 900 == 500 { 20 } else { 0 })
+
+  var detector = Detector(thresholds), hits = List<Hit>()
+  var closed = detector.feed(counts, found => hits.push(found))
+  closed += detector.finish(found => hits.push(found))
+  expect model.in_order(hits) == model.hits(thresholds, counts)
+  expect closed == model.gather(hits)
+  expect Set.of(hits.map(found => found.length())) == Set.of(lengths)
+}
