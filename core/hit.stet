@@ -18,18 +18,39 @@ pub fn Hit.ratio(self) -> F64 { F64(@total) / F64(@threshold) }
 // Whether `a` makes a better peak than `b`. The greater ratio wins, then the earlier start, and
 // then the shorter window, so that a peak doesn't depend on the order in which hits are found.
 pub fn outranks(a: Hit, b: Hit) -> Bool {
+  claim result == is_better_peak(a, b)
+
   order = compare_ratios(a, b)
   if order == 0 { (a.start, a.end) < (b.start, b.end) } else { order > 0 }
 }
 
 // Returns a number with the sign of a's ratio minus b's.
 fn compare_ratios(a: Hit, b: Hit) -> i128 {
+  spec gap = a.total * b.threshold - b.total * a.threshold
+  claim (result > 0) == (gap > 0) and (result == 0) == (gap == 0)
+
   if a.total <= Int.max_value() and b.total <= Int.max_value() {
     return a.total * b.threshold - b.total * a.threshold
   }
 
   // Those products could overflow, so compare the whole parts, and then what's left over.
   whole_gap = a.total / a.threshold - b.total / b.threshold
-  if whole_gap != 0 { return whole_gap }
-  (a.total % a.threshold) * b.threshold - (b.total % b.threshold) * a.threshold
+  rest_gap = (a.total % a.threshold) * b.threshold - (b.total % b.threshold) * a.threshold
+  spec scale = a.threshold * b.threshold
+  prove gap == whole_gap * scale + rest_gap
+  prove -scale < rest_gap < scale
+  if whole_gap != 0 { whole_gap } else { rest_gap }
 }
+
+pub spec fn is_better_peak(a: Hit, b: Hit) -> Bool {
+  gap = a.total * b.threshold - b.total * a.threshold
+  gap > 0 or (gap == 0 and (a.start < b.start or (a.start == b.start and a.end < b.end)))
+}
+
+// Whether a hit is a window of this stream, and has its true total.
+pub spec fn Hit.occurs_in(self, counts: [Int]) -> Bool {
+  @end <= counts.size and @total == counts[@start..@end].sum()
+}
+
+// The threshold that a hit says it reached.
+pub spec fn Hit.rule(self) -> Threshold { Threshold { length: @end - @start, count: @threshold } }

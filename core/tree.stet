@@ -34,16 +34,46 @@ type Level {
   // Every window that ends at or before this has been reported or ruled out.
   checked: Int = 0,
 }
+  claim @shift >= 1 and @checked >= 0 and @longest >= 1
+  claim every threshold in @thresholds {
+    1 <= threshold.length <= @longest and threshold.count >= 1
+  }
+  claim every at, threshold in @thresholds {
+    every later in at..@thresholds.size { threshold.count <= @thresholds[later].count }
+  }
 
-pub type Tree { history: History, levels: List<Level> }
+pub type Tree {
+  history: History,
+  levels: List<Level>,
+  pub readonly thresholds: ProofOnly<List<Threshold>>,
+}
+  claim every level in @levels {
+    @history.oldest <= level.next_start() and level.checked <= @history.counts.size
+  }
+
+  // Each threshold is on exactly one level.
+  claim every threshold: Threshold {
+    @thresholds.count_of(threshold) == times_listed(@levels, threshold)
+  }
 
 pub fn Tree.new(thresholds: [Threshold]) -> Tree {
   require every threshold in thresholds {
     1 <= threshold.length <= max_length and threshold.count >= 1
   }
 
+  claim result.thresholds == thresholds and result.counts().size == 0
+  claim every hit: Hit { result.times_reported(hit) == 0 }
+
   var levels = List<Level>(), size = 1, covered = 0
   while covered < max_length {
+    decreases max_length - covered
+    invariant 0 <= covered * 2 <= size and size >= 1
+    invariant every level in levels { level.checked == 0 }
+    invariant every threshold: Threshold {
+      times_listed(levels, threshold)
+        == if threshold.length <= covered { thresholds.count_of(threshold) } else { 0 }
+    }
+
     shift = (size / overlap).clamp(1, max_shift)
     covers = size - shift + 1
     own = thresholds.filter(threshold => covered < threshold.length <= covers)
@@ -56,13 +86,15 @@ pub fn Tree.new(thresholds: [Threshold]) -> Tree {
     size *= 2
   }
 
-  Tree { history: History(), levels }
+  Tree { history: History(), levels, thresholds: proof_only(thresholds) }
 }
 
 pub fn Tree.now(self) -> Int { @history.now() }
 
 // No hit that's still to be reported starts before this tick.
 pub fn Tree.horizon(self) -> Int {
+  claim result <= @counts().size and every level in @levels { result <= level.next_start() }
+
   var earliest = @now()
   for level in @levels { earliest = min(earliest, level.next_start()) }
   earliest
@@ -70,20 +102,90 @@ pub fn Tree.horizon(self) -> Int {
 
 // Appends some ticks, and adds the hits from each node that they complete.
 pub fn Tree.extend(edit self, counts: [Int], edit hits: List<Hit>) {
+  proved require every count in counts { count >= 0 }
+  claim @counts() == old @counts() + counts and @thresholds == old @thresholds
+  claim every hit: Hit {
+    hits.count_of(hit) - (old hits).count_of(hit)
+      == @times_reported(hit) - (old self).times_reported(hit)
+  }
+
   @history.release_before(@horizon())
   @history.extend(counts)
-  now = @now()
-  for edit level in @levels {
-    while now - level.checked >= level.shift {
-      level.check_node(@history, level.checked + level.shift, edit hits)
-    }
-  }
+  prove every hit: Hit { @times_reported(hit) == (old self).times_reported(hit) }
+  @check_levels(false, edit hits)
 }
 
 // Adds the hits from the nodes that aren't complete yet. The next nodes are shifted from here.
 pub fn Tree.flush(edit self, edit hits: List<Hit>) {
-  now = @now()
-  for edit level in @levels { level.check_node(@history, now, edit hits) }
+  claim @counts() == old @counts() and @thresholds == old @thresholds
+  claim every hit: Hit {
+    hits.count_of(hit) - (old hits).count_of(hit)
+      == @times_reported(hit) - (old self).times_reported(hit)
+  }
+
+  claim every hit: Hit {
+    @times_reported(hit)
+      == if hit.occurs_in(@counts()) { @thresholds.count_of(hit.rule()) } else { 0 }
+  }
+
+  @check_levels(true, edit hits)
+}
+
+fn Tree.check_levels(edit self, is_flush: Bool, edit hits: List<Hit>) {
+  claim @counts() == old @counts() and @thresholds == old @thresholds
+  claim every hit: Hit {
+    hits.count_of(hit) - (old hits).count_of(hit)
+      == @times_reported(hit) - (old self).times_reported(hit)
+  }
+
+  claim if is_flush {
+    every level in @levels { level.checked == @counts().size }
+  }
+
+  for at, edit level in @levels {
+    invariant every hit: Hit {
+      hits.count_of(hit) - (old hits).count_of(hit)
+        == times_found(@levels, @history.counts, hit) - (old self).times_reported(hit)
+    }
+
+    invariant every threshold: Threshold {
+      @thresholds.count_of(threshold) == times_listed(@levels, threshold)
+    }
+
+    invariant every other in @levels {
+      @history.oldest <= other.next_start() and other.checked <= @history.counts.size
+    }
+
+    invariant if is_flush {
+      every done in 0..at { @levels[done].checked == @history.counts.size }
+    }
+
+    level.check_nodes(@history, is_flush, edit hits)
+  }
+}
+
+// Checks each node that's complete, and in a flush the one that isn't.
+fn Level.check_nodes(edit self, history: History, is_flush: Bool, edit hits: List<Hit>) {
+  proved require history.oldest <= @next_start() and @checked <= history.counts.size
+  claim history.oldest <= @next_start() and @checked <= history.counts.size
+  claim @thresholds == old @thresholds and (not is_flush or @checked == history.counts.size)
+  claim every hit: Hit {
+    hits.count_of(hit) - (old hits).count_of(hit)
+      == @times_found(history.counts, hit) - (old self).times_found(history.counts, hit)
+  }
+
+  now = history.now()
+  needed = if is_flush { 1 } else { @shift }
+  while now - @checked >= needed {
+    decreases now - @checked
+    invariant history.oldest <= @next_start() and @checked <= now and @thresholds == old @thresholds
+    invariant every hit: Hit {
+      hits.count_of(hit) - (old hits).count_of(hit)
+        == @times_found(history.counts, hit) - (old self).times_found(history.counts, hit)
+    }
+
+    @check_node(history, min(@checked + @shift, now), edit hits)
+  }
 }
 
 // Where the next node starts. It leaves out any ticks that even the longest window doesn't reach.
@@ -91,8 +193,22 @@ fn Level.next_start(self) -> Int { max(0, @checked - @longest + 1) }
 
 // Adds the hits among the unchecked windows that end at or before `end`.
 inline fn Level.check_node(edit self, history: History, end: Int, edit hits: List<Hit>) {
+  proved require history.oldest <= @next_start() and @checked < end <= history.counts.size
+  claim self == Level { ..old self, checked: end }
+  claim every hit: Hit {
+    hits.count_of(hit) - (old hits).count_of(hit)
+      == @times_found(history.counts, hit) - (old self).times_found(history.counts, hit)
+  }
+
   node_total = history.total(@next_start(), end)
-  for threshold in @thresholds {
+  proof search.region_bounds_hits(history.counts, @next_start(), end)
+  for at, threshold in @thresholds {
+    invariant every hit: Hit {
+      is_due = @checked < hit.end <= end and hit.occurs_in(history.counts)
+      hits.count_of(hit) - (old hits).count_of(hit)
+        == if is_due { @thresholds[..at].count_of(hit.rule()) } else { 0 }
+    }
+
     if node_total < threshold.count { break }
     first_end = max(@checked + 1, threshold.length)
     if first_end <= end {
@@ -101,4 +217,24 @@ inline fn Level.check_node(edit self, history: History, end: Int, edit hits: Lis
   }
 
   @checked = end
+}
+
+// The whole stream so far.
+pub spec fn Tree.counts(self) -> [Int] { @history.counts }
+
+// How many times a hit has been reported since the tree was made.
+pub spec fn Tree.times_reported(self, hit: Hit) -> Int {
+  times_found(@levels, @history.counts, hit)
+}
+
+spec fn times_found(levels: [Level], counts: [Int], hit: Hit) -> Int {
+  levels.sum(level => level.times_found(counts, hit))
+}
+
+spec fn Level.times_found(self, counts: [Int], hit: Hit) -> Int {
+  if hit.end <= @checked and hit.occurs_in(counts) { @thresholds.count_of(hit.rule()) } else { 0 }
+}
+
+spec fn times_listed(levels: [Level], threshold: Threshold) -> Int {
+  levels.sum(level => level.thresholds.count_of(threshold))
 }
