@@ -37,14 +37,32 @@ pub NegativeCount is Shown {
 
 // It's unique so that `finish` uses it up, and can't return the same episode twice.
 pub unique type Detector { tree: Tree, open: OpenEpisodes }
+  claim every threshold: Threshold { @tree.thresholds.count_of(threshold) <= 1 }
+  claim every window: Hit { @open.hits.count_of(window) == @tree.times_reported(window) }
+  claim every episode in @open.closed { @tree.is_settled(episode.end) }
 
 // The thresholds may be in any order, and needn't grow with their lengths.
 pub fn Detector.new(thresholds: [Threshold]) -> Detector fails BadThresholds {
+  claim succeeds == (thresholds.size > 0 and are_usable(thresholds))
+  claim if succeeds {
+    result.thresholds() == thresholds
+      and result.counts().size == 0
+      and result.hits().size == 0
+      and result.closed().size == 0
+  }
+
   // A detector that watched nothing would look like one that saw no bursts.
   if thresholds.is_empty() { fail :empty }
 
   var lengths = Set<Int>()
-  for threshold in thresholds {
+  for at, threshold in thresholds {
+    invariant are_usable(thresholds[..at])
+    invariant every length: Int {
+      lengths.has(length) == any earlier in 0..at { thresholds[earlier].length == length }
+    }
+
+    invariant every other: Threshold { thresholds[..at].count_of(other) <= 1 }
+
     if not (1 <= threshold.length <= tree.max_length) { fail :bad_length(threshold) }
     if threshold.count < 1 { fail :bad_count(threshold) }
     if lengths.has(threshold.length) { fail :repeated_length(threshold.length) }
@@ -62,19 +80,41 @@ pub fn Detector.ticks(self) -> Int { @tree.now() }
 // negative, none of them is taken.
 pub fn Detector.feed(edit self, counts: [Int], on_hit: fn(Hit) = ignore_hit) -> List<Episode>
     fails NegativeCount {
+  claim fails == counts.any(count => count < 0)
+  claim @thresholds() == old @thresholds()
+  claim if succeeds {
+    @counts() == old @counts() + counts and @closed() == old @closed() + result
+  } else {
+    identical(self, old self)
+  }
+
   if counts.find_where(count => count < 0) is some(at) {
     fail NegativeCount { tick: @ticks() + at, count: counts[at] }
   }
 
   // A piece at a time, so that neither history nor hits pile up during a large batch.
-  var hits = List<Hit>()
-  for piece in counts.chunks(tree.max_shift) {
-    hits.clear()
-    @tree.extend(piece, edit hits)
-    report(hits, edit @open, on_hit)
+  var done = 0
+  while done < counts.size {
+    decreases counts.size - done
+    invariant 0 <= done <= counts.size and @counts() == old @counts() + counts[..done]
+    invariant @thresholds() == old @thresholds() and @closed() == old @closed()
+
+    piece = counts[done..].first_items(tree.max_shift)
+    for found in @advance(piece) { on_hit(found) }
+    done += piece.size
   }
 
   @open.close_before(@tree.horizon())
+}
+
+fn Detector.advance(edit self, counts: [Int]) -> List<Hit> {
+  proved require every count in counts { count >= 0 }
+  claim @counts() == old @counts() + counts
+  claim @thresholds() == old @thresholds() and @closed() == old @closed()
+
+  hits = @tree.extend(counts)
+  @open.add_all(hits)
+  hits
 }
 
 // Like `feed`, for one tick.
@@ -86,27 +126,78 @@ pub fn Detector.push(edit self, count: Int, on_hit: fn(Hit) = ignore_hit) -> Lis
 // Finds every hit so far that hasn't been found yet, and returns the episodes that no later hit
 // could join. The stream can go on afterward.
 pub fn Detector.flush(edit self, on_hit: fn(Hit) = ignore_hit) -> List<Episode> {
-  var hits = List<Hit>()
-  @tree.flush(edit hits)
-  report(hits, edit @open, on_hit)
+  claim are_hits_of(@hits(), @thresholds(), @counts())
+  claim @thresholds() == old @thresholds() and @counts() == old @counts()
+  claim @closed() == old @closed() + result
+
+  hits = @tree.flush()
+  @open.add_all(hits)
+  for found in hits { on_hit(found) }
   @open.close_before(@tree.horizon())
 }
 
 // The episodes that haven't been returned yet, in order. They may still grow or merge.
-pub fn Detector.open_episodes(self) -> List<Episode> { @open.list() }
+pub fn Detector.open_episodes(self) -> List<Episode> {
+  claim episodes.are_episodes_of(@closed() + result, @hits())
+
+  @open.list()
+}
 
 // Ends the stream. It flushes, and returns all the episodes that haven't been returned yet.
 pub fn Detector.finish(take self, on_hit: fn(Hit) = ignore_hit) -> List<Episode> {
-  closed = @flush(on_hit)
-  closed + @open_episodes()
-}
-
-fn report(hits: [Hit], edit open: OpenEpisodes, on_hit: fn(Hit)) {
-  for found in hits {
-    open.add(found)
-    on_hit(found)
+  claim any found: Found {
+    found.explains(old @closed() + result, old @thresholds(), old @counts())
   }
+
+  closed = @flush(on_hit)
+  open = @open_episodes()
+  prove old @closed() + (closed + open) == @closed() + open
+  prove Found { hits: @hits() }.explains(
+    old @closed() + (closed + open),
+    old @thresholds(),
+    old @counts(),
+  )
+  closed + open
 }
 
 // The default for `on_hit`.
 pub fn ignore_hit(_hit: Hit) {}
+
+// The claims above are written in these terms.
+
+pub spec fn Detector.thresholds(self) -> [Threshold] { @tree.thresholds }
+
+// All the counts that have been taken, the hits that have been found, and the episodes that have
+// been returned.
+pub spec fn Detector.counts(self) -> [Int] { @tree.counts() }
+pub spec fn Detector.hits(self) -> [Hit] { @open.hits }
+pub spec fn Detector.closed(self) -> [Episode] { @open.closed }
+
+// Whether `hits` has each window that reaches its length's threshold once, and nothing else. A
+// Hit's total is at least its threshold by its type.
+pub spec fn are_hits_of(hits: [Hit], thresholds: [Threshold], counts: [Int]) -> Bool {
+  every window: Hit {
+    hits.count_of(window) == Int(window.occurs_in(counts) and thresholds.has(window.rule()))
+  }
+}
+
+pub spec fn are_usable(thresholds: [Threshold]) -> Bool {
+  every at, threshold in thresholds {
+    1 <= threshold.length <= tree.max_length
+      and threshold.count >= 1
+      and every earlier in 0..at { thresholds[earlier].length != threshold.length }
+  }
+}
+
+// A claim can only range over lists of any size if they're inside a spec type.
+pub spec data Found { hits: List<Hit> }
+
+// Whether these are exactly a stream's hits, and `gathered` are their episodes.
+pub spec fn Found.explains(
+  self,
+  gathered: [Episode],
+  thresholds: [Threshold],
+  counts: [Int],
+) -> Bool {
+  are_hits_of(@hits, thresholds, counts) and episodes.are_episodes_of(gathered, @hits)
+}

@@ -1,43 +1,129 @@
 // Gathers overlapping hits into episodes. The hits may arrive in any order.
 
-import ./hit { Hit, outranks }
+part episodes_lemmas
+
+import ./hit { Hit, is_better_peak, outranks }
 
 // Hits that share a tick, directly or through other hits. Together they cover the ticks from
 // `start` up to but not including `end`. `peak` is the one with the greatest ratio.
 pub data Episode { start: Int, end: Int, hit_count: Int, peak: Hit }
 
 // The episodes that a later hit could still join, in order.
-pub type OpenEpisodes { episodes: Deque<Episode> }
+pub type OpenEpisodes {
+  episodes: Deque<Episode>,
+  // All the hits that were ever added, and all the episodes that were ever closed.
+  pub readonly hits: ProofOnly<List<Hit>>,
+  pub readonly closed: ProofOnly<List<Episode>>,
+}
+  claim are_episodes_of(@closed + @episodes.items(), @hits)
 
-pub fn OpenEpisodes.new() -> OpenEpisodes { OpenEpisodes { episodes: Deque() } }
+pub fn OpenEpisodes.new() -> OpenEpisodes {
+  claim result.hits.size == 0 and result.closed.size == 0
 
-pub fn OpenEpisodes.list(self) -> List<Episode> { @episodes.map(episode => episode) }
+  OpenEpisodes { episodes: Deque(), hits: proof_only([]), closed: proof_only([]) }
+}
+
+pub fn OpenEpisodes.list(self) -> List<Episode> {
+  claim are_episodes_of(@closed + result, @hits)
+
+  (copy @episodes).into_list()
+}
+
+pub fn OpenEpisodes.add_all(edit self, hits: [Hit]) {
+  proved require every hit in hits {
+    every episode in @closed { episode.end <= hit.start }
+  }
+
+  claim @hits == old @hits + hits and @closed == old @closed
+
+  for at, hit in hits {
+    invariant @hits == old @hits + hits[..at] and @closed == old @closed
+
+    @add(hit)
+  }
+}
 
 // Makes one episode of the hit and all the episodes that it overlaps.
-pub fn OpenEpisodes.add(edit self, hit: Hit) {
+fn OpenEpisodes.add(edit self, hit: Hit) {
+  proved require every episode in @closed { episode.end <= hit.start }
+  claim @hits == old @hits + [hit] and @closed == old @closed
+
+  spec before = @episodes.items()
+  prove are_apart(before) by { suffix_is_apart(@closed, before) }
+  (from, to) = merge(edit @episodes, hit)
+  proof merging_keeps_episodes(
+    @closed + before,
+    @closed.size + from,
+    @closed.size + to,
+    @episodes[from],
+    hit,
+    @hits,
+  )
+  prove @closed + @episodes.items()
+    == (@closed + before)[..@closed.size + from]
+      + [@episodes[from]]
+      + (@closed + before)[@closed.size + to..]
+  @hits = proof_only(@hits + [hit])
+}
+
+// Returns the range of episodes that were replaced by one.
+fn merge(edit episodes: Deque<Episode>, hit: Hit) -> (Int, Int) {
+  spec before = old episodes.items()
+  proved require are_apart(episodes.items())
+  claim 0 <= result.0 <= result.1 <= before.size and result.0 < episodes.size
+  claim episodes.items() == before[..result.0] + [episodes[result.0]] + before[result.1..]
+  claim overlaps_only(before, result.0, result.1, hit)
+  claim is_merger(episodes[result.0], before, result.0, result.1, hit)
+
   // Hits are reported soon after they end, so this doesn't go far.
-  var at = @episodes.size
-  while at > 0 and @episodes[at - 1].start >= hit.end { at -= 1 }
+  var to = episodes.size
+  while to > 0 and episodes[to - 1].start >= hit.end {
+    invariant 0 <= to <= before.size and every at in to..before.size { before[at].start >= hit.end }
+
+    to -= 1
+  }
 
   alone = Episode { start: hit.start, end: hit.end, hit_count: 1, peak: hit }
-  if at == 0 or @episodes[at - 1].end <= hit.start {
-    @episodes.insert(at, alone)
-    return
+  if to == 0 or episodes[to - 1].end <= hit.start {
+    episodes.insert(to, alone)
+    return (to, to)
   }
 
-  at -= 1
-  @episodes[at].absorb(alone)
-  while at > 0 and @episodes[at - 1].end > hit.start {
-    later = @episodes.remove(at)
-    at -= 1
-    @episodes[at].absorb(later)
+  var from = to - 1
+  episodes[from].absorb(alone)
+  while from > 0 and episodes[from - 1].end > hit.start {
+    invariant 0 <= from < to and from < episodes.size and before[from].end > hit.start
+    invariant episodes.items() == before[..from] + [episodes[from]] + before[to..]
+    invariant is_merger(episodes[from], before, from, to, hit)
+
+    later = episodes.remove(from)
+    from -= 1
+    episodes[from].absorb(later)
+    prove every other: Hit {
+      if not is_better_peak(other, later.peak) { not is_better_peak(other, episodes[from].peak) }
+    } by {
+      ranking_is_transitive(other, later.peak, episodes[from].peak)
+    }
   }
+
+  (from, to)
 }
 
 // Removes and returns the episodes that end by `tick`. No later hit may start before `tick`.
 pub fn OpenEpisodes.close_before(edit self, tick: Int) -> List<Episode> {
+  claim @closed == old @closed + result and @hits == old @hits
+  claim every episode in result { episode.end <= tick }
+
   var closed = List<Episode>()
-  while not @episodes.is_empty() and @episodes[0].end <= tick { closed.push(@episodes.remove(0)) }
+  while not @episodes.is_empty() and @episodes[0].end <= tick {
+    invariant closed + @episodes.items() == old @episodes.items()
+    invariant every episode in closed { episode.end <= tick }
+
+    closed.push(@episodes.remove(0))
+  }
+
+  @closed = proof_only(@closed + closed)
+  prove @closed + @episodes.items() == old @closed + old @episodes.items()
   closed
 }
 
@@ -46,4 +132,41 @@ fn Episode.absorb(edit self, other: Episode) {
   @end = max(@end, other.end)
   @hit_count += other.hit_count
   if outranks(other.peak, @peak) { @peak = other.peak }
+}
+
+// What it means to gather hits. The episodes don't overlap, so just one of them holds each hit.
+pub spec fn are_episodes_of(episodes: [Episode], hits: [Hit]) -> Bool {
+  are_apart(episodes)
+    and (every hit in hits {
+      any episode in episodes { episode.holds(hit) }
+    })
+    and every episode in episodes { episode.describes(hits) }
+}
+
+pub spec fn are_apart(episodes: [Episode]) -> Bool {
+  every at, episode in episodes {
+    episode.start < episode.end
+      and every earlier in 0..at { episodes[earlier].end <= episode.start }
+  }
+}
+
+pub spec fn Episode.holds(self, hit: Hit) -> Bool { @start <= hit.start and hit.end <= @end }
+
+pub spec fn Episode.describes(self, hits: [Hit]) -> Bool {
+  @hit_count == hits.count(hit => @holds(hit)) and @has_best_peak(hits) and @is_unbroken(hits)
+}
+
+pub spec fn Episode.has_best_peak(self, hits: [Hit]) -> Bool {
+  hits.has(@peak) and @holds(@peak) and every hit in hits {
+    if @holds(hit) { not is_better_peak(hit, @peak) }
+  }
+}
+
+// Wherever the episode might be cut in two, some hit lies across the cut.
+pub spec fn Episode.is_unbroken(self, hits: [Hit]) -> Bool {
+  every cut in @start + 1..@end { is_crossed(cut, hits) }
+}
+
+pub spec fn is_crossed(cut: Int, hits: [Hit]) -> Bool {
+  any hit in hits { hit.start < cut < hit.end }
 }

@@ -93,82 +93,80 @@ pub fn Tree.now(self) -> Int { @history.now() }
 
 // No hit that's still to be reported starts before this tick.
 pub fn Tree.horizon(self) -> Int {
-  claim result <= @counts().size and every level in @levels { result <= level.next_start() }
+  claim result <= @counts().size and @is_settled(result)
 
   var earliest = @now()
   for level in @levels { earliest = min(earliest, level.next_start()) }
   earliest
 }
 
-// Appends some ticks, and adds the hits from each node that they complete.
-pub fn Tree.extend(edit self, counts: [Int], edit hits: List<Hit>) {
+// Appends some ticks, and returns the hits from each node that they complete.
+pub fn Tree.extend(edit self, counts: [Int]) -> List<Hit> {
   proved require every count in counts { count >= 0 }
-  claim @counts() == old @counts() + counts and @thresholds == old @thresholds
-  claim every hit: Hit {
-    hits.count_of(hit) - (old hits).count_of(hit)
-      == @times_reported(hit) - (old self).times_reported(hit)
-  }
+  claim @counts() == old @counts() + counts and @follows(old self, result)
 
   @history.release_before(@horizon())
   @history.extend(counts)
   prove every hit: Hit { @times_reported(hit) == (old self).times_reported(hit) }
-  @check_levels(false, edit hits)
+  @check_levels(is_flush: false)
 }
 
-// Adds the hits from the nodes that aren't complete yet. The next nodes are shifted from here.
-pub fn Tree.flush(edit self, edit hits: List<Hit>) {
-  claim @counts() == old @counts() and @thresholds == old @thresholds
-  claim every hit: Hit {
-    hits.count_of(hit) - (old hits).count_of(hit)
-      == @times_reported(hit) - (old self).times_reported(hit)
-  }
-
+// Returns the hits from the nodes that aren't complete yet. The next nodes are shifted from here.
+pub fn Tree.flush(edit self) -> List<Hit> {
+  claim @counts() == old @counts() and @follows(old self, result)
   claim every hit: Hit {
     @times_reported(hit)
       == if hit.occurs_in(@counts()) { @thresholds.count_of(hit.rule()) } else { 0 }
   }
 
-  @check_levels(true, edit hits)
+  @check_levels(is_flush: true)
 }
 
-fn Tree.check_levels(edit self, is_flush: Bool, edit hits: List<Hit>) {
-  claim @counts() == old @counts() and @thresholds == old @thresholds
-  claim every hit: Hit {
-    hits.count_of(hit) - (old hits).count_of(hit)
-      == @times_reported(hit) - (old self).times_reported(hit)
-  }
-
+fn Tree.check_levels(edit self, is_flush: Bool) -> List<Hit> {
+  claim @counts() == old @counts() and @follows(old self, result)
   claim if is_flush {
     every level in @levels { level.checked == @counts().size }
   }
 
+  spec counts = @counts()
+  var hits = List<Hit>()
   for at, edit level in @levels {
     invariant every hit: Hit {
-      hits.count_of(hit) - (old hits).count_of(hit)
-        == times_found(@levels, @history.counts, hit) - (old self).times_reported(hit)
+      hits.count_of(hit) == times_found(@levels, counts, hit) - (old self).times_reported(hit)
+    }
+
+    invariant every hit in hits {
+      any earlier in old @levels { earlier.next_start() <= hit.start }
+    }
+
+    invariant every index, other in @levels {
+      other.follows((old @levels)[index]) and other.checked <= counts.size
     }
 
     invariant every threshold: Threshold {
       @thresholds.count_of(threshold) == times_listed(@levels, threshold)
     }
 
-    invariant every other in @levels {
-      @history.oldest <= other.next_start() and other.checked <= @history.counts.size
-    }
-
     invariant if is_flush {
-      every done in 0..at { @levels[done].checked == @history.counts.size }
+      every done in 0..at { @levels[done].checked == counts.size }
     }
 
+    spec earlier_hits = hits
     level.check_nodes(@history, is_flush, edit hits)
+    prove every hit in hits {
+      hits.count_of(hit) > 0
+        and (earlier_hits.count_of(hit) > 0 or (old @levels)[at].next_start() <= hit.start)
+    }
   }
+
+  hits
 }
 
 // Checks each node that's complete, and in a flush the one that isn't.
 fn Level.check_nodes(edit self, history: History, is_flush: Bool, edit hits: List<Hit>) {
   proved require history.oldest <= @next_start() and @checked <= history.counts.size
-  claim history.oldest <= @next_start() and @checked <= history.counts.size
-  claim @thresholds == old @thresholds and (not is_flush or @checked == history.counts.size)
+  claim @follows(old self) and @checked <= history.counts.size
+  claim if is_flush { @checked == history.counts.size }
   claim every hit: Hit {
     hits.count_of(hit) - (old hits).count_of(hit)
       == @times_found(history.counts, hit) - (old self).times_found(history.counts, hit)
@@ -178,7 +176,7 @@ fn Level.check_nodes(edit self, history: History, is_flush: Bool, edit hits: Lis
   needed = if is_flush { 1 } else { @shift }
   while now - @checked >= needed {
     decreases now - @checked
-    invariant history.oldest <= @next_start() and @checked <= now and @thresholds == old @thresholds
+    invariant @follows(old self) and @checked <= now
     invariant every hit: Hit {
       hits.count_of(hit) - (old hits).count_of(hit)
         == @times_found(history.counts, hit) - (old self).times_found(history.counts, hit)
@@ -237,4 +235,26 @@ spec fn Level.times_found(self, counts: [Int], hit: Hit) -> Int {
 
 spec fn times_listed(levels: [Level], threshold: Threshold) -> Int {
   levels.sum(level => level.thresholds.count_of(threshold))
+}
+
+// Whether every hit that starts before this tick has been reported.
+pub spec fn Tree.is_settled(self, tick: Int) -> Bool {
+  every level in @levels { tick <= level.next_start() }
+}
+
+// Whether this is a later state of the same tree, which has reported `hits` since then.
+pub spec fn Tree.follows(self, earlier: Tree, hits: [Hit]) -> Bool {
+  @thresholds == earlier.thresholds
+    and (every hit: Hit {
+      @times_reported(hit) == earlier.times_reported(hit) + hits.count_of(hit)
+    })
+    and every tick: Int {
+      if earlier.is_settled(tick) {
+        @is_settled(tick) and every hit in hits { hit.start >= tick }
+      }
+    }
+}
+
+spec fn Level.follows(self, earlier: Level) -> Bool {
+  @thresholds == earlier.thresholds and @longest == earlier.longest and @checked >= earlier.checked
 }

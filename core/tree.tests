@@ -8,10 +8,10 @@ test "after each flush, the hits are those of checking everything" (seed: u64) {
   expected = model.hits(stream.thresholds, stream.counts)
   var tree = Tree(stream.thresholds), hits = List<Hit>()
   for batch in streams.batches(stream.counts, edit rng) {
-    tree.extend(batch, edit hits)
+    hits += tree.extend(batch)
     expect expected.all(hit => hit.start >= tree.horizon() or hits.has(hit))
     if rng.chance(0.2) or tree.now() == stream.counts.size {
-      tree.flush(edit hits)
+      hits += tree.flush()
       expect model.in_order(hits) == expected.filter(hit => hit.end <= tree.now())
     }
   }
@@ -21,8 +21,8 @@ test "a window that only just qualifies is found, however it lies across the nod
   length = each(2..=26)
   for start in 0..20 {
     end = start + length
-    var tree = Tree([Threshold { length, count: 2 }]), hits = List<Hit>()
-    tree.extend(List.filled_by(64, tick => Int(tick == start or tick == end - 1)), edit hits)
+    var tree = Tree([Threshold { length, count: 2 }])
+    hits = tree.extend(List.filled_by(64, tick => Int(tick == start or tick == end - 1)))
     expect hits == [Hit { start, end, total: 2, threshold: 2 }]
   }
 }
@@ -33,18 +33,16 @@ test "the nodes double in size" {
 }
 
 test "a hit waits for its node, unless it's flushed" {
-  var tree = Tree([Threshold { length: 10, count: 10 }]), hits = List<Hit>()
-  tree.extend([1; 10], edit hits)
-  expect hits.is_empty()
-  tree.flush(edit hits)
-  tree.flush(edit hits)
-  expect hits == [Hit { start: 0, end: 10, total: 10, threshold: 10 }]
+  var tree = Tree([Threshold { length: 10, count: 10 }])
+  expect tree.extend([1; 10]).is_empty()
+  expect tree.flush() == [Hit { start: 0, end: 10, total: 10, threshold: 10 }]
+  expect tree.flush().is_empty()
 }
 
 test "old ticks are forgotten" {
-  var tree = Tree([Threshold { length: 10, count: 99 }]), hits = List<Hit>()
+  var tree = Tree([Threshold { length: 10, count: 99 }])
   for _ in 0..1000 {
-    tree.extend([1], edit hits)
+    expect tree.extend([1]).is_empty()
     expect tree.now() - tree.history.oldest <= 30
   }
 }
