@@ -120,6 +120,13 @@ fn Detector.advance(edit self, counts: [Int]) -> List<Hit> {
 // Like `feed`, for one tick.
 pub fn Detector.push(edit self, count: Int, on_hit: fn(Hit) = ignore_hit) -> List<Episode>
     fails NegativeCount {
+  claim fails == (count < 0) and @thresholds() == old @thresholds()
+  claim if succeeds {
+    @counts() == old @counts() + [count] and @closed() == old @closed() + result
+  } else {
+    identical(self, old self)
+  }
+
   @feed([count], on_hit)
 }
 
