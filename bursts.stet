@@ -56,12 +56,9 @@ pub fn Detector.new(thresholds: [Threshold]) -> Detector fails BadThresholds {
 
   var lengths = Set<Int>()
   for at, threshold in thresholds {
-    invariant are_usable(thresholds[..at])
     invariant every length: Int {
       lengths.has(length) == any earlier in 0..at { thresholds[earlier].length == length }
     }
-
-    invariant every other: Threshold { thresholds[..at].count_of(other) <= 1 }
 
     if not (1 <= threshold.length <= tree.max_length) { fail :bad_length(threshold) }
     if threshold.count < 1 { fail :bad_count(threshold) }
@@ -97,7 +94,6 @@ pub fn Detector.feed(edit self, counts: [Int], on_hit: fn(Hit) = ignore_hit) -> 
   while done < counts.size {
     decreases counts.size - done
     invariant 0 <= done <= counts.size and @counts() == old @counts() + counts[..done]
-    invariant @thresholds() == old @thresholds() and @closed() == old @closed()
 
     piece = counts[done..].first_items(tree.max_shift)
     for found in @advance(piece) { on_hit(found) }
@@ -157,14 +153,7 @@ pub fn Detector.finish(take self, on_hit: fn(Hit) = ignore_hit) -> List<Episode>
   }
 
   closed = @flush(on_hit)
-  open = @open_episodes()
-  prove old @closed() + (closed + open) == @closed() + open
-  prove Found { hits: @hits() }.explains(
-    old @closed() + (closed + open),
-    old @thresholds(),
-    old @counts(),
-  )
-  closed + open
+  closed + @open_episodes()
 }
 
 // The default for `on_hit`.

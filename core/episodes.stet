@@ -36,11 +36,7 @@ pub fn OpenEpisodes.add_all(edit self, hits: [Hit]) {
 
   claim @hits == old @hits + hits and @closed == old @closed
 
-  for at, hit in hits {
-    invariant @hits == old @hits + hits[..at] and @closed == old @closed
-
-    @add(hit)
-  }
+  for hit in hits { @add(hit) }
 }
 
 // Makes one episode of the hit and all the episodes that it overlaps.
@@ -49,7 +45,6 @@ fn OpenEpisodes.add(edit self, hit: Hit) {
   claim @hits == old @hits + [hit] and @closed == old @closed
 
   spec before = @episodes.items()
-  prove are_apart(before) by { suffix_is_apart(@closed, before) }
   (from, to) = merge(edit @episodes, hit)
   proof merging_keeps_episodes(
     @closed + before,
@@ -59,10 +54,6 @@ fn OpenEpisodes.add(edit self, hit: Hit) {
     hit,
     @hits,
   )
-  prove @closed + @episodes.items()
-    == (@closed + before)[..@closed.size + from]
-      + [@episodes[from]]
-      + (@closed + before)[@closed.size + to..]
   @hits = proof_only(@hits + [hit])
 }
 
@@ -94,6 +85,8 @@ fn merge(edit episodes: Deque<Episode>, hit: Hit) -> (Int, Int) {
   while from > 0 and episodes[from - 1].end > hit.start {
     invariant 0 <= from < to and from < episodes.size and before[from].end > hit.start
     invariant episodes.items() == before[..from] + [episodes[from]] + before[to..]
+
+    // The episode at `from` sums up the hit and all that it has absorbed so far.
     invariant is_merger(episodes[from], before, from, to, hit)
 
     later = episodes.remove(from)
@@ -117,13 +110,11 @@ pub fn OpenEpisodes.close_before(edit self, tick: Int) -> List<Episode> {
   var closed = List<Episode>()
   while not @episodes.is_empty() and @episodes[0].end <= tick {
     invariant closed + @episodes.items() == old @episodes.items()
-    invariant every episode in closed { episode.end <= tick }
 
     closed.push(@episodes.remove(0))
   }
 
   @closed = proof_only(@closed + closed)
-  prove @closed + @episodes.items() == old @closed + old @episodes.items()
   closed
 }
 

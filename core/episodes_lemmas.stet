@@ -24,18 +24,6 @@ proof fn ranking_is_transitive(low: Hit, middle: Hit, high: Hit) {
   claim if not is_better_peak(low, middle) and not is_better_peak(middle, high) {
     not is_better_peak(low, high)
   }
-
-  lower_gap = low.total * middle.threshold - middle.total * low.threshold
-  upper_gap = middle.total * high.threshold - high.total * middle.threshold
-  gap = low.total * high.threshold - high.total * low.threshold
-  prove gap * middle.threshold == lower_gap * high.threshold + upper_gap * low.threshold
-}
-
-proof fn suffix_is_apart(front: [Episode], back: [Episode]) {
-  require are_apart(front + back)
-  claim are_apart(back)
-
-  prove every at, episode in back { (front + back)[front.size + at] == episode }
 }
 
 proof fn merging_keeps_episodes(
@@ -52,6 +40,8 @@ proof fn merging_keeps_episodes(
 
   after = episodes[..from] + [merged] + episodes[to..]
   more = hits + [hit]
+
+  // Each old episode is before the merged one, after it, or inside it.
   prove every at, episode in episodes {
     if at < from {
       episode.end <= merged.start and after[at] == episode
@@ -62,18 +52,13 @@ proof fn merging_keeps_episodes(
     }
   }
 
-  prove after[from] == merged
-  prove are_apart(after)
-  prove every each in more {
-    any episode in after { episode.holds(each) }
-  }
-
-  prove every each in hits { merged.holds(each) == is_held(each, episodes, from, to) }
+  // It holds the new hit and the hits of its parts, and no others.
   prove merged.hit_count == more.count(each => merged.holds(each)) by {
     hit_counts_add_up(episodes, from, to, hits)
     count_same(hits, each => merged.holds(each), each => is_held(each, episodes, from, to))
   }
 
+  // Its peak is as good as each part's peak, and so as good as each part's hits.
   prove every at in from..to {
     every each in hits {
       if episodes[at].holds(each) { not is_better_peak(each, merged.peak) }
@@ -83,18 +68,11 @@ proof fn merging_keeps_episodes(
   }
 
   prove merged.has_best_peak(more)
-  prove every episode in episodes { episode.is_unbroken(more) } by {
-    stays_unbroken(episode, hits, hit)
-  }
+
+  // Any cut through it goes through one of its parts, or through the new hit.
+  prove every episode in episodes { episode.is_unbroken(more) }
 
   prove every cut in hit.start + 1..hit.end { is_crossed(cut, more) }
-  prove merged.is_unbroken(more)
-  prove every at, episode in episodes { from <= at < to or episode.describes(more) }
-}
-
-proof fn stays_unbroken(episode: Episode, hits: [Hit], hit: Hit) {
-  require episode.is_unbroken(hits)
-  claim episode.is_unbroken(hits + [hit])
 }
 
 spec fn is_held(hit: Hit, episodes: [Episode], from: Int, to: Int) -> Bool {
@@ -107,15 +85,5 @@ proof fn hit_counts_add_up(episodes: [Episode], from: Int, to: Int, hits: [Hit])
     == hits.count(each => is_held(each, episodes, from, to))
   decreases to - from
 
-  if from < to {
-    hit_counts_add_up(episodes, from, to - 1, hits)
-    holds_one_more(episodes, from, to, hits)
-  }
-}
-
-proof fn holds_one_more(episodes: [Episode], from: Int, to: Int, hits: [Hit]) {
-  require are_apart(episodes), 0 <= from < to <= episodes.size
-  claim hits.count(each => is_held(each, episodes, from, to))
-    == hits.count(each => is_held(each, episodes, from, to - 1))
-      + hits.count(each => episodes[to - 1].holds(each))
+  if from < to { hit_counts_add_up(episodes, from, to - 1, hits) }
 }

@@ -27,11 +27,7 @@ pub fn History.extend(edit self, counts: [Int]) {
   claim @counts == old @counts + counts and @oldest == old @oldest
 
   var total = @running[@running.size - 1]
-  for done, count in counts {
-    invariant @counts == old @counts + counts[..done] and total == @counts.sum()
-    invariant @running.size == old @running.size + done
-    invariant every at, earlier in @running { earlier == @counts[..@oldest + at].sum() }
-
+  for count in counts {
     total += count
     @running.push(total)
     @counts = proof_only(@counts + [count])

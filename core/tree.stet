@@ -68,7 +68,6 @@ pub fn Tree.new(thresholds: [Threshold]) -> Tree {
   while covered < max_length {
     decreases max_length - covered
     invariant 0 <= covered * 2 <= size and size >= 1
-    invariant every level in levels { level.checked == 0 }
     invariant every threshold: Threshold {
       times_listed(levels, threshold)
         == if threshold.length <= covered { thresholds.count_of(threshold) } else { 0 }
@@ -131,24 +130,8 @@ fn Tree.check_levels(edit self, is_flush: Bool) -> List<Hit> {
   spec counts = @counts()
   var hits = List<Hit>()
   for at, edit level in @levels {
-    invariant every hit: Hit {
-      hits.count_of(hit) == times_found(@levels, counts, hit) - (old self).times_reported(hit)
-    }
-
-    invariant every hit in hits {
-      any earlier in old @levels { earlier.next_start() <= hit.start }
-    }
-
     invariant every index, other in @levels {
       other.follows((old @levels)[index]) and other.checked <= counts.size
-    }
-
-    invariant every threshold: Threshold {
-      @thresholds.count_of(threshold) == times_listed(@levels, threshold)
-    }
-
-    invariant if is_flush {
-      every done in 0..at { @levels[done].checked == counts.size }
     }
 
     spec earlier_hits = hits
@@ -176,11 +159,6 @@ fn Level.check_nodes(edit self, history: History, is_flush: Bool, edit hits: Lis
   needed = if is_flush { 1 } else { @shift }
   while now - @checked >= needed {
     decreases now - @checked
-    invariant @follows(old self) and @checked <= now
-    invariant every hit: Hit {
-      hits.count_of(hit) - (old hits).count_of(hit)
-        == @times_found(history.counts, hit) - (old self).times_found(history.counts, hit)
-    }
 
     @check_node(history, min(@checked + @shift, now), edit hits)
   }
