@@ -11,3 +11,7 @@
 4. An episode names the hit that beat its threshold by the greatest ratio.
 5. How I batch my counts, and when I flush, makes no difference to the hits and episodes that I end up with.
 6. Input that is refused changes nothing.
+
+## Other rules
+- If several thresholds or counts are bad, the failure names the first.
+- Hits reach `on_hit` in no particular order, and the order depends on how the counts are batched.

@@ -10,6 +10,11 @@ expect Detector([limit(Int.max_value(), 1)]) fails :bad_length(_)
 expect Detector([limit(1, 0)]) fails :bad_count(_)
 expect Detector([limit(3, 5), limit(1, 5), limit(3, 6)]) fails :repeated_length(3)
 
+expect "{BadThresholds.bad_count(limit(7, 0))}"
+  == "the threshold for length 7 must be at least 1, not 0"
+
+expect "{NegativeCount { tick: 2, count: -9 }}" == "the count for tick 2 is negative: -9"
+
 test "a batch with a negative count changes nothing" {
   var detector = Detector([limit(1, 5)])
   expect detector.push(0).is_empty()

@@ -23,7 +23,7 @@ const overlap = 4
 // many hits one node can hold.
 pub const max_shift = 256
 
-// No list could hold the history of a longer window.
+// The history of a longer window would take petabytes. The limit keeps node sizes inside an Int.
 pub const max_length = 1 << 47
 
 type Level {
