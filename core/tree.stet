@@ -26,15 +26,17 @@ pub const max_shift = 256
 // The history of a longer window would take petabytes. The limit keeps node sizes inside an Int.
 pub const max_length = 1 << 47
 
+type Shift = Int where 1 <= it <= max_shift
+
 type Level {
-  shift: Int,
+  shift: Shift,
   // The lengths for which this level's nodes are the smallest that will do, lowest count first.
   thresholds: List<Threshold>,
   longest: Int,
   // Every window that ends at or before this has been reported or ruled out.
   checked: Int = 0,
 }
-  claim @shift >= 1 and @checked >= 0 and @longest >= 1
+  claim @checked >= 0 and @longest >= 1
   claim every threshold in @thresholds {
     1 <= threshold.length <= @longest and threshold.count >= 1
   }
