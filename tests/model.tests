@@ -39,3 +39,27 @@ pub fn gather(found: [Hit]) -> List<Episode> {
 
   gathered
 }
+
+// How many ticks go by between the checks of a window length.
+table shift(length: Int) -> Int {
+  1..=4     => 1
+  5..=7     => 2
+  8..=13    => 4
+  14..=25   => 8
+  26..=49   => 16
+  50..=97   => 32
+  98..=193  => 64
+  194..=385 => 128
+  else      => 256
+}
+
+// How many ticks a stream has had, and how many it had at its last flush.
+pub data Progress { now: Int = 0, flushed: Int = 0 }
+
+// The last end at which windows of this length have been checked.
+pub fn Progress.checked(self, length: Int) -> Int { @now - (@now - @flushed) % shift(length) }
+
+// Whether every window that could join the episode has been checked.
+pub fn Progress.is_final(self, episode: Episode, thresholds: [Threshold]) -> Bool {
+  thresholds.all(threshold => @checked(threshold.length) + 1 - threshold.length >= episode.end)
+}

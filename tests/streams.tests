@@ -25,6 +25,37 @@ pub fn draw(edit rng: random.Rng) -> Stream {
   Stream { thresholds, counts }
 }
 
+// A longer stream with a few surges. Its lengths come in clusters, and its counts may be of any
+// magnitude.
+pub fn draw_surges(edit rng: random.Rng) -> Stream {
+  scale = if rng.chance(0.5) { 1 } else { 1 << rng.below(40) }
+  var counts = List.filled_by(1 + rng.below(2500), _ => rng.below(4 * scale + 1))
+  for _ in 0..rng.below(4) {
+    ticks = 1 << rng.below(9)
+    extra = scale * (1 + rng.below(12)) / ticks.isqrt()
+    from = rng.below(counts.size)
+    for edit count in counts[from..min(from + ticks, counts.size)] { count += extra }
+  }
+
+  if rng.chance(0.2) {
+    counts[rng.below(counts.size)] = Int.max_value() >> rng.below(50)
+  }
+
+  var thresholds = List<Threshold>()
+  for _ in 0..=rng.below(3) {
+    shortest = 1 + rng.below(2 << rng.below(9))
+    for _ in 0..=rng.below(5) {
+      length = shortest + rng.below(2 << rng.below(5))
+      count = scale * (2 * length + 4 * length.isqrt() + rng.below(4))
+      if thresholds.all(other => other.length != length) {
+        thresholds.push(Threshold { length, count })
+      }
+    }
+  }
+
+  Stream { thresholds, counts }
+}
+
 // Cuts the counts into batches of uneven sizes, some of them empty.
 pub fn batches(counts: [Int], edit rng: random.Rng) -> List<List<Int>> {
   var pieces = List<List<Int>>(), at = 0

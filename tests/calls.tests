@@ -1,0 +1,85 @@
+// Compares each call of a Detector with the model: which hits it reports, and which episodes it
+// returns or leaves open.
+
+import bursts { Detector, Episode, Hit, Threshold }
+import random
+import ./model { Progress }
+import ./streams { Stream }
+
+type Call = push | feed(Size) | flush
+
+fn any_call(edit rng: random.Rng) -> Call {
+  match rng.below(60) {
+    0 => :flush
+    1..=3 => :feed(rng.below(2 << rng.below(10)))
+    else => :push
+  }
+}
+
+fn expect_like_model(stream: Stream, next_call: fn() -> Call) {
+  (thresholds, counts) = (stream.thresholds, stream.counts)
+  var future = Deque.of(model.hits(thresholds, counts).sorted_by(hit => hit.end))
+  var waiting = List<Hit>(), found = List<Hit>(), episodes = List<Episode>(), progress = Progress {}
+  var detector = Detector(thresholds), closed = List<Episode>()
+  while progress.flushed < counts.size {
+    var heard = List<Hit>()
+    call = if progress.now < counts.size { next_call() } else { Call.flush }
+    match call {
+      :push => {
+        closed += detector.push(counts[progress.now], hit => heard.push(hit))
+        progress.now += 1
+      }
+      :feed(size) => {
+        batch = counts[progress.now..].first_items(size)
+        closed += detector.feed(batch, hit => heard.push(hit))
+        progress.now += batch.size
+      }
+      :flush => {
+        closed += detector.flush(hit => heard.push(hit))
+        progress.flushed = progress.now
+      }
+    }
+
+    while not future.is_empty() and future[0].end <= progress.now { waiting.push(future.remove(0)) }
+    due = waiting.filter(hit => hit.end <= progress.checked(hit.length()))
+    if not due.is_empty() {
+      waiting.retain(hit => hit.end > progress.checked(hit.length()))
+      found += due
+      episodes = model.gather(found)
+    }
+
+    expect detector.ticks() == progress.now
+    expect model.in_order(heard) == model.in_order(due)
+    expect closed == episodes.filter(episode => progress.is_final(episode, thresholds))
+    expect closed + detector.open_episodes() == episodes
+  }
+
+  expect closed + detector.finish() == episodes
+}
+
+test "each call does what the model does, on a short stream" (seed: u64) {
+  var rng = random.new(seed)
+  stream = streams.draw(edit rng)
+  expect_like_model(stream, () => any_call(edit rng))
+}
+
+test "each call does what the model does, on a long stream with surges" (seed: u64) {
+  set_time_limit(120s)
+  var rng = random.new(seed)
+  stream = streams.draw_surges(edit rng)
+  expect_like_model(stream, () => any_call(edit rng))
+}
+
+test "a window that only just qualifies is found on time, wherever it lies" {
+  set_time_limit(120s)
+  length = each(2, 3, 6, 7, 11, 13, 14, 20, 25, 26, 49, 50, 130, 200, 393)
+  call = each(Call.push, Call.feed(1000))
+  for start in [0, 1, 7, 8, 9, 15, 16, 17, 255, 256, 257] {
+    counts = List.filled_by(start + length + 40, tick => {
+      Int(tick == start or tick == start + length - 1)
+    })
+
+    thresholds = [length - 1, length].map(own => Threshold { length: own, count: 2 })
+    expect_like_model(Stream { thresholds, counts }, () => call)
+  }
+}
