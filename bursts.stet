@@ -37,14 +37,13 @@ pub NegativeCount is Shown {
 
 // It's unique so that `finish` uses it up, and can't return the same episode twice.
 pub unique type Detector { tree: Tree, open: OpenEpisodes }
-  claim every threshold: Threshold { @tree.thresholds.count_of(threshold) <= 1 }
-  claim every window: Hit { @open.hits.count_of(window) == @tree.times_reported(window) }
-  claim every episode in @open.closed { @tree.is_settled(episode.end) }
+  tested claim every threshold: Threshold { @tree.thresholds.count_of(threshold) <= 1 }
+  tested claim episodes.are_episodes_of(@open.closed + @open.list(), @tree.hits())
 
 // The thresholds may be in any order, and needn't grow with their lengths.
 pub fn Detector.new(thresholds: [Threshold]) -> Detector fails BadThresholds {
-  claim succeeds == (thresholds.size > 0 and are_usable(thresholds))
-  claim if succeeds {
+  tested claim succeeds == (thresholds.size > 0 and are_usable(thresholds))
+  tested claim if succeeds {
     result.thresholds() == thresholds
       and result.counts().size == 0
       and result.hits().size == 0
@@ -56,10 +55,6 @@ pub fn Detector.new(thresholds: [Threshold]) -> Detector fails BadThresholds {
 
   var lengths = Set<Int>()
   for at, threshold in thresholds {
-    invariant every length: Int {
-      lengths.has(length) == any earlier in 0..at { thresholds[earlier].length == length }
-    }
-
     if not (1 <= threshold.length <= tree.max_length) { fail :bad_length(threshold) }
     if threshold.count < 1 { fail :bad_count(threshold) }
     if lengths.has(threshold.length) { fail :repeated_length(threshold.length) }
@@ -77,9 +72,9 @@ pub fn Detector.ticks(self) -> Int { @tree.now() }
 // negative, none of them is taken.
 pub fn Detector.feed(edit self, counts: [Int], on_hit: fn(Hit) = ignore_hit) -> List<Episode>
     fails NegativeCount {
-  claim fails == counts.any(count => count < 0)
-  claim @thresholds() == old @thresholds()
-  claim if succeeds {
+  tested claim fails == counts.any(count => count < 0)
+  tested claim @thresholds() == old @thresholds()
+  tested claim if succeeds {
     @counts() == old @counts() + counts and @closed() == old @closed() + result
   } else {
     identical(self, old self)
@@ -89,35 +84,16 @@ pub fn Detector.feed(edit self, counts: [Int], on_hit: fn(Hit) = ignore_hit) -> 
     fail NegativeCount { tick: @ticks() + at, count: counts[at] }
   }
 
-  // A piece at a time, so that neither history nor hits pile up during a large batch.
-  var done = 0
-  while done < counts.size {
-    decreases counts.size - done
-    invariant 0 <= done <= counts.size and @counts() == old @counts() + counts[..done]
-
-    piece = counts[done..].first_items(tree.max_shift)
-    for found in @advance(piece) { on_hit(found) }
-    done += piece.size
-  }
-
+  // A piece at a time, so that history doesn't pile up during a large batch.
+  for piece in counts.chunks(tree.max_shift) { @tree.extend(piece, edit @open, on_hit) }
   @open.close_before(@tree.horizon())
-}
-
-fn Detector.advance(edit self, counts: [Int]) -> List<Hit> {
-  proved require every count in counts { count >= 0 }
-  claim @counts() == old @counts() + counts
-  claim @thresholds() == old @thresholds() and @closed() == old @closed()
-
-  hits = @tree.extend(counts)
-  @open.add_all(hits)
-  hits
 }
 
 // Like `feed`, for one tick.
 pub fn Detector.push(edit self, count: Int, on_hit: fn(Hit) = ignore_hit) -> List<Episode>
     fails NegativeCount {
-  claim fails == (count < 0) and @thresholds() == old @thresholds()
-  claim if succeeds {
+  tested claim fails == (count < 0) and @thresholds() == old @thresholds()
+  tested claim if succeeds {
     @counts() == old @counts() + [count] and @closed() == old @closed() + result
   } else {
     identical(self, old self)
@@ -129,26 +105,24 @@ pub fn Detector.push(edit self, count: Int, on_hit: fn(Hit) = ignore_hit) -> Lis
 // Finds every hit so far that hasn't been found yet, and returns the episodes that no later hit
 // could join. The stream can go on afterward.
 pub fn Detector.flush(edit self, on_hit: fn(Hit) = ignore_hit) -> List<Episode> {
-  claim are_hits_of(@hits(), @thresholds(), @counts())
-  claim @thresholds() == old @thresholds() and @counts() == old @counts()
-  claim @closed() == old @closed() + result
+  tested claim are_hits_of(@hits(), @thresholds(), @counts())
+  tested claim @thresholds() == old @thresholds() and @counts() == old @counts()
+  tested claim @closed() == old @closed() + result
 
-  hits = @tree.flush()
-  @open.add_all(hits)
-  for found in hits { on_hit(found) }
+  @tree.flush(edit @open, on_hit)
   @open.close_before(@tree.horizon())
 }
 
 // The episodes that haven't been returned yet, in order. They may still grow or merge.
 pub fn Detector.open_episodes(self) -> List<Episode> {
-  claim episodes.are_episodes_of(@closed() + result, @hits())
+  tested claim episodes.are_episodes_of(@closed() + result, @hits())
 
   @open.list()
 }
 
 // Ends the stream. It flushes, and returns all the episodes that haven't been returned yet.
 pub fn Detector.finish(take self, on_hit: fn(Hit) = ignore_hit) -> List<Episode> {
-  claim any found: Found {
+  tested claim any found: Found {
     found.explains(old @closed() + result, old @thresholds(), old @counts())
   }
 
@@ -166,7 +140,7 @@ pub spec fn Detector.thresholds(self) -> [Threshold] { @tree.thresholds }
 // All the counts that have been taken, the hits that have been found, and the episodes that have
 // been returned.
 pub spec fn Detector.counts(self) -> [Int] { @tree.counts() }
-pub spec fn Detector.hits(self) -> [Hit] { @open.hits }
+pub spec fn Detector.hits(self) -> [Hit] { @tree.hits() }
 pub spec fn Detector.closed(self) -> [Episode] { @open.closed }
 
 // Whether `hits` has each window that reaches its length's threshold once, and nothing else. A

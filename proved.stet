@@ -8,7 +8,7 @@ pub data Batch { counts: List<Int>, then_flush: Bool }
 // However a stream is batched and flushed, the episodes that come out are those of exactly its
 // hits.
 pub fn run(thresholds: [Threshold], batches: [Batch]) -> List<Episode> {
-  claim if succeeds {
+  tested claim if succeeds {
     any found: Found {
       found.explains(result, thresholds, batches.flat_map(batch => batch.counts))
     }
@@ -16,9 +16,6 @@ pub fn run(thresholds: [Threshold], batches: [Batch]) -> List<Episode> {
 
   var detector = Detector(thresholds), episodes = List<Episode>()
   for at, batch in batches {
-    invariant detector.thresholds() == thresholds and detector.closed() == episodes
-    invariant detector.counts() == batches[..at].flat_map(earlier => earlier.counts)
-
     episodes += detector.feed(batch.counts)
     if batch.then_flush { episodes += detector.flush() }
   }

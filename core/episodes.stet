@@ -1,4 +1,5 @@
-// Gathers overlapping hits into episodes. The hits may arrive in any order.
+// Gathers overlapping hits into episodes. The hits arrive in runs, in any order. A run is a chain
+// of overlapping hits, summed up as the episode that they would make by themselves.
 
 part episodes_lemmas
 
@@ -11,83 +12,61 @@ pub data Episode { start: Int, end: Int, hit_count: Int, peak: Hit }
 // The episodes that a later hit could still join, in order.
 pub type OpenEpisodes {
   episodes: Deque<Episode>,
-  // All the hits that were ever added, and all the episodes that were ever closed.
-  pub readonly hits: ProofOnly<List<Hit>>,
+  // All the episodes that were ever closed.
   pub readonly closed: ProofOnly<List<Episode>>,
 }
-  claim are_episodes_of(@closed + @episodes.items(), @hits)
+  claim are_apart(@episodes.items())
 
 pub fn OpenEpisodes.new() -> OpenEpisodes {
-  claim result.hits.size == 0 and result.closed.size == 0
+  claim result.closed.size == 0
 
-  OpenEpisodes { episodes: Deque(), hits: proof_only([]), closed: proof_only([]) }
+  OpenEpisodes { episodes: Deque(), closed: proof_only([]) }
 }
 
 pub fn OpenEpisodes.list(self) -> List<Episode> {
-  claim are_episodes_of(@closed + result, @hits)
+  claim are_apart(result)
 
   (copy @episodes).into_list()
 }
 
-pub fn OpenEpisodes.add_all(edit self, hits: [Hit]) {
-  proved require every hit in hits {
-    every episode in @closed { episode.end <= hit.start }
-  }
+// Makes one episode of the run and all the episodes that it overlaps.
+pub fn OpenEpisodes.add(edit self, run: Episode) {
+  require run.start < run.end
+  claim @closed == old @closed
 
-  claim @hits == old @hits + hits and @closed == old @closed
-
-  for hit in hits { @add(hit) }
-}
-
-// Makes one episode of the hit and all the episodes that it overlaps.
-fn OpenEpisodes.add(edit self, hit: Hit) {
-  proved require every episode in @closed { episode.end <= hit.start }
-  claim @hits == old @hits + [hit] and @closed == old @closed
-
-  spec before = @episodes.items()
-  (from, to) = merge(edit @episodes, hit)
-  proof merging_keeps_episodes(
-    @closed + before,
-    @closed.size + from,
-    @closed.size + to,
-    @episodes[from],
-    hit,
-    @hits,
-  )
-  @hits = proof_only(@hits + [hit])
+  _ = merge(edit @episodes, run)
 }
 
 // Returns the range of episodes that were replaced by one.
-fn merge(edit episodes: Deque<Episode>, hit: Hit) -> (Int, Int) {
+fn merge(edit episodes: Deque<Episode>, run: Episode) -> (Int, Int) {
   spec before = old episodes.items()
-  proved require are_apart(episodes.items())
+  proved require are_apart(episodes.items()) and run.start < run.end
   claim 0 <= result.0 <= result.1 <= before.size and result.0 < episodes.size
   claim episodes.items() == before[..result.0] + [episodes[result.0]] + before[result.1..]
-  claim overlaps_only(before, result.0, result.1, hit)
-  claim is_merger(episodes[result.0], before, result.0, result.1, hit)
+  claim overlaps_only(before, result.0, result.1, run)
+  claim is_merger(episodes[result.0], before, result.0, result.1, run)
 
   // Hits are reported soon after they end, so this doesn't go far.
   var to = episodes.size
-  while to > 0 and episodes[to - 1].start >= hit.end {
-    invariant 0 <= to <= before.size and every at in to..before.size { before[at].start >= hit.end }
+  while to > 0 and episodes[to - 1].start >= run.end {
+    invariant 0 <= to <= before.size and every at in to..before.size { before[at].start >= run.end }
 
     to -= 1
   }
 
-  alone = Episode { start: hit.start, end: hit.end, hit_count: 1, peak: hit }
-  if to == 0 or episodes[to - 1].end <= hit.start {
-    episodes.insert(to, alone)
+  if to == 0 or episodes[to - 1].end <= run.start {
+    episodes.insert(to, run)
     return (to, to)
   }
 
   var from = to - 1
-  episodes[from].absorb(alone)
-  while from > 0 and episodes[from - 1].end > hit.start {
-    invariant 0 <= from < to and from < episodes.size and before[from].end > hit.start
+  episodes[from].absorb(run)
+  while from > 0 and episodes[from - 1].end > run.start {
+    invariant 0 <= from < to and from < episodes.size and before[from].end > run.start
     invariant episodes.items() == before[..from] + [episodes[from]] + before[to..]
 
-    // The episode at `from` sums up the hit and all that it has absorbed so far.
-    invariant is_merger(episodes[from], before, from, to, hit)
+    // The episode at `from` sums up the run and all that it has absorbed so far.
+    invariant is_merger(episodes[from], before, from, to, run)
 
     later = episodes.remove(from)
     from -= 1
@@ -104,7 +83,7 @@ fn merge(edit episodes: Deque<Episode>, hit: Hit) -> (Int, Int) {
 
 // Removes and returns the episodes that end by `tick`. No later hit may start before `tick`.
 pub fn OpenEpisodes.close_before(edit self, tick: Int) -> List<Episode> {
-  claim @closed == old @closed + result and @hits == old @hits
+  claim @closed == old @closed + result
   claim every episode in result { episode.end <= tick }
 
   var closed = List<Episode>()

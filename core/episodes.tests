@@ -6,7 +6,10 @@ fn window(start: Int, end: Int, total: i128 = 10) -> Hit {
 
 fn gather(hits: [Hit]) -> OpenEpisodes {
   var open = OpenEpisodes()
-  for hit in hits { open.add(hit) }
+  for hit in hits {
+    open.add(Episode { start: hit.start, end: hit.end, hit_count: 1, peak: hit })
+  }
+
   open
 }
 

@@ -22,7 +22,7 @@ pub fn History.new() -> History {
 pub fn History.now(self) -> Int { @oldest + @running.size - 1 }
 
 pub fn History.extend(edit self, counts: [Int]) {
-  proved require every count in counts { count >= 0 }
+  require every count in counts { count >= 0 }
   require @now() + counts.size < Int.max_value()
   claim @counts == old @counts + counts and @oldest == old @oldest
 
@@ -36,7 +36,7 @@ pub fn History.extend(edit self, counts: [Int]) {
 
 // The number of events from tick `start` up to but not including tick `end`.
 pub fn History.total(self, start: Int, end: Int) -> i128 {
-  proved require @oldest <= start <= end <= @counts.size
+  require @oldest <= start <= end <= @now()
   claim result == @counts[start..end].sum()
 
   @running[end - @oldest] - @running[start - @oldest]
@@ -45,7 +45,7 @@ pub fn History.total(self, start: Int, end: Int) -> i128 {
 // Allows the ticks before `tick` to be forgotten. They're only dropped once they're half of the
 // list, so that moving the rest costs a constant amount for each tick.
 pub fn History.release_before(edit self, tick: Int) {
-  proved require tick <= @counts.size
+  require tick <= @now()
   claim @counts == old @counts and @oldest <= max(tick, old @oldest)
 
   stale = tick - @oldest

@@ -54,3 +54,12 @@ pub spec fn Hit.occurs_in(self, counts: [Int]) -> Bool {
 
 // The threshold that a hit says it reached.
 pub spec fn Hit.rule(self) -> Threshold { Threshold { length: @end - @start, count: @threshold } }
+
+// A threshold's hits that end at or before `last_end`.
+pub spec fn Threshold.hits_in(self, counts: [Int], last_end: Int) -> [Hit] {
+  range_list(0, counts.size).flat_map(start => {
+    end = start + @length
+    total = if start < end <= min(last_end, counts.size) { counts[start..end].sum() } else { 0 }
+    if 1 <= @count <= total { [Hit { start, end, total, threshold: @count }] } else { [] }
+  })
+}

@@ -5,9 +5,10 @@ type Count = Int where 0 <= it <= 9
 type Limit = Int where 1 <= it <= 30
 
 fn search_all(threshold: Threshold, counts: [Int]) -> List<Hit> {
-  var history = History(), hits = List<Hit>()
+  var history = History(), open = OpenEpisodes(), hits = List<Hit>()
   history.extend(counts)
-  find_hits(history, threshold, threshold.length, counts.size, edit hits)
+  find_hits(history, threshold, threshold.length, counts.size, edit open, hit => hits.push(hit))
+  expect open.list() == model.gather(hits)
   hits
 }
 

@@ -2,16 +2,28 @@ import random
 import ../tests/model
 import ../tests/streams
 
+fn Tree.hits_from(edit self, counts: [Int]) -> List<Hit> {
+  var open = OpenEpisodes(), hits = List<Hit>()
+  @extend(counts, edit open, hit => hits.push(hit))
+  hits
+}
+
+fn Tree.hits_from_flush(edit self) -> List<Hit> {
+  var open = OpenEpisodes(), hits = List<Hit>()
+  @flush(edit open, hit => hits.push(hit))
+  hits
+}
+
 test "after each flush, the hits are those of checking everything" (seed: u64) {
   var rng = random.new(seed)
   stream = streams.draw(edit rng)
   expected = model.hits(stream.thresholds, stream.counts)
   var tree = Tree(stream.thresholds), hits = List<Hit>()
   for batch in streams.batches(stream.counts, edit rng) {
-    hits += tree.extend(batch)
+    hits += tree.hits_from(batch)
     expect expected.all(hit => hit.start >= tree.horizon() or hits.has(hit))
     if rng.chance(0.2) or tree.now() == stream.counts.size {
-      hits += tree.flush()
+      hits += tree.hits_from_flush()
       expect model.in_order(hits) == expected.filter(hit => hit.end <= tree.now())
     }
   }
@@ -22,7 +34,7 @@ test "a window that only just qualifies is found, however it lies across the nod
   for start in 0..20 {
     end = start + length
     var tree = Tree([Threshold { length, count: 2 }])
-    hits = tree.extend(List.filled_by(64, tick => Int(tick == start or tick == end - 1)))
+    hits = tree.hits_from(List.filled_by(64, tick => Int(tick == start or tick == end - 1)))
     expect hits == [Hit { start, end, total: 2, threshold: 2 }]
   }
 }
@@ -34,15 +46,15 @@ test "the nodes double in size" {
 
 test "a hit waits for its node, unless it's flushed" {
   var tree = Tree([Threshold { length: 10, count: 10 }])
-  expect tree.extend([1; 10]).is_empty()
-  expect tree.flush() == [Hit { start: 0, end: 10, total: 10, threshold: 10 }]
-  expect tree.flush().is_empty()
+  expect tree.hits_from([1; 10]).is_empty()
+  expect tree.hits_from_flush() == [Hit { start: 0, end: 10, total: 10, threshold: 10 }]
+  expect tree.hits_from_flush().is_empty()
 }
 
 test "old ticks are forgotten" {
   var tree = Tree([Threshold { length: 10, count: 99 }])
   for _ in 0..1000 {
-    expect tree.extend([1]).is_empty()
+    expect tree.hits_from([1]).is_empty()
     expect tree.now() - tree.history.oldest <= 30
   }
 }
