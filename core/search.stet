@@ -1,13 +1,35 @@
-// The close look, which finds the hits of one window length in a short stretch of the stream.
+// The close look, which finds the hits of a band of lengths in a short stretch of the stream.
 
+import ./bands { Band }
 import ./episodes { Episode, OpenEpisodes }
 import ./history { History }
 import ./hit { Hit, Threshold }
 
-// Reports the hits among the windows whose ends are in `first_end..=last_end`, and adds them to
-// their episodes. It tries to rule out `stride` windows at a time, and halves the stride whenever
-// that fails.
-pub inline fn find_hits(
+// Reports a band's hits among the windows whose ends are in `first_end..=last_end`, and adds them
+// to their episodes.
+pub fn search(
+  history: History,
+  bands: [Band],
+  band: Band,
+  first_end: Int,
+  last_end: Int,
+  edit open: OpenEpisodes,
+  on_hit: fn(Hit),
+) {
+  if history.total(max(0, first_end - band.longest), last_end) < band.lowest_count { return }
+  if band.is_single() {
+    threshold = Threshold { length: band.longest, count: band.lowest_count }
+    find_hits(history, threshold, max(first_end, band.longest), last_end, edit open, on_hit)
+  }
+
+  for part in bands[band.parts_start..band.parts_end] {
+    search(history, bands, part, first_end, last_end, edit open, on_hit)
+  }
+}
+
+// Does that for one length. It tries to rule out `stride` windows at a time, and halves the stride
+// whenever that fails.
+inline fn find_hits(
   history: History,
   threshold: Threshold,
   first_end: Int,
