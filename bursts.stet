@@ -84,8 +84,7 @@ pub fn Detector.feed(edit self, counts: [Int], on_hit: fn(Hit) = ignore_hit) -> 
     fail NegativeCount { tick: @ticks() + at, count: counts[at] }
   }
 
-  // A piece at a time, so that history doesn't pile up during a large batch.
-  for piece in counts.chunks(tree.max_shift) { @tree.extend(piece, edit @open, on_hit) }
+  for piece in counts.chunks(tree.max_piece) { @tree.extend(piece, edit @open, on_hit) }
   @open.close_before(@tree.horizon())
 }
 
@@ -139,7 +138,7 @@ pub spec fn Detector.thresholds(self) -> [Threshold] { @tree.thresholds }
 
 // All the counts that have been taken, the hits that have been found, and the episodes that have
 // been returned.
-pub spec fn Detector.counts(self) -> [Int] { @tree.counts() }
+pub spec fn Detector.counts(self) -> [Int] { @tree.counts }
 pub spec fn Detector.hits(self) -> [Hit] { @tree.hits() }
 pub spec fn Detector.closed(self) -> [Episode] { @open.closed }
 

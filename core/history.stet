@@ -1,55 +1,76 @@
 // The recent part of a stream, kept as running totals so that any window's total is one
-// subtraction.
+// subtraction. The totals count from the oldest tick that's kept, so they nearly always fit in 32
+// bits, which suits vectors. While they don't, they're kept in 128.
+
+import ./rows { Total, lanes, max_total }
+
+// How many totals are kept before the oldest window, so that a row can run past it.
+pub const margin = 32
 
 pub type History {
+  // The tick at position 0. It starts out negative, as if the stream began with a margin of zeros.
   pub readonly oldest: Int,
-  running: List<i128>,
-  // The whole stream, including what has been forgotten.
-  pub readonly counts: ProofOnly<List<Int>>,
+  // The position of the latest total.
+  pub readonly newest: Size,
+  // The items after `newest` are room to grow, and may hold anything.
+  pub readonly narrow: List<Total>,
+  // This takes the place of `narrow` whenever it isn't empty.
+  pub readonly wide: List<i128>,
 }
-  claim @oldest >= 0 and @running.size >= 1 and @counts.size == @oldest + @running.size - 1
-  claim @counts.size < Int.max_value()
-  claim every count in @counts { count >= 0 }
-  claim every at, total in @running { total == @counts[..@oldest + at].sum() }
 
 pub fn History.new() -> History {
-  claim result.oldest == 0 and result.counts.size == 0
-
-  History { oldest: 0, running: [0], counts: proof_only([]) }
+  History { oldest: -margin, newest: margin, narrow: List.filled(margin + 1 + lanes, 0), wide: [] }
 }
 
 // The number of ticks so far, including those that have been forgotten.
-pub fn History.now(self) -> Int { @oldest + @running.size - 1 }
+pub fn History.now(self) -> Int { @oldest + @newest }
 
-pub fn History.extend(edit self, counts: [Int]) {
-  require every count in counts { count >= 0 }
-  require @now() + counts.size < Int.max_value()
-  claim @counts == old @counts + counts and @oldest == old @oldest
-
-  var total = @running[@running.size - 1]
-  for count in counts {
-    total += count
-    @running.push(total)
-    @counts = proof_only(@counts + [count])
-  }
-}
+pub fn History.is_wide(self) -> Bool { not @wide.is_empty() }
 
 // The number of events from tick `start` up to but not including tick `end`.
 pub fn History.total(self, start: Int, end: Int) -> i128 {
-  require @oldest <= start <= end <= @now()
-  claim result == @counts[start..end].sum()
-
-  @running[end - @oldest] - @running[start - @oldest]
+  (from, to) = (start - @oldest, end - @oldest)
+  if @is_wide() { @wide[to] - @wide[from] } else { @narrow[to] - @narrow[from] }
 }
 
-// Allows the ticks before `tick` to be forgotten. They're only dropped once they're half of the
-// list, so that moving the rest costs a constant amount for each tick.
-pub fn History.release_before(edit self, tick: Int) {
-  require tick <= @now()
-  claim @counts == old @counts and @oldest <= max(tick, old @oldest)
+// Appends some counts, which mustn't be negative. It may forget the ticks before `needed_from`.
+pub fn History.extend(edit self, counts: [Int], needed_from: Int) {
+  if @newest + counts.size + lanes >= @narrow.size {
+    @release_before(needed_from)
+    @narrow.grow_to(@newest + counts.size + lanes + 1, 0)
+  }
 
-  stale = tick - @oldest
-  if stale * 2 < @running.size { return }
-  @running.remove_range(0, stale)
-  @oldest = tick
+  for count in counts {
+    if not @is_wide() and count > max_total - @narrow[@newest] {
+      @wide = @narrow[..=@newest].map(total => i128(total))
+    }
+
+    if @is_wide() {
+      @wide.push(@wide[@newest] + count)
+    } else {
+      @narrow[@newest + 1] = @narrow[@newest] + i32(count)
+    }
+
+    @newest += 1
+  }
+}
+
+// Ticks are only dropped once they're a quarter of the list, so that moving the rest costs a
+// constant amount for each tick.
+fn History.release_before(edit self, tick: Int) {
+  stale = tick - margin - @oldest
+  if stale * 4 < @newest { return }
+  @oldest += stale
+  @newest -= stale
+  if not @is_wide() {
+    @narrow.copy_items(stale, 0, @newest + 1)
+    rows.count_from_first(edit @narrow[..=@newest])
+    return
+  }
+
+  @wide.remove_range(0, stale)
+  if @wide[@newest] - @wide[0] <= max_total / 2 {
+    for at, total in @wide { @narrow[at] = i32(total - @wide[0]) }
+    @wide = []
+  }
 }

@@ -1,9 +1,8 @@
 test "a total is the sum of its counts, however much was released" (counts: List<u8>, keep: u8) {
   var history = History()
   for tick, count in counts {
-    history.extend([Int(count)])
     now = tick + 1
-    history.release_before(now - keep)
+    history.extend([Int(count)], min(tick, now - keep))
     expect history.now() == now
     for start in max(0, now - keep)..=now {
       expect history.total(start, now) == counts[start..now].sum(Int)
@@ -14,14 +13,26 @@ test "a total is the sum of its counts, however much was released" (counts: List
 test "released ticks stop taking up memory" {
   var history = History()
   for _ in 0..1000 {
-    history.extend([1])
-    history.release_before(history.now() - 10)
-    expect history.running.size <= 22
+    history.extend([1], history.now() - 10)
+    expect history.narrow.size <= (10 + margin) * 4 / 3 + lanes + 2
   }
 }
 
 test "a total can be larger than an Int" {
   var history = History()
-  history.extend([Int.max_value(); 3])
+  history.extend([Int.max_value(); 3], 0)
   expect history.total(0, 3) == i128(Int.max_value()) * 3
+}
+
+test "totals are exact as they outgrow 32 bits, and go back to 32 once they can" {
+  large = each(max_total - 1, max_total, max_total + 1, Int.max_value())
+  var history = History()
+  history.extend([large], 0)
+  for now in 1..100 {
+    history.extend([1], now - 3)
+    start = max(0, now - 3)
+    expect history.total(start, now + 1) == if start == 0 { i128(large) + now } else { 4 }
+  }
+
+  expect not history.is_wide()
 }

@@ -1,35 +1,67 @@
-// The close look, which finds the hits of a band of lengths in a short stretch of the stream.
+// The close look, which finds the hits of one window length in a stretch of the stream.
 
-import ./bands { Band }
 import ./episodes { Episode, OpenEpisodes }
 import ./history { History }
 import ./hit { Hit, Threshold }
+import ./rows { Span, Windows }
 
-// Reports a band's hits among the windows whose ends are in `first_end..=last_end`, and adds them
-// to their episodes.
-pub fn search(
+// Reports the hits among the windows that end at these positions of the history, and adds them to
+// their episodes.
+pub simd fn find_hits(
   history: History,
-  bands: [Band],
-  band: Band,
-  first_end: Int,
-  last_end: Int,
+  threshold: Threshold,
+  ends: Span,
   edit open: OpenEpisodes,
   on_hit: fn(Hit),
 ) {
-  if history.total(max(0, first_end - band.longest), last_end) < band.lowest_count { return }
-  if band.is_single() {
-    threshold = Threshold { length: band.longest, count: band.lowest_count }
-    find_hits(history, threshold, max(first_end, band.longest), last_end, edit open, on_hit)
+  (length, oldest) = (threshold.length, history.oldest)
+
+  // No window starts before tick 0.
+  var rest = Span { ..ends, first: max(ends.first, length - oldest) }
+  if history.is_wide() {
+    find_wide_hits(history, threshold, oldest + rest.first, oldest + rest.last, edit open, on_hit)
+    return
   }
 
-  for part in bands[band.parts_start..band.parts_end] {
-    search(history, bands, part, first_end, last_end, edit open, on_hit)
+  windows = Windows { totals: history.narrow, length }
+  count = rows.to_total(threshold.count)
+  while windows.find(count, rest) is some(first) {
+    // Each hit that ends less than a length after the first overlaps it, so together they're a run.
+    run = Span { first, last: windows.find_back(count, min(first + length - 1, rest.last)) }
+    (hit_count, most) = windows.tally(count, run)
+    peak_end = oldest + (windows.find(most, run) else panic("a run holds its greatest total"))
+    peak = Hit { start: peak_end - length, end: peak_end, total: most, threshold: threshold.count }
+    start = oldest + first - length
+    open.add(Episode { start, end: oldest + run.last, hit_count, peak })
+    report_run(windows, run, start, threshold.count, on_hit)
+    rest.first = first + length
   }
 }
 
-// Does that for one length. It tries to rule out `stride` windows at a time, and halves the stride
-// whenever that fails.
-inline fn find_hits(
+// The loop has no guards and a known count, so it's compiled away if `on_hit` does nothing.
+inline fn report_run(
+  windows: Windows,
+  run: Span,
+  first_start: Size,
+  threshold: Int,
+  on_hit: fn(Hit),
+) {
+  require threshold >= 1 and windows.length >= 1
+
+  ends = windows.totals[run.first..=run.last]
+  starts = windows.totals[run.first - windows.length..][..ends.size]
+  for at in 0..ends.size {
+    total = ends[at] - starts[at]
+    start = first_start + at
+    if total >= threshold {
+      on_hit(Hit { start, end: start + windows.length, total, threshold })
+    }
+  }
+}
+
+// For totals that are too large for vectors. It tries to rule out `stride` windows at a time, and
+// halves the stride whenever that fails.
+fn find_wide_hits(
   history: History,
   threshold: Threshold,
   first_end: Int,

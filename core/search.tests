@@ -6,8 +6,9 @@ type Limit = Int where 1 <= it <= 30
 
 fn search_all(threshold: Threshold, counts: [Int]) -> List<Hit> {
   var history = History(), open = OpenEpisodes(), hits = List<Hit>()
-  history.extend(counts)
-  find_hits(history, threshold, threshold.length, counts.size, edit open, hit => hits.push(hit))
+  history.extend(counts, 0)
+  ends = Span { first: 1 - history.oldest, last: history.newest }
+  find_hits(history, threshold, ends, edit open, hit => hits.push(hit))
   expect open.list() == model.gather(hits)
   hits
 }

@@ -15,15 +15,18 @@ import ./bands { Band, band_of }
 import ./episodes { OpenEpisodes }
 import ./history { History }
 import ./hit { Hit, Threshold }
+import ./rows { Span, Windows }
 import ./search
 
 // How many of a level's nodes cover each tick. More of them fit the windows more closely, and
 // report hits sooner, but each costs a check.
 const overlap = 4
 
-// Large nodes are shifted by no more than this, which bounds how late a hit is reported and how
-// many hits one node can hold.
+// Large nodes are shifted by no more than this, which bounds how late a hit is reported.
 pub const max_shift = 256
+
+// A large batch is taken in pieces of this size, so that history doesn't pile up.
+pub const max_piece = 4096
 
 // The history of a longer window would take petabytes. The limit keeps node sizes inside an Int.
 pub const max_length = 1 << 47
@@ -43,6 +46,8 @@ pub type Tree {
   levels: List<Level>,
   bands: List<Band>,
   pub readonly thresholds: ProofOnly<List<Threshold>>,
+  // The whole stream, including what has been forgotten.
+  pub readonly counts: ProofOnly<List<Int>>,
 }
 
 pub fn Tree.new(thresholds: [Threshold]) -> Tree {
@@ -50,7 +55,7 @@ pub fn Tree.new(thresholds: [Threshold]) -> Tree {
     1 <= threshold.length <= max_length and threshold.count >= 1
   }
 
-  claim result.thresholds == thresholds and result.counts().size == 0
+  claim result.thresholds == thresholds and result.counts.size == 0
 
   var levels = List<Level>(), bands = List<Band>(), size = 1, covered = 0
   while covered < max_length {
@@ -69,15 +74,19 @@ pub fn Tree.new(thresholds: [Threshold]) -> Tree {
     size *= 2
   }
 
-  Tree { history: History(), levels, bands, thresholds: proof_only(thresholds) }
+  Tree {
+    history: History(),
+    levels,
+    bands,
+    thresholds: proof_only(thresholds),
+    counts: proof_only([]),
+  }
 }
 
 pub fn Tree.now(self) -> Int { @history.now() }
 
 // No hit that's still to be reported starts before this tick.
 pub fn Tree.horizon(self) -> Int {
-  claim result <= @counts().size
-
   var earliest = @now()
   for level in @levels { earliest = min(earliest, level.next_start()) }
   earliest
@@ -85,45 +94,65 @@ pub fn Tree.horizon(self) -> Int {
 
 // Appends some ticks, and reports the hits from each node that they complete.
 pub fn Tree.extend(edit self, counts: [Int], edit open: OpenEpisodes, on_hit: fn(Hit)) {
-  @history.release_before(@horizon())
-  @history.extend(counts)
-  for edit level in @levels {
-    level.check_nodes(@history, @bands, level.shift, edit open, on_hit)
-  }
+  @history.extend(counts, @horizon())
+  @counts = proof_only(@counts + counts)
+  @check_levels(false, edit open, on_hit)
 }
 
 // Reports the hits from the nodes that aren't complete yet. The next nodes are shifted from here.
 pub fn Tree.flush(edit self, edit open: OpenEpisodes, on_hit: fn(Hit)) {
-  for edit level in @levels { level.check_nodes(@history, @bands, 1, edit open, on_hit) }
+  @check_levels(true, edit open, on_hit)
 }
 
-// Checks each node that has at least `needed` new ticks.
-inline fn Level.check_nodes(
-  edit self,
-  history: History,
-  bands: [Band],
-  needed: Int,
-  edit open: OpenEpisodes,
-  on_hit: fn(Hit),
-) {
-  now = history.now()
-  while now - @checked >= needed {
-    end = min(@checked + @shift, now)
-    search.search(history, bands, @band, @checked + 1, end, edit open, on_hit)
-    @checked = end
+// Checks each node that's complete, and in a flush those that aren't.
+simd fn Tree.check_levels(edit self, is_flush: Bool, edit open: OpenEpisodes, on_hit: fn(Hit)) {
+  now = @now()
+  for at in 0..@levels.size {
+    (checked, shift) = (@levels[at].checked, @levels[at].shift)
+    end = if is_flush { now } else { now - ((now - checked) & (shift - 1)) }
+    if end == checked { continue }
+    @levels[at].checked = end
+    ends = Span { first: checked + 1 - @history.oldest, last: end - @history.oldest }
+    @search_band(@levels[at].band, ends, edit open, on_hit)
   }
+}
+
+// Reports a band's hits among the windows that end at these positions of the history.
+inline fn Tree.search_band(self, band: Band, ends: Span, edit open: OpenEpisodes, on_hit: fn(Hit)) {
+  suspects = @suspects(band, ends) else return
+  if band.is_single() {
+    threshold = Threshold { length: band.longest, count: band.lowest_count }
+    search.find_hits(@history, threshold, suspects, edit open, on_hit)
+  } else {
+    @search_parts(band, suspects, edit open, on_hit)
+  }
+}
+
+simd fn Tree.search_parts(self, band: Band, ends: Span, edit open: OpenEpisodes, on_hit: fn(Hit)) {
+  for part in @bands[band.parts_start..band.parts_end] {
+    @search_band(part, ends, edit open, on_hit)
+  }
+}
+
+// Narrows some ends to the stretch in which a band can't be ruled out.
+inline fn Tree.suspects(self, band: Band, ends: Span) -> Span? {
+  first_start = @history.oldest + ends.first - band.longest
+  if first_start < 0 or @history.is_wide() {
+    total = @history.total(max(0, first_start), @history.oldest + ends.last)
+    return if total >= band.lowest_count { ends } else { none }
+  }
+
+  windows = Windows { totals: @history.narrow, length: band.longest }
+  windows.trim(rows.to_total(band.lowest_count), ends)
 }
 
 // Where the next node starts. It leaves out any ticks that even the longest window doesn't reach.
 fn Level.next_start(self) -> Int { max(0, @checked - @band.longest + 1) }
 
-// The whole stream so far.
-pub spec fn Tree.counts(self) -> [Int] { @history.counts }
-
 // The hits among all the windows that have been checked.
 pub spec fn Tree.hits(self) -> [Hit] {
   @thresholds.flat_map(threshold => {
     level = @levels.first_where(each => threshold.length <= each.band.longest)
-    threshold.hits_in(@counts(), level?.checked else 0)
+    threshold.hits_in(@counts, level?.checked else 0)
   })
 }

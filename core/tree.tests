@@ -56,6 +56,6 @@ test "old ticks are forgotten" {
   var tree = Tree([Threshold { length: 10, count: 99 }])
   for _ in 0..1000 {
     expect tree.hits_from([1]).is_empty()
-    expect tree.now() - tree.history.oldest <= 30
+    expect tree.now() - tree.history.oldest <= 30 + history.margin
   }
 }

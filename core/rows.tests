@@ -1,0 +1,24 @@
+type Length = Int where 1 <= it <= 40
+
+test "the vector loops agree with looking at each window" (
+  drawn: List<u8>,
+  length: Length,
+  count: u8,
+  skipped: u8,
+) {
+  var totals: List<Total> = List.filled(lanes + length + 1, 0)
+  for step in drawn + drawn + drawn { totals.push(totals[totals.size - 1] + step % 16) }
+  span = Span { first: min(lanes + length + skipped % 32, totals.size - 1), last: totals.size - 1 }
+  totals.grow_by(lanes, max_total)  // What lies past a span mustn't matter.
+
+  windows = Windows { totals, length }
+  limit = i32(count) + 1
+  ends = List.filled_by(span.last + 1 - span.first, at => span.first + at)
+  reaching = ends.filter(end => totals[end] - totals[end - length] >= limit)
+  trimmed = windows.trim(limit, span)
+  expect trimmed?.first == reaching.first() and trimmed?.last == reaching.last()
+
+  (hit_count, most) = windows.tally(limit, span)
+  expect hit_count == reaching.size
+  expect ends.map(end => totals[end] - totals[end - length]).max() == most
+}
