@@ -7,6 +7,7 @@ pub module
 
 import ./core/episodes { OpenEpisodes }
 import ./core/hit
+import ./core/rows
 import ./core/tree { Tree }
 
 pub type Threshold = hit.Threshold
@@ -80,7 +81,7 @@ pub fn Detector.feed(edit self, counts: [Int], on_hit: fn(Hit) = ignore_hit) -> 
     identical(self, old self)
   }
 
-  if counts.find_where(count => count < 0) is some(at) {
+  if rows.has_negative(counts) and counts.find_where(count => count < 0) is some(at) {
     fail NegativeCount { tick: @ticks() + at, count: counts[at] }
   }
 

@@ -40,17 +40,15 @@ pub fn History.extend(edit self, counts: [Int], needed_from: Int) {
     @narrow.grow_to(@newest + counts.size + lanes + 1, 0)
   }
 
-  for count in counts {
-    if not @is_wide() and count > max_total - @narrow[@newest] {
-      @wide = @narrow[..=@newest].map(total => i128(total))
-    }
+  var done = 0
+  if not @is_wide() {
+    done = rows.accumulate(counts, @narrow[@newest], edit @narrow[@newest + 1..][..counts.size])
+    @newest += done
+    if done < counts.size { @wide = @narrow[..=@newest].map(total => i128(total)) }
+  }
 
-    if @is_wide() {
-      @wide.push(@wide[@newest] + count)
-    } else {
-      @narrow[@newest + 1] = @narrow[@newest] + i32(count)
-    }
-
+  for count in counts[done..] {
+    @wide.push(@wide[@newest] + count)
     @newest += 1
   }
 }

@@ -60,28 +60,84 @@ pub inline fn Windows.trim(self, count: i32, span: Span) -> Span? {
 
 // How many of the span's windows hold at least `count` events, and the most that any of them holds.
 pub inline fn Windows.tally(self, count: i32, span: Span) -> (Int, i32) {
-  var reached = [u32(0); lanes], most = [i32(0); lanes], at = span.first
-  while at <= span.last {
-    ends = @totals[at..at + lanes]
-    starts = @totals[at - @length..at - @length + lanes]
-    left = i32(min(span.last - at, lanes))
-    for lane in 0..lanes {
-      total = if i32(lane) <= left { ends[lane] - starts[lane] } else { 0 }
-      most[lane] = max(most[lane], total)
-      reached[lane] += if total >= count { 1 } else { 0 }
-    }
-
+  size = span.last + 1 - span.first
+  ends = @totals[span.first..][..size + lanes]
+  starts = @totals[span.first - @length..][..size + lanes]
+  var reached = 0, most = [i32(0); lanes], row = [i32(0); lanes], at: Size = 0
+  while at + lanes < size {
+    for lane in 0..lanes { row[lane] = ends[at + lane] - starts[at + lane] }
+    for lane in 0..lanes { most[lane] = max(most[lane], row[lane]) }
+    reached += masks.bitmask_x16(lane => row[lane] >= count).count_ones()
     at += lanes
   }
 
-  var hit_count: u32 = 0, greatest: i32 = 0
-  for lane in 0..lanes { hit_count += reached[lane] }
+  left = i32(size - at)
+  for lane in 0..lanes { row[lane] = ends[at + lane] - starts[at + lane] }
+  for lane in 0..lanes {
+    row[lane] = if i32(lane) < left { row[lane] } else { 0 }
+  }
+
+  reached += masks.bitmask_x16(lane => row[lane] >= count).count_ones()
+
+  var greatest: i32 = 0
+  for lane in 0..lanes { most[lane] = max(most[lane], row[lane]) }
   for lane in 0..lanes { greatest = max(greatest, most[lane]) }
-  (hit_count, greatest)
+  (reached, greatest)
 }
 
 // Subtracts the first of some running totals from all of them.
 pub simd fn count_from_first(edit totals: [Total]) {
   first = totals[0]
   for edit total in totals { total -= first }
+}
+
+pub simd fn has_negative(counts: [Int]) -> Bool {
+  var bits = 0
+  for count in counts { bits |= count }
+  bits < 0
+}
+
+// A row of counts up to this can be added up with no test for overflow.
+const max_small_count = (1 << 24) - 1
+
+// Writes the running totals of some counts, going on from `earlier`. It stops before one that would
+// pass `max_total`, and returns how many it wrote.
+pub simd fn accumulate(counts: [Int], earlier: Total, edit totals: [Total]) -> Size {
+  require totals.size == counts.size
+
+  var total: Total = earlier, at: Size = 0
+  while at + lanes <= counts.size and total <= max_total - lanes * max_small_count {
+    if not are_small(counts[at..at + lanes]) { break }
+    var row = [i32(0); lanes]
+    for lane in 0..lanes { row[lane] = i32(counts[at + lane] & max_small_count) }
+    row = add_earlier(add_earlier(add_earlier(add_earlier(row, 1), 2), 4), 8)
+    for lane in 0..lanes { totals[at + lane] = total + row[lane] }
+    total += row[lanes - 1]
+    at += lanes
+  }
+
+  while at < counts.size and counts[at] <= max_total - total {
+    total += i32(counts[at])
+    totals[at] = total
+    at += 1
+  }
+
+  at
+}
+
+inline fn are_small(counts: [Int]) -> Bool {
+  var bits = [0; lanes / 2], has_large = false
+  for lane in 0..lanes / 2 { bits[lane] = counts[lane] | counts[lanes / 2 + lane] }
+  for lane in 0..lanes / 2 { has_large |= (bits[lane] & ~max_small_count) != 0 }
+  not has_large
+}
+
+// Adds to each lane the one that's `distance` before it.
+inline fn add_earlier(row: [i32; lanes], distance: Size) -> [i32; lanes] {
+  var sums = [i32(0); lanes]
+  for lane in 0..lanes {
+    sums[lane] = row[lane] + (if lane >= distance { row[lane - distance] } else { 0 })
+  }
+
+  sums
 }

@@ -22,3 +22,20 @@ test "the vector loops agree with looking at each window" (
   expect hit_count == reaching.size
   expect ends.map(end => totals[end] - totals[end - length]).max() == most
 }
+
+test "running totals are exact, and stop before the first that wouldn't fit" {
+  usual = each(3, max_small_count, max_small_count + 1)
+  odd = each(0, max_small_count + 1, max_total, 1 << 32, Int.max_value())
+  place = each(0, 7, 8, 15, 16, 149)
+  counts = List.filled_by(150, at => if at == place { odd } else { usual - at % 3 })
+  exact = List.filled_by(counts.size, at => 5 + counts[..=at].sum(count => i128(count)))
+
+  var totals: List<Total> = List.filled(counts.size, 0)
+  written = accumulate(counts, 5, edit totals)
+  expect totals[..written].map(total => i128(total)) == exact.filter(total => total <= max_total)
+}
+
+test "a negative count is seen wherever it is" {
+  place = each(0..=100)
+  expect has_negative(List.filled_by(100, at => if at == place { -1 } else { at })) == (place < 100)
+}
