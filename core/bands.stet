@@ -5,36 +5,63 @@
 // ruled out is split into narrower ones, down to single lengths.
 
 import ./hit { Threshold }
+import ./rows { Total }
 
-const parts_of_a_band = 2
+const parts_of_a_band = 3
 
+// Rounding a window out to whole steps of the history loses little if it's this long, or if its
+// band is this wide.
+const coarse_length = 150
+const coarse_width = 16
+
+// In a list of bands, each is followed by its parts.
 pub data Band {
   longest: Size,
   lowest_count: Int,
-  // Where its parts are in the list of bands. A band of one length has none.
-  parts_start: Size = 0,
-  parts_end: Size = 0,
+  // The same count, for comparing with 32-bit totals.
+  limit: Total,
+  is_coarse: Bool,
+  // How many of the list's items are this band or lie inside it.
+  extent: Size,
 }
 
-pub fn Band.is_single(self) -> Bool { @parts_start == @parts_end }
-
-// Returns the band of some thresholds, which are in order of length, and adds its parts to `bands`.
-pub fn band_of(thresholds: [Threshold], edit bands: List<Band>) -> Band {
+// Returns the band of some thresholds, which are in order of length, and then all its parts.
+pub fn of(thresholds: [Threshold]) -> List<Band> {
   require thresholds.size > 0
 
-  longest = thresholds[thresholds.size - 1]
-  if thresholds.size == 1 {
-    return Band { longest: longest.length, lowest_count: longest.count }
+  var parts = List<Band>()
+  if thresholds.size > 1 {
+    for group in thresholds.chunks(thresholds.size.ceil_div(parts_of_a_band)) { parts += of(group) }
   }
 
-  var parts = List<Band>(), lowest_count = longest.count
-  for group in thresholds.chunks(thresholds.size.ceil_div(parts_of_a_band)) {
-    part = band_of(group, edit bands)
-    lowest_count = min(lowest_count, part.lowest_count)
-    parts.push(part)
-  }
+  var lowest_count = thresholds[0].count
+  for threshold in thresholds { lowest_count = min(lowest_count, threshold.count) }
+  longest = thresholds[thresholds.size - 1].length
+  is_coarse = longest >= coarse_length or longest - thresholds[0].length >= coarse_width
+  parts.insert(0, Band {
+    longest,
+    lowest_count,
+    limit: rows.to_total(lowest_count),
+    is_coarse,
+    extent: 1 + parts.size,
+  })
 
-  parts_start = bands.size
-  bands += parts
-  Band { longest: longest.length, lowest_count, parts_start, parts_end: bands.size }
+  parts
 }
+
+// Calls `look_closely` with each single length that can't be ruled out, alone or in a wider band.
+pub inline fn sift(bands: [Band], may_hit: fn(Band) -> Bool, look_closely: fn(Band)) {
+  var at: Size = 0
+  while at < bands.size {
+    band = bands[at]
+    if not may_hit(band) {
+      at += band.extent
+      continue
+    }
+
+    if band.extent == 1 { look_closely(band) }
+    at += 1
+  }
+}
+
+pub fn Band.threshold(self) -> Threshold { Threshold { length: @longest, count: @lowest_count } }

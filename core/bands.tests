@@ -1,15 +1,3 @@
-// The thresholds of a band's single lengths, after checking that the band sums them up.
-fn Band.checked_thresholds(self, bands: [Band]) -> List<Threshold> {
-  if @is_single() {
-    return [Threshold { length: @longest, count: @lowest_count }]
-  }
-
-  inside = bands[@parts_start..@parts_end].flat_map(part => part.checked_thresholds(bands))
-  expect inside.map(threshold => threshold.length).max() == @longest
-  expect inside.map(threshold => threshold.count).min() == @lowest_count
-  inside
-}
-
 test "each band has its longest length and lowest count, and loses no threshold" (
   counts: List<u8>,
 ) {
@@ -18,7 +6,17 @@ test "each band has its longest length and lowest count, and loses no threshold"
     count: Int(counts[at]) + 1,
   }) + [Threshold { length: 1 << 47, count: Int.max_value() }]
 
-  var bands = List<Band>()
-  whole = band_of(thresholds, edit bands)
-  expect whole.checked_thresholds(bands) == thresholds
+  all = of(thresholds)
+  expect all[0].extent == all.size and singles_in(all) == thresholds
+  for at, band in all {
+    inside = singles_in(all[at..at + band.extent])
+    expect inside.map(threshold => threshold.length).max() == band.longest
+    expect inside.map(threshold => threshold.count).min() == band.lowest_count
+  }
+}
+
+fn singles_in(bands: [Band]) -> List<Threshold> {
+  var singles = List<Threshold>()
+  sift(bands, _ => true, band => singles.push(band.threshold()))
+  singles
 }

@@ -14,7 +14,7 @@ test "released ticks stop taking up memory" {
   var history = History()
   for _ in 0..1000 {
     history.extend([1], history.now() - 10)
-    expect history.narrow.size <= (10 + margin) * 4 / 3 + lanes + 2
+    expect history.narrow.size <= (10 + margin + step) * 4 / 3 + lanes + 2
   }
 }
 
@@ -28,11 +28,17 @@ test "totals are exact as they outgrow 32 bits, and go back to 32 once they can"
   large = each(max_total - 1, max_total, max_total + 1, Int.max_value())
   var history = History()
   history.extend([large], 0)
-  for now in 1..100 {
+  for now in 1..2 * margin {
     history.extend([1], now - 3)
     start = max(0, now - 3)
     expect history.total(start, now + 1) == if start == 0 { i128(large) + now } else { 4 }
   }
 
   expect not history.is_wide()
+}
+
+test "a stream can begin with an empty batch" {
+  var history = History()
+  history.extend([], 0)
+  expect history.now() == 0
 }

@@ -36,7 +36,7 @@ pub inline fn Windows.find(self, count: i32, span: Span) -> Size? {
       break
     }
 
-    at += lanes
+    at = (at + lanes) / lanes * lanes  // Aligned rows load faster.
   }
 
   if at <= span.last { at } else { none }
@@ -83,6 +83,26 @@ pub inline fn Windows.tally(self, count: i32, span: Span) -> (Int, i32) {
   for lane in 0..lanes { most[lane] = max(most[lane], row[lane]) }
   for lane in 0..lanes { greatest = max(greatest, most[lane]) }
   (reached, greatest)
+}
+
+// Whether any of `n` rows of neighboring regions holds at least `limit` events.
+pub inline fn any_reach<n>(
+  totals: [Total],
+  first_start: Int,
+  first_end: Int,
+  limit: Total,
+) -> Bool {
+  ends = totals[first_end..first_end + n * lanes]
+  starts = totals[first_start..first_start + n * lanes]
+  var most = [i32(0); lanes]
+  for row in 0..n {
+    for lane in 0..lanes {
+      total = ends[row * lanes + lane] - starts[row * lanes + lane]
+      most[lane] = if row == 0 { total } else { max(most[lane], total) }
+    }
+  }
+
+  masks.bitmask_x16(lane => most[lane] >= limit) != 0
 }
 
 // Subtracts the first of some running totals from all of them.

@@ -11,12 +11,12 @@
 // A window of up to `size - shift + 1` ticks lies inside the first node that reaches its end. No
 // count is negative, so a node that's below a threshold rules out all such windows at once.
 
-import ./bands { Band, band_of }
+import ./bands { Band }
 import ./episodes { OpenEpisodes }
 import ./history { History }
 import ./hit { Hit, Threshold }
-import ./rows { Span, Windows }
-import ./search
+import ./nodes
+import ./rows { Span }
 
 // How many of a level's nodes cover each tick. More of them fit the windows more closely, and
 // report hits sooner, but each costs a check.
@@ -36,7 +36,8 @@ type Shift = Int where 1 <= it <= max_shift
 type Level {
   shift: Shift,
   // The lengths for which this level's nodes are the smallest that will do.
-  band: Band,
+  bands: List<Band>,
+  longest: Int,
   // Every window that ends at or before this has been reported or ruled out.
   checked: Int = 0,
 }
@@ -44,7 +45,6 @@ type Level {
 pub type Tree {
   history: History,
   levels: List<Level>,
-  bands: List<Band>,
   pub readonly thresholds: ProofOnly<List<Threshold>>,
   // The whole stream, including what has been forgotten.
   pub readonly counts: ProofOnly<List<Int>>,
@@ -57,7 +57,7 @@ pub fn Tree.new(thresholds: [Threshold]) -> Tree {
 
   claim result.thresholds == thresholds and result.counts.size == 0
 
-  var levels = List<Level>(), bands = List<Band>(), size = 1, covered = 0
+  var levels = List<Level>(), size = 1, covered = 0
   while covered < max_length {
     decreases max_length - covered
     invariant 0 <= covered * 2 <= size and size >= 1
@@ -66,21 +66,15 @@ pub fn Tree.new(thresholds: [Threshold]) -> Tree {
     covers = size - shift + 1
     own = thresholds.filter(threshold => covered < threshold.length <= covers)
     if not own.is_empty() {
-      band = band_of(own.sorted_by(threshold => threshold.length), edit bands)
-      levels.push(Level { shift, band })
+      own_bands = bands.of(own.sorted_by(threshold => threshold.length))
+      levels.push(Level { shift, longest: own_bands[0].longest, bands: own_bands })
     }
 
     covered = covers
     size *= 2
   }
 
-  Tree {
-    history: History(),
-    levels,
-    bands,
-    thresholds: proof_only(thresholds),
-    counts: proof_only([]),
-  }
+  Tree { history: History(), levels, thresholds: proof_only(thresholds), counts: proof_only([]) }
 }
 
 pub fn Tree.now(self) -> Int { @history.now() }
@@ -113,46 +107,17 @@ simd fn Tree.check_levels(edit self, is_flush: Bool, edit open: OpenEpisodes, on
     if end == checked { continue }
     @levels[at].checked = end
     ends = Span { first: checked + 1 - @history.oldest, last: end - @history.oldest }
-    @search_band(@levels[at].band, ends, edit open, on_hit)
+    nodes.check(@history, @levels[at].bands, ends, edit open, on_hit)
   }
-}
-
-// Reports a band's hits among the windows that end at these positions of the history.
-inline fn Tree.search_band(self, band: Band, ends: Span, edit open: OpenEpisodes, on_hit: fn(Hit)) {
-  suspects = @suspects(band, ends) else return
-  if band.is_single() {
-    threshold = Threshold { length: band.longest, count: band.lowest_count }
-    search.find_hits(@history, threshold, suspects, edit open, on_hit)
-  } else {
-    @search_parts(band, suspects, edit open, on_hit)
-  }
-}
-
-simd fn Tree.search_parts(self, band: Band, ends: Span, edit open: OpenEpisodes, on_hit: fn(Hit)) {
-  for part in @bands[band.parts_start..band.parts_end] {
-    @search_band(part, ends, edit open, on_hit)
-  }
-}
-
-// Narrows some ends to the stretch in which a band can't be ruled out.
-inline fn Tree.suspects(self, band: Band, ends: Span) -> Span? {
-  first_start = @history.oldest + ends.first - band.longest
-  if first_start < 0 or @history.is_wide() {
-    total = @history.total(max(0, first_start), @history.oldest + ends.last)
-    return if total >= band.lowest_count { ends } else { none }
-  }
-
-  windows = Windows { totals: @history.narrow, length: band.longest }
-  windows.trim(rows.to_total(band.lowest_count), ends)
 }
 
 // Where the next node starts. It leaves out any ticks that even the longest window doesn't reach.
-fn Level.next_start(self) -> Int { max(0, @checked - @band.longest + 1) }
+fn Level.next_start(self) -> Int { max(0, @checked - @longest + 1) }
 
 // The hits among all the windows that have been checked.
 pub spec fn Tree.hits(self) -> [Hit] {
   @thresholds.flat_map(threshold => {
-    level = @levels.first_where(each => threshold.length <= each.band.longest)
+    level = @levels.first_where(each => threshold.length <= each.longest)
     threshold.hits_in(@counts, level?.checked else 0)
   })
 }

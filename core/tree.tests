@@ -41,8 +41,7 @@ test "a window that only just qualifies is found, however it lies across the nod
 
 test "the nodes double in size" {
   tree = Tree(List.filled_by(97, at => Threshold { length: at + 1, count: 1 }))
-  expect tree.levels.map(level => level.band.longest + level.shift - 1)
-    == [1, 2, 4, 8, 16, 32, 64, 128]
+  expect tree.levels.map(level => level.longest + level.shift - 1) == [1, 2, 4, 8, 16, 32, 64, 128]
 }
 
 test "a hit waits for its node, unless it's flushed" {
@@ -56,6 +55,6 @@ test "old ticks are forgotten" {
   var tree = Tree([Threshold { length: 10, count: 99 }])
   for _ in 0..1000 {
     expect tree.hits_from([1]).is_empty()
-    expect tree.now() - tree.history.oldest <= 30 + history.margin
+    expect tree.now() - tree.history.oldest <= 30 + history.margin * 4 / 3
   }
 }
