@@ -5,6 +5,7 @@
 
 pub module
 
+import hint
 import ./core/episodes { OpenEpisodes }
 import ./core/hit
 import ./core/rows
@@ -90,7 +91,7 @@ pub fn Detector.feed(edit self, counts: [Int], on_hit: fn(Hit) = ignore_hit) -> 
 }
 
 // Like `feed`, for one tick.
-pub fn Detector.push(edit self, count: Int, on_hit: fn(Hit) = ignore_hit) -> List<Episode>
+pub inline fn Detector.push(edit self, count: Int, on_hit: fn(Hit) = ignore_hit) -> List<Episode>
     fails NegativeCount {
   tested claim fails == (count < 0) and @thresholds() == old @thresholds()
   tested claim if succeeds {
@@ -99,7 +100,16 @@ pub fn Detector.push(edit self, count: Int, on_hit: fn(Hit) = ignore_hit) -> Lis
     identical(self, old self)
   }
 
-  @feed([count], on_hit)
+  if @tree.push_quietly(count) { return [] }
+  hint.cold_path()
+  @push_slowly(count, on_hit)
+}
+
+// This is kept out of line, so that a caller's loop holds only the usual case.
+fn Detector.push_slowly(edit self, count: Int, on_hit: fn(Hit)) -> List<Episode> {
+  hint.no_inline()
+  if count < 0 { fail NegativeCount { tick: @ticks(), count } }
+  if @tree.push(count, edit @open, on_hit) { @open.close_before(@tree.horizon()) } else { [] }
 }
 
 // Finds every hit so far that hasn't been found yet, and returns the episodes that no later hit

@@ -2,33 +2,38 @@
 // subtraction. The totals count from the oldest tick that's kept, so they nearly always fit in 32
 // bits, which suits vectors. While they don't, they're kept in 128.
 
+import hint
 import ./rows { Total, lanes, max_total }
-
-// How many totals are kept before the oldest window, so that a row can run past it.
-pub const margin = (lanes + 1) * step
 
 // Long windows are first looked at in steps of this many ticks.
 pub const step = 8
 
+// How many totals are kept before the oldest window. The screen reads this far back whatever
+// lengths are watched, and a row of steps that runs past its windows reads less.
+pub const margin = 400
+
 pub type History {
   // The tick at position 0. It starts out negative, as if the stream began with a margin of zeros.
-  pub readonly oldest: Int,
+  pub readonly oldest: Int = -margin,
   // The position of the latest total.
-  pub readonly newest: Size,
+  pub readonly newest: Size = margin,
   // The items after `newest` are room to grow, and may hold anything.
-  pub readonly narrow: List<Total> = [],
-  // Every `step`th total of `narrow`. If the latest step is incomplete, it has
+  pub readonly narrow: List<Total>,
+  // Every `step`th total of `narrow`, as of the last `update_coarse`. A step that's incomplete has
   // the latest total.
   pub readonly coarse: List<Total> = [],
   // How many items of `coarse` are complete.
   stepped: Size = 0,
-  // This takes the place of `narrow` whenever it isn't empty.
-  pub readonly wide: List<i128> = [],
-}
+  // This takes the place of the other totals whenever it isn't empty.
+  wide: List<i128> = [],
+  // `push_if` may fill the positions up to this one.
+  allowed: Size = 0,
+} where margin <= newest and allowed < narrow.size
 
+// It has room for its first tick.
 pub fn History.new() -> History {
-  var history = History { oldest: -margin, newest: margin }
-  history.grow_for(0)
+  var history = History { narrow: [0] }
+  history.grow_for(1)
   history
 }
 
@@ -43,18 +48,16 @@ pub fn History.total(self, start: Int, end: Int) -> i128 {
   if @is_wide() { @wide[to] - @wide[from] } else { @narrow[to] - @narrow[from] }
 }
 
+// The latest narrow totals.
+pub fn History.latest(self, size: Size) -> [Total] { @narrow[@newest + 1 - size..=@newest] }
+
 // Appends some counts, which mustn't be negative. It may forget the ticks before `needed_from`.
 pub fn History.extend(edit self, counts: [Int], needed_from: Int) {
-  if @newest + counts.size + lanes >= @narrow.size {
-    @release_before(needed_from)
-    @grow_for(counts.size)
-  }
-
+  @make_room(counts.size, needed_from)
   var done = 0
   if not @is_wide() {
     done = rows.accumulate(counts, @narrow[@newest], edit @narrow[@newest + 1..][..counts.size])
     @newest += done
-    @update_coarse()
     if done < counts.size { @wide = @narrow[..=@newest].map(total => i128(total)) }
   }
 
@@ -64,12 +67,56 @@ pub fn History.extend(edit self, counts: [Int], needed_from: Int) {
   }
 }
 
+// Appends one count, which mustn't be negative. Room has to have been made for it.
+pub inline fn History.push(edit self, count: Int) {
+  latest = @narrow[@newest]
+  if @is_wide() or count > max_total - latest {
+    hint.cold_path()
+    @extend([count], @oldest)
+    return
+  }
+
+  @narrow[@newest + 1] = latest + i32(count)
+  @newest += 1
+}
+
+// Lets `push_if` take this many more ticks, if the totals are narrow. Room has to have been made
+// for them, and any other change to the history needs a new allowance.
+pub fn History.allow(edit self, ticks: Size) {
+  @allowed = if @is_wide() { 0 } else { @newest + ticks }
+}
+
+// Appends one count, if it's allowed, isn't negative, leaves the totals narrow and passes a test.
+// The test is given the last `depth` totals, and the new one.
+pub inline fn History.push_if(
+  edit self,
+  count: Int,
+  depth: Size,
+  passes: fn([Total], u32) -> Bool,
+) -> Bool {
+  if @newest >= @allowed or (count >> 31) != 0 { return false }
+  edit recent = @narrow[@newest + 1 - depth..@newest + 2]
+  total = u32(count) + u32(recent[depth - 1])
+  if total > max_total or not passes(recent[..depth], total) { return false }
+  recent[depth] = i32(total)
+  @newest += 1
+  true
+}
+
+// It may forget the ticks before `needed_from`.
+pub fn History.make_room(edit self, ticks: Size, needed_from: Int) {
+  if @newest + ticks + lanes < @narrow.size { return }
+  @release_before(needed_from)
+  @grow_for(ticks)
+}
+
 fn History.grow_for(edit self, ticks: Size) {
   @narrow.grow_to(@newest + ticks + lanes + 1, 0)
   @coarse.grow_to(@narrow.size / step + lanes, 0)
 }
 
-fn History.update_coarse(edit self) {
+pub fn History.update_coarse(edit self) {
+  if @is_wide() { return }
   whole = @newest / step + 1
   from = @narrow[@stepped * step..][..(whole - @stepped) * step]
   for at, edit total in @coarse[@stepped..whole] { total = from[at * step] }
@@ -77,22 +124,24 @@ fn History.update_coarse(edit self) {
   @stepped = whole
 }
 
-// Ticks are only dropped once they're a quarter of the list, so that moving the rest costs a
+// Ticks are only dropped once they're over half of the list, so that moving the rest costs a
 // constant amount for each tick.
 fn History.release_before(edit self, tick: Int) {
-  stale = (tick - margin - @oldest) / step * step
-  if stale * 4 < @newest { return }
+  stale_steps = (tick - margin - @oldest) / step
+  stale = stale_steps * step
+  if stale * 2 <= @newest { return }
   @oldest += stale
   @newest -= stale
-  @stepped = 0
   if not @is_wide() {
-    @narrow.copy_items(stale, 0, @newest + 1)
-    rows.count_from_first(edit @narrow[..=@newest])
+    @stepped = max(0, @stepped - stale_steps)
+    rows.move_to_front(edit @narrow, stale, @newest + 1)
+    rows.move_to_front(edit @coarse, stale_steps, @stepped)
     return
   }
 
+  @stepped = 0
   @wide.remove_range(0, stale)
-  if @wide[@newest] - @wide[0] <= max_total / 2 {
+  if @wide[@newest] - @wide[0] <= max_total / 4 {
     for at, total in @wide { @narrow[at] = i32(total - @wide[0]) }
     @wide = []
   }

@@ -12,9 +12,9 @@ test "a total is the sum of its counts, however much was released" (counts: List
 
 test "released ticks stop taking up memory" {
   var history = History()
-  for _ in 0..1000 {
+  for _ in 0..5000 {
     history.extend([1], history.now() - 10)
-    expect history.narrow.size <= (10 + margin + step) * 4 / 3 + lanes + 2
+    expect history.narrow.size <= (10 + margin + step) * 2 + lanes + 2
   }
 }
 
@@ -28,7 +28,7 @@ test "totals are exact as they outgrow 32 bits, and go back to 32 once they can"
   large = each(max_total - 1, max_total, max_total + 1, Int.max_value())
   var history = History()
   history.extend([large], 0)
-  for now in 1..2 * margin {
+  for now in 1..3 * margin {
     history.extend([1], now - 3)
     start = max(0, now - 3)
     expect history.total(start, now + 1) == if start == 0 { i128(large) + now } else { 4 }

@@ -105,10 +105,16 @@ pub inline fn any_reach<n>(
   masks.bitmask_x16(lane => most[lane] >= limit) != 0
 }
 
-// Subtracts the first of some running totals from all of them.
-pub simd fn count_from_first(edit totals: [Total]) {
-  first = totals[0]
-  for edit total in totals { total -= first }
+// Moves some running totals to the front, and makes them count from the first of them.
+pub simd fn move_to_front(edit totals: [Total], from: Size, size: Size) {
+  require size <= from
+
+  first = totals[from]
+  subtract_into(edit totals[..from], totals[from..], size, first)
+}
+
+inline fn subtract_into(edit to: [Total], from: [Total], size: Size, amount: Total) {
+  for at, total in from[..size] { to[at] = total - amount }
 }
 
 pub simd fn has_negative(counts: [Int]) -> Bool {

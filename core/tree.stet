@@ -11,12 +11,14 @@
 // A window of up to `size - shift + 1` ticks lies inside the first node that reaches its end. No
 // count is negative, so a node that's below a threshold rules out all such windows at once.
 
+import hint
 import ./bands { Band }
 import ./episodes { OpenEpisodes }
 import ./history { History }
 import ./hit { Hit, Threshold }
 import ./nodes
-import ./rows { Span }
+import ./rows { Span, lanes }
+import ./screen { Screen, longest_medium, longest_short }
 
 // How many of a level's nodes cover each tick. More of them fit the windows more closely, and
 // report hits sooner, but each costs a check.
@@ -25,12 +27,16 @@ const overlap = 4
 // Large nodes are shifted by no more than this, which bounds how late a hit is reported.
 pub const max_shift = 256
 
+// A smaller batch than this is quicker to take a tick at a time.
+const min_batch = 32
+
 // A large batch is taken in pieces of this size, so that history doesn't pile up.
 pub const max_piece = 4096
 
 // The history of a longer window would take petabytes. The limit keeps node sizes inside an Int.
 pub const max_length = 1 << 47
 
+// A shift is a power of two.
 type Shift = Int where 1 <= it <= max_shift
 
 type Level {
@@ -38,13 +44,19 @@ type Level {
   // The lengths for which this level's nodes are the smallest that will do.
   bands: List<Band>,
   longest: Int,
-  // Every window that ends at or before this has been reported or ruled out.
-  checked: Int = 0,
 }
 
 pub type Tree {
   history: History,
   levels: List<Level>,
+  screen: Screen,
+  // The tick of the last flush, from which all nodes are shifted.
+  flushed: Int = 0,
+  // The screen has ruled out each short or medium window that ends after these ticks.
+  short_suspect: Int = 0,
+  medium_suspect: Int = 0,
+  // The tick at which the levels have to be checked, even if the screen sees nothing.
+  next_check: Int = 0,
   pub readonly thresholds: ProofOnly<List<Threshold>>,
   // The whole stream, including what has been forgotten.
   pub readonly counts: ProofOnly<List<Int>>,
@@ -74,50 +86,138 @@ pub fn Tree.new(thresholds: [Threshold]) -> Tree {
     size *= 2
   }
 
-  Tree { history: History(), levels, thresholds: proof_only(thresholds), counts: proof_only([]) }
+  Tree {
+    history: History(),
+    screen: Screen(thresholds),
+    levels,
+    thresholds: proof_only(thresholds),
+    counts: proof_only([]),
+  }
 }
 
 pub fn Tree.now(self) -> Int { @history.now() }
 
-// No hit that's still to be reported starts before this tick.
+// No hit that's still to be reported starts before this tick. The top level reaches furthest back.
 pub fn Tree.horizon(self) -> Int {
-  var earliest = @now()
-  for level in @levels { earliest = min(earliest, level.next_start()) }
-  earliest
+  top = @levels.last() else return @now()
+  max(0, @checked(top.shift, @now()) - top.longest + 1)
+}
+
+// The end of a level's latest node at the tick `now`. Every window of the level that ends by then
+// has been reported or ruled out.
+fn Tree.checked(self, shift: Shift, now: Int) -> Int { now - ((now - @flushed) & (shift - 1)) }
+
+// Appends one tick if that's all there is to do, as it is for most. It never takes a negative
+// count.
+pub inline fn Tree.push_quietly(edit self, count: Int) -> Bool {
+  is_taken = @history.push_if(
+    count,
+    longest_short,
+    (earlier, total) => not @screen.may_have_short_hit(earlier, total),
+  )
+  if is_taken { @counts = proof_only(@counts + [count]) }
+  is_taken
+}
+
+// Appends one tick, and reports the hits from each node that it completes. It returns false only if
+// no episode can have become final.
+pub inline fn Tree.push(edit self, count: Int, edit open: OpenEpisodes, on_hit: fn(Hit)) -> Bool {
+  @history.push(count)
+  @counts = proof_only(@counts + [count])
+  now = @now()
+  if @history.is_wide() or @screen.has_short_hit(@history.latest(longest_short + 1)) {
+    (@short_suspect, @next_check) = (now, now)
+  }
+
+  ends_row = @checked(lanes, now) == now
+  if @history.is_wide()
+      or (ends_row and @screen.may_have_medium_hit(@history.latest(longest_medium + lanes))) {
+    (@medium_suspect, @next_check) = (now, now)
+  }
+
+  if now < @next_check {
+    @allow_quiet_ticks()
+    return false
+  }
+
+  @check_levels(now - 1, false, edit open, on_hit)
+  true
 }
 
 // Appends some ticks, and reports the hits from each node that they complete.
 pub fn Tree.extend(edit self, counts: [Int], edit open: OpenEpisodes, on_hit: fn(Hit)) {
+  if counts.size < min_batch {
+    for count in counts {
+      if not @push_quietly(count) { _ = @push(count, edit open, on_hit) }
+    }
+
+    return
+  }
+
+  before = @now()
   @history.extend(counts, @horizon())
   @counts = proof_only(@counts + counts)
-  @check_levels(false, edit open, on_hit)
+  (@short_suspect, @medium_suspect) = (@now(), @now())
+  @check_levels(before, false, edit open, on_hit)
 }
 
 // Reports the hits from the nodes that aren't complete yet. The next nodes are shifted from here.
 pub fn Tree.flush(edit self, edit open: OpenEpisodes, on_hit: fn(Hit)) {
-  @check_levels(true, edit open, on_hit)
+  @medium_suspect = @now()  // The screen hasn't seen a row that's incomplete.
+  @check_levels(@now(), true, edit open, on_hit)
 }
 
-// Checks each node that's complete, and in a flush those that aren't.
-simd fn Tree.check_levels(edit self, is_flush: Bool, edit open: OpenEpisodes, on_hit: fn(Hit)) {
+// Checks each node that has ended since the tick `before`, and in a flush those that haven't ended.
+simd fn Tree.check_levels(
+  edit self,
+  before: Int,
+  is_flush: Bool,
+  edit open: OpenEpisodes,
+  on_hit: fn(Hit),
+) {
+  hint.no_inline()
   now = @now()
-  for at in 0..@levels.size {
-    (checked, shift) = (@levels[at].checked, @levels[at].shift)
-    end = if is_flush { now } else { now - ((now - checked) & (shift - 1)) }
-    if end == checked { continue }
-    @levels[at].checked = end
+  @history.update_coarse()
+  for level in @levels {
+    checked = @checked(level.shift, before)
+    end = if is_flush { now } else { @checked(level.shift, now) }
+    if end == checked and not is_flush { break }  // A higher level's node can't have ended either.
+    if end == checked or checked >= @last_suspect(level) { continue }
     ends = Span { first: checked + 1 - @history.oldest, last: end - @history.oldest }
-    nodes.check(@history, @levels[at].bands, ends, edit open, on_hit)
+    nodes.check(@history, level.bands, ends, edit open, on_hit)
   }
+
+  if is_flush { @flushed = now }
+  shift = @shift_to_watch(not open.is_empty())
+  @next_check = @checked(shift, now) + shift
+  @history.make_room(max_shift, @horizon())
+  @allow_quiet_ticks()
 }
 
-// Where the next node starts. It leaves out any ticks that even the longest window doesn't reach.
-fn Level.next_start(self) -> Int { max(0, @checked - @longest + 1) }
+fn Tree.last_suspect(self, level: Level) -> Int {
+  if level.longest <= longest_short { return @short_suspect }
+  if level.longest <= longest_medium { @medium_suspect } else { @now() }
+}
+
+// The least shift among the nodes that matter even if the screen sees nothing more: those that hold
+// a suspect, and those that move the horizon toward an open episode's end.
+fn Tree.shift_to_watch(self, has_episodes: Bool) -> Shift {
+  now = @now()
+  if @checked(lanes / 2, now) < @short_suspect { return 1 }
+  shift: Shift = if @checked(max_shift / 2, now) < @medium_suspect { lanes } else { max_shift }
+  if has_episodes and @levels.last() is some(top) { min(shift, top.shift) } else { shift }
+}
+
+// Lets `push_quietly` take the ticks before the next one that ends a row or needs a check.
+inline fn Tree.allow_quiet_ticks(edit self) {
+  now = @now()
+  @history.allow(min(@next_check, @checked(lanes, now) + lanes) - now - 1)
+}
 
 // The hits among all the windows that have been checked.
 pub spec fn Tree.hits(self) -> [Hit] {
   @thresholds.flat_map(threshold => {
     level = @levels.first_where(each => threshold.length <= each.longest)
-    threshold.hits_in(@counts, level?.checked else 0)
+    threshold.hits_in(@counts, @checked(level?.shift else 1, @now()))
   })
 }

@@ -53,8 +53,8 @@ test "a hit waits for its node, unless it's flushed" {
 
 test "old ticks are forgotten" {
   var tree = Tree([Threshold { length: 10, count: 99 }])
-  for _ in 0..1000 {
+  for _ in 0..5000 {
     expect tree.hits_from([1]).is_empty()
-    expect tree.now() - tree.history.oldest <= 30 + history.margin * 4 / 3
+    expect tree.now() - tree.history.oldest <= (30 + history.margin) * 2 + max_shift
   }
 }
