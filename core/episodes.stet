@@ -39,6 +39,30 @@ pub fn OpenEpisodes.add(edit self, run: Episode) {
   _ = merge(edit @episodes, run)
 }
 
+// Whether the latest episode has all the ticks from `start` up to but not including `end`.
+pub inline fn OpenEpisodes.latest_covers(self, start: Int, end: Int) -> Bool {
+  @episodes.last() is some(latest) and latest.start <= start and end <= latest.end
+}
+
+// Adds a run that starts inside the latest episode and has a lower ratio than its peak, as most do.
+// It returns false for any other run, and does nothing.
+pub inline fn OpenEpisodes.add_lesser(
+  edit self,
+  start: Int,
+  end: Int,
+  hit_count: Int,
+  most: i32,
+  threshold: i32,
+) -> Bool {
+  edit latest = @episodes.last() else return false
+  peak_total = Int.of(latest.peak.total) else return false
+  if not (latest.start <= start < latest.end) { return false }
+  if i128(most) * latest.peak.threshold >= i128(peak_total) * threshold { return false }
+  latest.end = max(latest.end, end)
+  latest.hit_count += hit_count
+  true
+}
+
 // Returns the range of episodes that were replaced by one.
 fn merge(edit episodes: Deque<Episode>, run: Episode) -> (Int, Int) {
   spec before = old episodes.items()

@@ -50,3 +50,22 @@ test "hits in any order are gathered as the model does" (
   distinct = Map.of(hits, hit => ((hit.start, hit.end), hit)).values()
   expect gather(distinct).list() == model.gather(distinct)
 }
+
+test "the quick way to add a run either declines it, or does what `add` does" (
+  drawn: List<(Start, Small, Small)>,
+) {
+  var quick = OpenEpisodes(), plain = OpenEpisodes()
+  for (place, length, excess) in drawn {
+    start = place % 12
+    run = Episode {
+      start,
+      end: start + length,
+      hit_count: 2,
+      peak: window(start, start + length, 10 + excess),
+    }
+
+    plain.add(run)
+    if not quick.add_lesser(run.start, run.end, 2, i32(10 + excess), 10) { quick.add(run) }
+    expect quick.list() == plain.list()
+  }
+}

@@ -1,5 +1,6 @@
 // The close look, which finds the hits of one window length in a stretch of the stream.
 
+import hint
 import ./episodes { Episode, OpenEpisodes }
 import ./history { History }
 import ./hit { Hit, Threshold }
@@ -23,38 +24,57 @@ pub simd fn find_hits(
     return
   }
 
+  // Hits inside an episode all join it, whether or not they overlap each other.
+  if rest.first <= rest.last
+      and open.latest_covers(oldest + rest.first - length, oldest + rest.last) {
+    report_run(history, threshold, rest, edit open, on_hit)
+    return
+  }
+
   windows = Windows { totals: history.narrow, length }
-  count = rows.to_total(threshold.count)
-  while windows.find(count, rest) is some(first) {
-    // Each hit that ends less than a length after the first overlaps it, so together they're a run.
-    run = Span { first, last: windows.find_back(count, min(first + length - 1, rest.last)) }
-    (hit_count, most) = windows.tally(count, run)
-    peak_end = oldest + (windows.find(most, run) else panic("a run holds its greatest total"))
-    peak = Hit { start: peak_end - length, end: peak_end, total: most, threshold: threshold.count }
-    start = oldest + first - length
-    open.add(Episode { start, end: oldest + run.last, hit_count, peak })
-    report_run(windows, run, start, threshold.count, on_hit)
+  limit = rows.to_total(threshold.count)
+  while windows.find(limit, rest) is some(first) {
+    // Each hit that ends less than a length after the first overlaps it.
+    last = windows.find_back(limit, min(first + length - 1, rest.last))
+    report_run(history, threshold, Span { first, last }, edit open, on_hit)
     rest.first = first + length
   }
 }
 
-// The loop has no guards and a known count, so it's compiled away if `on_hit` does nothing.
-inline fn report_run(
-  windows: Windows,
+// Reports the hits that end in a span, which all belong to one episode. Either that episode already
+// covers the span's windows, or the first and last of them are hits that overlap.
+simd fn report_run(
+  history: History,
+  threshold: Threshold,
   run: Span,
-  first_start: Size,
-  threshold: Int,
+  edit open: OpenEpisodes,
   on_hit: fn(Hit),
 ) {
-  require threshold >= 1 and windows.length >= 1
+  require threshold.length >= 1 and threshold.count >= 1
 
-  ends = windows.totals[run.first..=run.last]
-  starts = windows.totals[run.first - windows.length..][..ends.size]
-  for at in 0..ends.size {
-    total = ends[at] - starts[at]
-    start = first_start + at
-    if total >= threshold {
-      on_hit(Hit { start, end: start + windows.length, total, threshold })
+  hint.no_inline()
+  windows = Windows { totals: history.narrow, length: threshold.length }
+  (length, count, limit) = (windows.length, threshold.count, rows.to_total(threshold.count))
+  (hit_count, most) = windows.tally(limit, run)
+  if hit_count == 0 { return }
+
+  start: Size = history.oldest + run.first - length
+  end = history.oldest + run.last
+  if not open.add_lesser(start, end, hit_count, most, limit) {
+    peak_end =
+      history.oldest + (windows.find(most, run) else panic("a run holds its greatest total"))
+    peak = Hit { start: peak_end - length, end: peak_end, total: most, threshold: count }
+    open.add(Episode { start, end, hit_count, peak })
+  }
+
+  // If `on_hit` does nothing, this loop is compiled away, as long as it has no guards and isn't
+  // inlined into another loop.
+  at_ends = windows.totals[run.first..=run.last]
+  at_starts = windows.totals[run.first - length..][..at_ends.size]
+  for at in 0..at_ends.size {
+    total = at_ends[at] - at_starts[at]
+    if total >= count {
+      on_hit(Hit { start: start + at, end: start + at + length, total, threshold: count })
     }
   }
 }
@@ -69,6 +89,7 @@ fn find_wide_hits(
   edit open: OpenEpisodes,
   on_hit: fn(Hit),
 ) {
+  hint.no_inline()
   var end = first_end, stride = last_end - first_end + 1, run: Episode? = none
   while end <= last_end {
     decreases last_end - end + stride

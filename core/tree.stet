@@ -178,10 +178,11 @@ simd fn Tree.check_levels(
   hint.no_inline()
   now = @now()
   @history.update_coarse()
-  for level in @levels {
+
+  // The longest windows go first, since their hits make an episode that covers most of the others.
+  for level in reverse @levels {
     checked = @checked(level.shift, before)
     end = if is_flush { now } else { @checked(level.shift, now) }
-    if end == checked and not is_flush { break }  // A higher level's node can't have ended either.
     if end == checked or checked >= @last_suspect(level) { continue }
     ends = Span { first: checked + 1 - @history.oldest, last: end - @history.oldest }
     nodes.check(@history, level.bands, ends, edit open, on_hit)
