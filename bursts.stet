@@ -86,7 +86,7 @@ pub fn Detector.feed(edit self, counts: [Int], on_hit: fn(Hit) = ignore_hit) -> 
     fail NegativeCount { tick: @ticks() + at, count: counts[at] }
   }
 
-  for piece in counts.chunks(tree.max_piece) { @tree.extend(piece, edit @open, on_hit) }
+  @tree.extend(counts, edit @open, on_hit)
   @open.close_before(@tree.horizon())
 }
 

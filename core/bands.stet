@@ -12,7 +12,7 @@ const parts_of_a_band = 3
 // Rounding a window out to whole steps of the history loses little if it's this long, or if its
 // band is this wide.
 const coarse_length = 150
-const coarse_width = 16
+const coarse_width = 10
 
 // In a list of bands, each is followed by its parts.
 pub data Band {
@@ -27,26 +27,28 @@ pub data Band {
 
 // Returns the band of some thresholds, which are in order of length, and then all its parts.
 pub fn of(thresholds: [Threshold]) -> List<Band> {
-  require thresholds.size > 0
+  var bands = List<Band>()
+  add_band(thresholds, edit bands)
+  bands
+}
 
-  var parts = List<Band>()
-  if thresholds.size > 1 {
-    for group in thresholds.chunks(thresholds.size.ceil_div(parts_of_a_band)) { parts += of(group) }
-  }
+fn add_band(thresholds: [Threshold], edit bands: List<Band>) {
+  require thresholds.size > 0
 
   var lowest_count = thresholds[0].count
   for threshold in thresholds { lowest_count = min(lowest_count, threshold.count) }
+  limit = rows.to_total(lowest_count)
   longest = thresholds[thresholds.size - 1].length
   is_coarse = longest >= coarse_length or longest - thresholds[0].length >= coarse_width
-  parts.insert(0, Band {
-    longest,
-    lowest_count,
-    limit: rows.to_total(lowest_count),
-    is_coarse,
-    extent: 1 + parts.size,
-  })
 
-  parts
+  at = bands.size
+  bands.push(Band { longest, lowest_count, limit, is_coarse, extent: 1 })
+  if thresholds.size == 1 { return }
+  for part in thresholds.chunks(thresholds.size.ceil_div(parts_of_a_band)) {
+    add_band(part, edit bands)
+  }
+
+  bands[at].extent = bands.size - at
 }
 
 // Calls `look_closely` with each single length that can't be ruled out, alone or in a wider band.

@@ -23,7 +23,7 @@ pub fn OpenEpisodes.new() -> OpenEpisodes {
   OpenEpisodes { episodes: Deque(), closed: proof_only([]) }
 }
 
-pub fn OpenEpisodes.is_empty(self) -> Bool { @episodes.is_empty() }
+pub fn OpenEpisodes.size(self) -> Size { @episodes.size }
 
 pub fn OpenEpisodes.list(self) -> List<Episode> {
   claim are_apart(result)

@@ -48,6 +48,24 @@ pub fn History.total(self, start: Int, end: Int) -> i128 {
   if @is_wide() { @wide[to] - @wide[from] } else { @narrow[to] - @narrow[from] }
 }
 
+// The first end in `first_end..=last_end` at which `length` ticks hold at least `count` events,
+// with none before tick 0. It works on totals of any size, and tries to rule out `stride` ends at a
+// time.
+pub inline fn History.find(self, length: Int, count: Int, first_end: Int, last_end: Int) -> Int? {
+  var end = first_end, stride = last_end - first_end + 1
+  while end <= last_end {
+    start = max(0, end - length)
+    if @total(start, end) >= count { return end }
+
+    // No count is negative, so no window in a region holds more than the region does.
+    stride = min(stride * 2, last_end - end + 1)
+    while stride > 1 and @total(start, end + stride - 1) >= count { stride /= 2 }
+    end += stride
+  }
+
+  none
+}
+
 // The latest narrow totals.
 pub fn History.latest(self, size: Size) -> [Total] { @narrow[@newest + 1 - size..=@newest] }
 

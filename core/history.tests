@@ -42,3 +42,15 @@ test "a stream can begin with an empty batch" {
   history.extend([], 0)
   expect history.now() == 0
 }
+
+test "halving finds the first window that reaches a count" (
+  counts: List<u8>,
+  length: u8,
+  count: u16,
+) {
+  var history = History()
+  history.extend(counts.map(Int), 0)
+  ends = List.filled_by(counts.size, at => at + 1)
+  expect history.find(length, count, 1, counts.size)
+    == ends.filter(end => counts[max(0, end - length)..end].sum(Int) >= count).first()
+}

@@ -18,7 +18,7 @@ pub inline fn check(
 ) {
   size = ends.last + 1 - ends.first
   if history.oldest + ends.first < bands[0].longest or history.is_wide() {
-    check_by_totals(history, bands, ends, edit open, on_hit)
+    check_plainly(history, bands, ends, edit open, on_hit)
   } else if size == 16 {
     check_block<1>(history, bands, ends, edit open, on_hit)
   } else if size == 32 {
@@ -34,9 +34,8 @@ pub inline fn check(
   }
 }
 
-// Uses one total for each band. It works when some windows would start before tick 0, and on totals
-// of any size.
-fn check_by_totals(
+// Without vectors. It works when some windows would start before tick 0, and on totals of any size.
+fn check_plainly(
   history: History,
   bands: [Band],
   ends: Span,
@@ -46,7 +45,7 @@ fn check_by_totals(
   (first_end, last_end) = (history.oldest + ends.first, history.oldest + ends.last)
   sift(
     bands,
-    band => history.total(max(0, first_end - band.longest), last_end) >= band.lowest_count,
+    band => history.find(band.longest, band.lowest_count, first_end, last_end) is not none,
     band => search.find_hits(history, band.threshold(), ends, edit open, on_hit),
   )
 }

@@ -79,8 +79,7 @@ simd fn report_run(
   }
 }
 
-// For totals that are too large for vectors. It tries to rule out `stride` windows at a time, and
-// halves the stride whenever that fails.
+// The same, for totals that are too large for vectors. These ends are ticks.
 fn find_wide_hits(
   history: History,
   threshold: Threshold,
@@ -90,32 +89,27 @@ fn find_wide_hits(
   on_hit: fn(Hit),
 ) {
   hint.no_inline()
-  var end = first_end, stride = last_end - first_end + 1, run: Episode? = none
-  while end <= last_end {
-    decreases last_end - end + stride
-
-    start = end - threshold.length
-    region_end = min(end + stride - 1, last_end)
-    total = history.total(start, region_end)
-    if total < threshold.count {
-      // No count is negative, so no window in the region holds more than the region does.
-      end = region_end + 1
-    } else if region_end > end {
-      stride /= 2
-    } else {
-      hit = Hit { start, end, total, threshold: threshold.count }
-      on_hit(hit)
-      if edit run is some(chain) and start < chain.end {
-        chain.end = end
-        chain.hit_count += 1
-        if total > chain.peak.total { chain.peak = hit }
-      } else {
-        if run is some(chain) { open.add(chain) }
-        run = Episode { start, end, hit_count: 1, peak: hit }
-      }
-
-      end += 1
+  (length, count) = (threshold.length, threshold.count)
+  var from = first_end, run: Episode? = none
+  while history.find(length, count, from, last_end) is some(end) {
+    hit = Hit {
+      start: end - length,
+      end,
+      total: history.total(end - length, end),
+      threshold: count,
     }
+
+    on_hit(hit)
+    if edit run is some(chain) and hit.start < chain.end {
+      chain.end = end
+      chain.hit_count += 1
+      if hit.total > chain.peak.total { chain.peak = hit }
+    } else {
+      if run is some(chain) { open.add(chain) }
+      run = Episode { start: hit.start, end, hit_count: 1, peak: hit }
+    }
+
+    from = end + 1
   }
 
   if run is some(chain) { open.add(chain) }

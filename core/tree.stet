@@ -25,13 +25,13 @@ import ./screen { Screen, longest_medium, longest_short }
 const overlap = 4
 
 // Large nodes are shifted by no more than this, which bounds how late a hit is reported.
-pub const max_shift = 256
+const max_shift = 256
 
 // A smaller batch than this is quicker to take a tick at a time.
 const min_batch = 32
 
 // A large batch is taken in pieces of this size, so that history doesn't pile up.
-pub const max_piece = 4096
+const max_piece = 4096
 
 // The history of a longer window would take petabytes. The limit keeps node sizes inside an Int.
 pub const max_length = 1 << 47
@@ -57,6 +57,9 @@ pub type Tree {
   medium_suspect: Int = 0,
   // The tick at which the levels have to be checked, even if the screen sees nothing.
   next_check: Int = 0,
+  // Whether the last piece of a batch began many episodes. Each length's runs have to be put in
+  // their places among a piece's episodes, so the next piece is then a small one.
+  is_crowded: Bool = false,
   pub readonly thresholds: ProofOnly<List<Threshold>>,
   // The whole stream, including what has been forgotten.
   pub readonly counts: ProofOnly<List<Int>>,
@@ -69,20 +72,17 @@ pub fn Tree.new(thresholds: [Threshold]) -> Tree {
 
   claim result.thresholds == thresholds and result.counts.size == 0
 
-  var levels = List<Level>(), size = 1, covered = 0
-  while covered < max_length {
-    decreases max_length - covered
-    invariant 0 <= covered * 2 <= size and size >= 1
-
+  by_length = thresholds.sorted_by(threshold => threshold.length)
+  var levels = List<Level>(), size = 1, placed: Size = 0
+  while placed < by_length.size {
     shift = (size / overlap).clamp(1, max_shift)
-    covers = size - shift + 1
-    own = thresholds.filter(threshold => covered < threshold.length <= covers)
-    if not own.is_empty() {
-      own_bands = bands.of(own.sorted_by(threshold => threshold.length))
-      levels.push(Level { shift, longest: own_bands[0].longest, bands: own_bands })
+    covered = by_length.partition_point(threshold => threshold.length <= size - shift + 1)
+    if covered > placed {
+      own = by_length[placed..covered]
+      levels.push(Level { shift, longest: own[own.size - 1].length, bands: bands.of(own) })
     }
 
-    covered = covers
+    placed = covered
     size *= 2
   }
 
@@ -154,11 +154,17 @@ pub fn Tree.extend(edit self, counts: [Int], edit open: OpenEpisodes, on_hit: fn
     return
   }
 
-  before = @now()
-  @history.extend(counts, @horizon())
-  @counts = proof_only(@counts + counts)
-  (@short_suspect, @medium_suspect) = (@now(), @now())
-  @check_levels(before, false, edit open, on_hit)
+  var rest = counts
+  while not rest.is_empty() {
+    piece = rest.first_items(if @is_crowded { max_shift } else { max_piece })
+    rest = rest[piece.size..]
+    (before, episodes_before) = (@now(), open.size())
+    @history.extend(piece, @horizon())
+    @counts = proof_only(@counts + piece)
+    (@short_suspect, @medium_suspect) = (@now(), @now())
+    @check_levels(before, false, edit open, on_hit)
+    @is_crowded = open.size() - episodes_before > piece.size / max_shift
+  }
 }
 
 // Reports the hits from the nodes that aren't complete yet. The next nodes are shifted from here.
@@ -189,7 +195,7 @@ simd fn Tree.check_levels(
   }
 
   if is_flush { @flushed = now }
-  shift = @shift_to_watch(not open.is_empty())
+  shift = @shift_to_watch(open.size() > 0)
   @next_check = @checked(shift, now) + shift
   @history.make_room(max_shift, @horizon())
   @allow_quiet_ticks()
