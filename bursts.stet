@@ -39,13 +39,13 @@ pub NegativeCount is Shown {
 
 // It's unique so that `finish` uses it up, and can't return the same episode twice.
 pub unique type Detector { tree: Tree, open: OpenEpisodes }
-  tested claim every threshold: Threshold { @tree.thresholds.count_of(threshold) <= 1 }
+  claim every threshold: Threshold { @tree.thresholds.count_of(threshold) <= 1 }
   tested claim episodes.are_episodes_of(@open.closed + @open.list(), @tree.hits())
 
 // The thresholds may be in any order, and needn't grow with their lengths.
 pub fn Detector.new(thresholds: [Threshold]) -> Detector fails BadThresholds {
-  tested claim succeeds == (thresholds.size > 0 and are_usable(thresholds))
-  tested claim if succeeds {
+  claim succeeds == (thresholds.size > 0 and are_usable(thresholds))
+  claim if succeeds {
     result.thresholds() == thresholds
       and result.counts().size == 0
       and result.hits().size == 0
@@ -57,6 +57,10 @@ pub fn Detector.new(thresholds: [Threshold]) -> Detector fails BadThresholds {
 
   var lengths = Set<Int>()
   for at, threshold in thresholds {
+    invariant every length: Int {
+      lengths.has(length) == any earlier in 0..at { thresholds[earlier].length == length }
+    }
+
     if not (1 <= threshold.length <= tree.max_length) { fail :bad_length(threshold) }
     if threshold.count < 1 { fail :bad_count(threshold) }
     if lengths.has(threshold.length) { fail :repeated_length(threshold.length) }
@@ -74,9 +78,9 @@ pub fn Detector.ticks(self) -> Int { @tree.now() }
 // negative, none of them is taken.
 pub fn Detector.feed(edit self, counts: [Int], on_hit: fn(Hit) = ignore_hit) -> List<Episode>
     fails NegativeCount {
-  tested claim fails == counts.any(count => count < 0)
-  tested claim @thresholds() == old @thresholds()
-  tested claim if succeeds {
+  claim fails == counts.any(count => count < 0)
+  claim @thresholds() == old @thresholds()
+  claim if succeeds {
     @counts() == old @counts() + counts and @closed() == old @closed() + result
   } else {
     identical(self, old self)
@@ -93,8 +97,8 @@ pub fn Detector.feed(edit self, counts: [Int], on_hit: fn(Hit) = ignore_hit) -> 
 // Like `feed`, for one tick.
 pub inline fn Detector.push(edit self, count: Int, on_hit: fn(Hit) = ignore_hit) -> List<Episode>
     fails NegativeCount {
-  tested claim fails == (count < 0) and @thresholds() == old @thresholds()
-  tested claim if succeeds {
+  claim fails == (count < 0) and @thresholds() == old @thresholds()
+  claim if succeeds {
     @counts() == old @counts() + [count] and @closed() == old @closed() + result
   } else {
     identical(self, old self)
@@ -116,8 +120,8 @@ fn Detector.push_slowly(edit self, count: Int, on_hit: fn(Hit)) -> List<Episode>
 // could join. The stream can go on afterward.
 pub fn Detector.flush(edit self, on_hit: fn(Hit) = ignore_hit) -> List<Episode> {
   tested claim are_hits_of(@hits(), @thresholds(), @counts())
-  tested claim @thresholds() == old @thresholds() and @counts() == old @counts()
-  tested claim @closed() == old @closed() + result
+  claim @thresholds() == old @thresholds() and @counts() == old @counts()
+  claim @closed() == old @closed() + result
 
   @tree.flush(edit @open, on_hit)
   @open.close_before(@tree.horizon())
@@ -126,6 +130,7 @@ pub fn Detector.flush(edit self, on_hit: fn(Hit) = ignore_hit) -> List<Episode> 
 // The episodes that haven't been returned yet, in order. They may still grow or merge.
 pub fn Detector.open_episodes(self) -> List<Episode> {
   tested claim episodes.are_episodes_of(@closed() + result, @hits())
+  claim episodes.are_apart(result)
 
   @open.list()
 }

@@ -23,6 +23,26 @@ test "a batch with a negative count changes nothing" {
   expect detector.finish().is_empty()
 }
 
+test "a negative count is refused at any tick, and changes nothing" {
+  count = each(-1, -(1 << 32), Int.min_value())
+  var detector = Detector([limit(2, 3)])
+  for tick in 0..40 {
+    expect detector.push(count) fails NegativeCount { tick, count }
+    expect detector.push(1).is_empty()
+  }
+
+  expect detector.ticks() == 40 and detector.finish().is_empty()
+}
+
+test "an episode keeps a huge peak after the totals are small again" {
+  huge = Int.max_value()
+  var detector = Detector([limit(2, 1)])
+  expect detector.feed([huge, huge]).is_empty()
+  for _ in 0..2000 { expect detector.push(1).is_empty() }
+  peak = Hit { start: 0, end: 2, total: i128(huge) * 2, threshold: 1 }
+  expect detector.finish() == [Episode { start: 0, end: 2002, hit_count: 2001, peak }]
+}
+
 test "a window has to fit inside the stream" {
   var detector = Detector([limit(3, 1), limit(tree.max_length, 1)])
   expect detector.feed([9, 9]).is_empty()

@@ -1,4 +1,4 @@
-// This file is only here for its proof, which joins the claims of the Detector's calls into one
+// This file is only here for its claim, which joins those of the Detector's calls into one
 // about a whole stream. The package's users can't import it.
 
 import ./bursts { Detector, Episode, Found, Threshold }
@@ -15,7 +15,7 @@ pub fn run(thresholds: [Threshold], batches: [Batch]) -> List<Episode> {
   }
 
   var detector = Detector(thresholds), episodes = List<Episode>()
-  for at, batch in batches {
+  for batch in batches {
     episodes += detector.feed(batch.counts)
     if batch.then_flush { episodes += detector.flush() }
   }

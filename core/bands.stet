@@ -14,6 +14,8 @@ const parts_of_a_band = 3
 const coarse_length = 150
 const coarse_width = 10
 
+type Extent = Size where it >= 1
+
 // In a list of bands, each is followed by its parts.
 pub data Band {
   longest: Size,
@@ -22,7 +24,7 @@ pub data Band {
   limit: Total,
   is_coarse: Bool,
   // How many of the list's items are this band or lie inside it.
-  extent: Size,
+  extent: Extent,
 }
 
 // Returns the band of some thresholds, which are in order of length, and then all its parts.
@@ -34,6 +36,7 @@ pub fn of(thresholds: [Threshold]) -> List<Band> {
 
 fn add_band(thresholds: [Threshold], edit bands: List<Band>) {
   require thresholds.size > 0
+  decreases thresholds.size
 
   var lowest_count = thresholds[0].count
   for threshold in thresholds { lowest_count = min(lowest_count, threshold.count) }

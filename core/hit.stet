@@ -57,9 +57,13 @@ pub spec fn Hit.rule(self) -> Threshold { Threshold { length: @end - @start, cou
 
 // A threshold's hits that end at or before `last_end`.
 pub spec fn Threshold.hits_in(self, counts: [Int], last_end: Int) -> [Hit] {
-  range_list(0, counts.size).flat_map(start => {
-    end = start + @length
-    total = if start < end <= min(last_end, counts.size) { counts[start..end].sum() } else { 0 }
-    if 1 <= @count <= total { [Hit { start, end, total, threshold: @count }] } else { [] }
-  })
+  decreases last_end
+  claim if counts.size == 0 { result.size == 0 }
+
+  if not (1 <= @length <= last_end <= min(counts.size, Int.max_value())) { return [] }
+  start = last_end - @length
+  total = counts[start..last_end].sum()
+  earlier = @hits_in(counts, last_end - 1)
+  if not (1 <= @count <= total <= i128.max_value()) { return earlier }
+  earlier + [Hit { start, end: last_end, total, threshold: @count }]
 }

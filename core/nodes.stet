@@ -58,6 +58,9 @@ simd fn check_span(
   edit open: OpenEpisodes,
   on_hit: fn(Hit),
 ) {
+  decreases bands.size
+  claim open.closed == old open.closed
+
   var at: Size = 0
   while at < bands.size {
     band = bands[at]
@@ -65,6 +68,7 @@ simd fn check_span(
       if band.extent == 1 {
         search.find_hits(history, band.threshold(), left, edit open, on_hit)
       } else {
+        // allow(deep-input): each part has about a third of its band's lengths.
         check_span(history, bands[at + 1..at + band.extent], left, edit open, on_hit)
       }
     }

@@ -118,6 +118,8 @@ inline fn subtract_into(edit to: [Total], from: [Total], size: Size, amount: Tot
 }
 
 pub simd fn has_negative(counts: [Int]) -> Bool {
+  claim result == counts.any(count => count < 0)
+
   var bits = 0
   for count in counts { bits |= count }
   bits < 0

@@ -146,18 +146,26 @@ pub inline fn Tree.push(edit self, count: Int, edit open: OpenEpisodes, on_hit: 
 
 // Appends some ticks, and reports the hits from each node that they complete.
 pub fn Tree.extend(edit self, counts: [Int], edit open: OpenEpisodes, on_hit: fn(Hit)) {
+  claim @counts == old @counts + counts and @thresholds == old @thresholds
+  claim open.closed == old open.closed
+
   if counts.size < min_batch {
-    for count in counts {
+    for at, count in counts {
+      invariant @counts == old @counts + counts[..at]
+
       if not @push_quietly(count) { _ = @push(count, edit open, on_hit) }
     }
 
     return
   }
 
-  var rest = counts
-  while not rest.is_empty() {
-    piece = rest.first_items(if @is_crowded { max_shift } else { max_piece })
-    rest = rest[piece.size..]
+  var done: Size = 0
+  while done < counts.size {
+    decreases counts.size - done
+    invariant done <= counts.size and @counts == old @counts + counts[..done]
+
+    piece = counts[done..].first_items(if @is_crowded { max_shift } else { max_piece })
+    done += piece.size
     (before, episodes_before) = (@now(), open.size())
     @history.extend(piece, @horizon())
     @counts = proof_only(@counts + piece)
@@ -222,9 +230,18 @@ inline fn Tree.allow_quiet_ticks(edit self) {
 }
 
 // The hits among all the windows that have been checked.
-pub spec fn Tree.hits(self) -> [Hit] {
-  @thresholds.flat_map(threshold => {
-    level = @levels.first_where(each => threshold.length <= each.longest)
-    threshold.hits_in(@counts, @checked(level?.shift else 1, @now()))
-  })
+pub spec fn Tree.hits(self) -> [Hit] { checked_hits(@thresholds, @levels, @counts, @flushed) }
+
+spec fn checked_hits(
+  thresholds: [Threshold],
+  levels: [Level],
+  counts: [Int],
+  flushed: Int,
+) -> [Hit] {
+  claim if counts.size == 0 { result.size == 0 }
+
+  threshold = thresholds.last() else return []
+  shift = levels.first_where(level => threshold.length <= level.longest)?.shift else 1
+  checked_hits(thresholds[..thresholds.size - 1], levels, counts, flushed)
+    + threshold.hits_in(counts, counts.size - (counts.size - flushed) % shift)
 }

@@ -72,14 +72,20 @@ test "each call does what the model does, on a long stream with surges" (seed: u
 
 test "a window that only just qualifies is found on time, wherever it lies" {
   set_time_limit(120s)
-  length = each(2, 3, 6, 7, 11, 13, 14, 20, 25, 26, 49, 50, 130, 200, 393)
+  length = each(2, 3, 6, 7, 11, 13, 14, 20, 25, 26, 49, 50, 130, 200, 201, 202, 393, 394)
   call = each(Call.push, Call.feed(1000))
-  for start in [0, 1, 7, 8, 9, 15, 16, 17, 255, 256, 257] {
-    counts = List.filled_by(start + length + 40, tick => {
+
+  // A flush moves the nodes against the history's steps. A late one gets past the stream's start,
+  // which has code of its own.
+  flush_at = each(0, 400, 401, 404)
+  for delay in [0, 1, 7, 8, 9, 15, 16, 17, 249, 250, 251, 252, 253, 254, 255, 256, 257, 330] {
+    start = flush_at + delay
+    counts = List.filled_by(start + length + 260, tick => {
       Int(tick == start or tick == start + length - 1)
     })
 
     thresholds = [length - 1, length].map(own => Threshold { length: own, count: 2 })
-    expect_like_model(Stream { thresholds, counts }, () => call)
+    var opening = Deque.of([Call.feed(flush_at), Call.flush])
+    expect_like_model(Stream { thresholds, counts }, () => opening.pop_front() else call)
   }
 }

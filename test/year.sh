@@ -1,0 +1,20 @@
+#!/bin/sh
+# Runs the benchmarks' streams through optimized builds, since the other tests don't use the
+# processor's vector instructions.
+set -eu
+built=$(mktemp -d)
+trap 'rm -rf "$built"' EXIT
+
+# This one panics if the detector's hits aren't those of checking everything.
+stet build bench/main.stet -o "$built/main"
+"$built/main"
+
+# These are the answers that the package gave before it was tuned, when they were proved.
+stet build bench/year.stet -o "$built/year"
+"$built/year" | grep episodes > "$built/answers"
+diff - "$built/answers" <<END
+  1034 episodes of 166020550 hits, 0 heard, checksum 13083202620370042260
+  1034 episodes of 166020550 hits, 166020550 heard, checksum 681317562886000898
+  1034 episodes of 166020550 hits, 0 heard, checksum 13083202620370042260
+  1034 episodes of 166020550 hits, 166020550 heard, checksum 681317562886000898
+END
