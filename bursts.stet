@@ -5,7 +5,6 @@
 
 pub module
 
-import hint
 import ./core/episodes { OpenEpisodes }
 import ./core/hit
 import ./core/rows
@@ -105,13 +104,11 @@ pub inline fn Detector.push(edit self, count: Int, on_hit: fn(Hit) = ignore_hit)
   }
 
   if @tree.push_quietly(count) { return [] }
-  hint.cold_path()
   @push_slowly(count, on_hit)
 }
 
-// This is kept out of line, so that a caller's loop holds only the usual case.
+// This is apart from `push`, so that a caller's loop need only hold the usual case.
 fn Detector.push_slowly(edit self, count: Int, on_hit: fn(Hit)) -> List<Episode> {
-  hint.no_inline()
   if count < 0 { fail NegativeCount { tick: @ticks(), count } }
   if @tree.push(count, edit @open, on_hit) { @open.close_before(@tree.horizon()) } else { [] }
 }

@@ -42,10 +42,14 @@ fn Digest.add(edit self, start: Int, end: Int, total: Int) {
   @checksum = @checksum +% u64(start + 1) *% u64(end) *% u64(total)
 }
 
-fn detect(thresholds: [Threshold], counts: [Int], batch_size: Int) -> Digest {
+fn detect(thresholds: [Threshold], counts: [Int], is_batched: Bool) -> Digest {
   var detector = Detector(thresholds), digest = Digest {}
-  for batch in counts.chunks(batch_size) {
-    _ = detector.feed(batch, hit => digest.add(hit.start, hit.end, Int(hit.total)))
+  if is_batched {
+    _ = detector.feed(counts, hit => digest.add(hit.start, hit.end, Int(hit.total)))
+  } else {
+    for count in counts {
+      _ = detector.push(count, hit => digest.add(hit.start, hit.end, Int(hit.total)))
+    }
   }
 
   _ = detector.finish(hit => digest.add(hit.start, hit.end, Int(hit.total)))
@@ -71,8 +75,8 @@ fn check_everything(thresholds: [Threshold], counts: [Int]) -> Digest {
 fn timed<E>(label: Str, ticks: Int, run: fn() -> Digest fails E) -> Digest fails E {
   started = Clock.monotonic()
   digest = run()
-  nanoseconds = (Clock.monotonic() - started).micros() * 1000 / ticks
-  Console.print("  {label}: {nanoseconds} ns a tick, {digest.hit_count} hits")
+  nanoseconds = F64((Clock.monotonic() - started).micros()) * 1000.0 / F64(ticks)
+  Console.print("  {label}: {nanoseconds.to_fixed(1)} ns a tick, {digest.hit_count} hits")
   digest
 }
 
@@ -82,8 +86,8 @@ fn main() {
     Console.print(load.name)
     (thresholds, counts) = (load.thresholds(), load.counts(ticks))
     plain = timed("check everything", ticks, () => check_everything(thresholds, counts))
-    whole = timed("one batch", ticks, () => detect(thresholds, counts, ticks))
-    single = timed("tick by tick", ticks, () => detect(thresholds, counts, 1))
+    whole = timed("one batch", ticks, () => detect(thresholds, counts, true))
+    single = timed("tick by tick", ticks, () => detect(thresholds, counts, false))
     if whole != plain or single != plain { panic("the detector found different hits") }
   }
 }

@@ -2,7 +2,6 @@
 // subtraction. The totals count from the oldest tick that's kept, so they nearly always fit in 32
 // bits, which suits vectors. While they don't, they're kept in 128.
 
-import hint
 import ./rows { Total, lanes, max_total }
 
 // Long windows are first looked at in steps of this many ticks.
@@ -11,6 +10,8 @@ pub const step = 8
 // How many totals are kept before the oldest window. The screen reads this far back whatever
 // lengths are watched, and a row of steps that runs past its windows reads less.
 pub const margin = 400
+
+type Running = Int where 0 <= it < 1 << 31
 
 pub type History {
   // The tick at position 0. It starts out negative, as if the stream began with a margin of zeros.
@@ -28,6 +29,8 @@ pub type History {
   wide: List<i128> = [],
   // `push_if` may fill the positions up to this one.
   allowed: Size = 0,
+  // Its copy of the latest total, which is quicker to read back than the list's.
+  running: Running = 0,
 } where margin <= newest and allowed < narrow.size
 
 // It has room for its first tick.
@@ -89,7 +92,6 @@ pub fn History.extend(edit self, counts: [Int], needed_from: Int) {
 pub inline fn History.push(edit self, count: Int) {
   latest = @narrow[@newest]
   if @is_wide() or count > max_total - latest {
-    hint.cold_path()
     @extend([count], @oldest)
     return
   }
@@ -102,6 +104,7 @@ pub inline fn History.push(edit self, count: Int) {
 // for them, and any other change to the history needs a new allowance.
 pub fn History.allow(edit self, ticks: Size) {
   @allowed = if @is_wide() { 0 } else { @newest + ticks }
+  @running = @narrow[@newest]
 }
 
 // Appends one count, if it's allowed, isn't negative, leaves the totals narrow and passes a test.
@@ -114,9 +117,10 @@ pub inline fn History.push_if(
 ) -> Bool {
   if @newest >= @allowed or (count >> 31) != 0 { return false }
   edit recent = @narrow[@newest + 1 - depth..@newest + 2]
-  total = u32(count) + u32(recent[depth - 1])
+  total = u32(count) + u32(@running)
   if total > max_total or not passes(recent[..depth], total) { return false }
   recent[depth] = i32(total)
+  @running = total
   @newest += 1
   true
 }

@@ -60,11 +60,13 @@ fn Screen.watch(edit self, length: Int, limit: Total) {
   }
 }
 
-// Whether a short hit could end at the running total `total`, which comes after those in `earlier`.
-pub inline fn Screen.may_have_short_hit(self, earlier: [Total], total: u32) -> Bool {
+// Whether a short hit could end with a tick of `count` events, whose running total comes after
+// those in `earlier`.
+pub inline fn Screen.may_have_short_hit(self, earlier: [Total], count: Int, total: u32) -> Bool {
   require earlier.size == longest_short
 
-  for band in 0..short_sizes.size {
+  if count >= @short_limits[0] { return true }
+  for band in 1..short_sizes.size {
     at_start = earlier[longest_short - short_sizes[band]]
     if total >= u32(at_start) + u32(@short_limits[band]) { return true }
   }
@@ -77,7 +79,14 @@ pub inline fn Screen.has_short_hit(self, totals: [Total]) -> Bool {
   require totals.size == longest_short + 1
 
   total = totals[longest_short]
-  if not @may_have_short_hit(totals[..longest_short], u32(total)) { return false }
+  if not @may_have_short_hit(
+    totals[..longest_short],
+    total - totals[longest_short - 1],
+    u32(total),
+  ) {
+    return false
+  }
+
   for length in 1..=longest_short {
     if total - totals[longest_short - length] >= @length_limits[length - 1] { return true }
   }

@@ -1,6 +1,5 @@
 // The close look, which finds the hits of one window length in a stretch of the stream.
 
-import hint
 import ./episodes { Episode, OpenEpisodes }
 import ./history { History }
 import ./hit { Hit, Threshold }
@@ -52,7 +51,6 @@ simd fn report_run(
 ) {
   require threshold.length >= 1 and threshold.count >= 1
 
-  hint.no_inline()
   windows = Windows { totals: history.narrow, length: threshold.length }
   (length, count, limit) = (windows.length, threshold.count, rows.to_total(threshold.count))
   (hit_count, most) = windows.tally(limit, run)
@@ -88,7 +86,6 @@ fn find_wide_hits(
   edit open: OpenEpisodes,
   on_hit: fn(Hit),
 ) {
-  hint.no_inline()
   (length, count) = (threshold.length, threshold.count)
   var from = first_end, run: Episode? = none
   while history.find(length, count, from, last_end) is some(end) {

@@ -11,7 +11,6 @@
 // A window of up to `size - shift + 1` ticks lies inside the first node that reaches its end. No
 // count is negative, so a node that's below a threshold rules out all such windows at once.
 
-import hint
 import ./bands { Band }
 import ./episodes { OpenEpisodes }
 import ./history { History }
@@ -113,7 +112,7 @@ pub inline fn Tree.push_quietly(edit self, count: Int) -> Bool {
   is_taken = @history.push_if(
     count,
     longest_short,
-    (earlier, total) => not @screen.may_have_short_hit(earlier, total),
+    (earlier, total) => not @screen.may_have_short_hit(earlier, count, total),
   )
   if is_taken { @counts = proof_only(@counts + [count]) }
   is_taken
@@ -189,7 +188,6 @@ simd fn Tree.check_levels(
   edit open: OpenEpisodes,
   on_hit: fn(Hit),
 ) {
-  hint.no_inline()
   now = @now()
   @history.update_coarse()
 
