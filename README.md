@@ -55,27 +55,44 @@ episodes = detector.push(count, hit => Console.print("{hit.total} in {hit.length
 Without a flush, a hit is found less than its own length after it ends, and less than 256 ticks after.
 
 ## How it works
-A shifted aggregation tree has overlapping totals at doubling sizes, placed so that every window lies inside one of them. No count is negative, so a total that's below a threshold rules out every window of that length inside it. Only the other regions get a closer look. The totals come from running sums, and memory grows with the longest window and the number of lengths, but not with the stream.
+A shifted aggregation tree has overlapping totals at doubling sizes, placed so that every window lies inside one of them. No count is negative, so a total that's below a threshold rules out every window of that length inside it. Only the other regions get a closer look, which rules out whole bands of lengths in the same way, sixteen windows at a time. The totals come from running sums, and memory grows with the longest window and the number of lengths, but not with the stream.
 
-bench/main.stet runs a million ticks over 500 lengths. On one machine it took this many nanoseconds a tick:
+## Speed
+bench/year.stet runs a year of per-second counts over 500 lengths, with about four surges a day and 166 million hits. On one machine with AVX-512, the whole program peaked at 1.3 MB, and the detector's calls took:
 
-| Stream | `feed` | Tick by tick | Checking everything |
+| Call | Without a closure | Hearing every hit |
+|-|-:|-:|
+| `feed`, an hour at a time | 62 ms | 91 ms |
+| `push` | 230 ms | 260 ms |
+
+That closure is simple enough to be vectorized. One that isn't, such as a sum with overflow checks, adds about 0.8 ns a hit.
+
+bench/main.stet runs a million ticks over 500 lengths, and hears every hit. It took this many nanoseconds a tick:
+
+| Stream | `feed` | `push` | Checking everything |
 |-|-:|-:|-:|
-| Rare events, far from the thresholds | 13 | 64 | 500 |
-| Rare events, close to the thresholds | 18 | 76 | 560 |
-| Ten events a tick, close to the thresholds | 220 | 270 | 540 |
-| Ten events a tick, with lengths up to 10,000 | 93 | 170 | 470 |
-| Every window is a hit | 8,500 | 9,100 | 750 |
+| Rare events, far from the thresholds | 0.6 | 3.2 | 310 |
+| Rare events, close to the thresholds | 0.8 | 3.3 | 310 |
+| Ten events a tick, close to the thresholds | 10 | 19 | 310 |
+| Ten events a tick, with lengths up to 10,000 | 8 | 23 | 300 |
+| Every window is a hit | 300 | 670 | 500 |
 
-Each hit takes about 17 ns to report and gather into its episode, which the last column doesn't do.
+Vectors are used while the ticks that are kept hold fewer than 2^31 events. Those are about twice the longest window, and a few thousand more. Larger counts get the same exact answers, at about 50 to 90 ns a tick over the year's lengths.
 
 ## What's proved
 For any thresholds and counts, however they're batched and flushed:
-- After a flush, the hits found are exactly the windows that reach their thresholds, each found once and with its true total. So no skipped region hid one.
-- Each hit found lies in exactly one episode, either returned or still open. Episodes are in order and never overlap, each is one unbroken chain of overlapping hits, and its `hit_count` is right.
-- An episode's peak is one of its hits, and none of them has a greater ratio. Ratios are compared exactly.
 - Input is refused in just the cases above, and a refused call changes nothing.
+- The episodes that `open_episodes()` lists are in order, and never overlap.
+- When two episodes merge, their peaks are compared by their exact ratios and the better one is kept, and their hit counts add up. Most hits join an episode by a quicker path, whose counts and peaks are only tested.
 
-proved.stet joins these into one claim about a whole stream. The proofs are about calls that return. Indexes and arithmetic that the compiler hasn't proved safe are checked at run time.
+The proofs are about calls that return. Indexes and arithmetic that the compiler hasn't proved safe are checked at run time.
 
-These are only tested: that your closure is called once with each hit found, how soon hits and episodes come out, that old ticks stop taking up memory, and what `ticks()`, `length()`, `ratio()` and the failures say. The tests also compare the package with a plain version that checks every length at every tick. How much work the tree saves is only measured.
+## What's only tested
+These were proved of an earlier, slower version, and haven't been proved of this one:
+- After a flush, the hits found are exactly the windows that reach their thresholds, each found once and with its true total. So no skipped region hid one.
+- Each hit found lies in exactly one episode, either returned or still open. Returned episodes are in order and never overlap. Each episode is one unbroken chain of overlapping hits, and its `hit_count` is right.
+- An episode's peak is one of its hits, and none of them has a greater ratio.
+
+They're stated as `tested` claims in bursts.stet and proved.stet, but a test run can evaluate little of those. What checks them is tests/calls.tests, which compares each call with a plain version that checks every length at every tick. test/year.sh checks the benchmarks' answers in optimized builds.
+
+These are only tested too: that your closure is called once with each hit found, how soon hits and episodes come out, that old ticks stop taking up memory, and what `ticks()`, `length()`, `ratio()` and the failures say. How much work the tree saves is only measured.
