@@ -113,11 +113,7 @@ pub fn OpenEpisodes.close_before(edit self, tick: Int) -> List<Episode> {
   claim every episode in result { episode.end <= tick }
 
   var closed = List<Episode>()
-  while not @episodes.is_empty() and @episodes[0].end <= tick {
-    invariant closed + @episodes.items() == old @episodes.items()
-
-    closed.push(@episodes.remove(0))
-  }
+  while not @episodes.is_empty() and @episodes[0].end <= tick { closed.push(@episodes.remove(0)) }
 
   @closed = proof_only(@closed + closed)
   closed

@@ -37,8 +37,8 @@ fn compare_ratios(a: Hit, b: Hit) -> i128 {
   whole_gap = a.total / a.threshold - b.total / b.threshold
   rest_gap = (a.total % a.threshold) * b.threshold - (b.total % b.threshold) * a.threshold
   spec scale = a.threshold * b.threshold
-  prove gap == whole_gap * scale + rest_gap
-  prove -scale < rest_gap < scale  // So what's left over can't outweigh a whole part.
+  prove gap == whole_gap * scale + rest_gap  // The two gaps make up the exact one.
+  prove -scale < rest_gap < scale            // So what's left over can't outweigh a whole part.
   if whole_gap != 0 { whole_gap } else { rest_gap }
 }
 

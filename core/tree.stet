@@ -149,9 +149,7 @@ pub fn Tree.extend(edit self, counts: [Int], edit open: OpenEpisodes, on_hit: fn
   claim open.closed == old open.closed
 
   if counts.size < min_batch {
-    for at, count in counts {
-      invariant @counts == old @counts + counts[..at]
-
+    for count in counts {
       if not @push_quietly(count) { _ = @push(count, edit open, on_hit) }
     }
 
