@@ -89,3 +89,36 @@ test "a window that only just qualifies is found on time, wherever it lies" {
     expect_like_model(Stream { thresholds, counts }, () => opening.pop_front() else call)
   }
 }
+
+const wide = 1 << 31
+
+test "hits that only touch stay apart, however large their totals" {
+  count = each(1, wide - 2, wide - 1, wide, 1 << 40)
+  call = each(Call.push, Call.feed(40))
+  thresholds = [Threshold { length: 1, count }]
+  expect_like_model(Stream { thresholds, counts: List.filled(40, count) }, () => call)
+}
+
+test "totals and thresholds on either side of 2^31 are told apart" {
+  set_time_limit(120s)
+  total = each(wide - 3..=wide + 1)
+  count = each(wide - 3, wide - 2, wide - 1, wide, wide + 1, 1 << 40)
+  length = each(1, 2, 30)
+
+  // The total comes in one tick or two: first of all, inside a row of ticks, or at a row's end.
+  for place in [0, 5, 46, 47] {
+    for last_part in [0, 1, total / 2] {
+      var counts = List.filled(80, 0)
+      (counts[place], counts[place + 1]) = (total - last_part, last_part)
+      stream = Stream { thresholds: [Threshold { length, count }], counts }
+      for call in [Call.push, Call.feed(80)] { expect_like_model(stream, () => call) }
+    }
+  }
+}
+
+test "each call does what the model does, as totals keep crossing 2^31" (seed: u64) {
+  set_time_limit(120s)
+  var rng = random.new(seed)
+  stream = streams.draw_near_overflow(edit rng)
+  expect_like_model(stream, () => any_call(edit rng))
+}

@@ -56,6 +56,25 @@ pub fn draw_surges(edit rng: random.Rng) -> Stream {
   Stream { thresholds, counts }
 }
 
+// A nearly empty stream with a few spikes. They and the thresholds are within 2 of a multiple of
+// 2^30, so totals land on either side of 2^31, and have time to be forgotten in between.
+pub fn draw_near_overflow(edit rng: random.Rng) -> Stream {
+  var counts = List.filled_by(2500, _ => Int(rng.chance(0.002)))
+  for _ in 0..=rng.below(4) {
+    for edit count in counts[rng.below(counts.size - 3)..][..=rng.below(3)] {
+      count = near_overflow(edit rng)
+    }
+  }
+
+  lengths = Set.of(List.filled_by(3, _ => 1 + rng.below(1 << rng.below(10)))).keys()
+  Stream {
+    thresholds: lengths.map(length => Threshold { length, count: near_overflow(edit rng) }),
+    counts,
+  }
+}
+
+fn near_overflow(edit rng: random.Rng) -> Int { ((1 + rng.below(3)) << 30) + rng.below(5) - 2 }
+
 // Cuts the counts into batches of uneven sizes, some of them empty.
 pub fn batches(counts: [Int], edit rng: random.Rng) -> List<List<Int>> {
   var pieces = List<List<Int>>(), at = 0
