@@ -4,7 +4,7 @@
 import bursts { Detector, Episode, Hit, Threshold }
 import random
 import ./model { Progress }
-import ./streams { Stream }
+import ./streams { Stream, hour }
 
 type Call = push | feed(Size) | flush
 
@@ -88,6 +88,25 @@ test "a window that only just qualifies is found on time, wherever it lies" {
     var opening = Deque.of([Call.feed(flush_at), Call.flush])
     expect_like_model(Stream { thresholds, counts }, () => opening.pop_front() else call)
   }
+}
+
+test "each call does what the model does, on hours of ticks in large batches" (seed: u64) {
+  set_time_limit(120s)
+  var rng = random.new(seed)
+  stream = streams.draw_hours(edit rng)
+  expect_like_model(stream, () => {
+    if rng.chance(0.05) { Call.feed(rng.below(4 * hour)) } else { any_call(edit rng) }
+  })
+}
+
+test "an hour that only just qualifies is found on time, on either side of a batch's pieces" {
+  set_time_limit(120s)
+  piece = 4096
+  end = each(piece, piece + 1, 2 * piece - 1, 2 * piece, 2 * piece + 1)
+  call = each(Call.push, Call.feed(piece + 1), Call.feed(3 * piece))
+  counts = List.filled_by(end + hour + 260, tick => Int(tick == end - hour or tick == end - 1))
+  thresholds = [hour - 1, hour].map(length => Threshold { length, count: 2 })
+  expect_like_model(Stream { thresholds, counts }, () => call)
 }
 
 const wide = 1 << 31

@@ -4,6 +4,8 @@
 import random
 import ../core/hit { Threshold }
 
+pub const hour = 3600
+
 pub data Stream { thresholds: List<Threshold>, counts: List<Int> }
 
 pub fn draw(edit rng: random.Rng) -> Stream {
@@ -54,6 +56,38 @@ pub fn draw_surges(edit rng: random.Rng) -> Stream {
   }
 
   Stream { thresholds, counts }
+}
+
+// Several hours of seconds, watched by windows of up to two hours. Lone spikes come in crowds, each
+// of which is many episodes unless a long window joins them.
+pub fn draw_hours(edit rng: random.Rng) -> Stream {
+  scale = if rng.chance(0.5) { 1 } else { 1 << (14 + rng.below(8)) }
+  var counts = List.filled_by(3 * hour + rng.below(3 * hour), _ => rng.below(4 * scale + 1))
+  for _ in 0..=rng.below(3) {
+    for edit count in counts[rng.below(counts.size - 600)..][..rng.below(600)] {
+      if rng.chance(0.1) { count = 8 * scale }
+    }
+  }
+
+  lengths = [2 + rng.below(24), 26 + rng.below(360), hour, 386 + rng.below(2 * hour)]
+  var thresholds: List<Threshold> = [Threshold { length: 1, count: 8 * scale }]
+  for length in Set.of(lengths) {
+    // This is just below the greatest total, so each length has a few hits and many near misses.
+    count = greatest_total(counts, length) - rng.below(scale * length.isqrt())
+    thresholds.push(Threshold { length, count })
+  }
+
+  Stream { thresholds, counts }
+}
+
+fn greatest_total(counts: [Int], length: Int) -> Int {
+  var total = counts[..length].sum(), greatest = total
+  for tick in length..counts.size {
+    total += counts[tick] - counts[tick - length]
+    greatest = max(greatest, total)
+  }
+
+  greatest
 }
 
 // A nearly empty stream with a few spikes. They and the thresholds are within 2 of a multiple of
