@@ -151,7 +151,7 @@ pub spec fn Detector.thresholds(self) -> [Threshold] { @tree.thresholds }
 
 // All the counts that have been taken, the hits that have been found, and the episodes that have
 // been returned.
-pub spec fn Detector.counts(self) -> [Int] { @tree.counts }
+pub spec fn Detector.counts(self) -> [Int] { @tree.counts() }
 pub spec fn Detector.hits(self) -> [Hit] { @tree.hits() }
 pub spec fn Detector.closed(self) -> [Episode] { @open.closed }
 

@@ -2,7 +2,8 @@
 // subtraction. The totals count from the oldest tick that's kept, so they nearly always fit in 32
 // bits, which suits vectors. While they don't, they're kept in 128.
 
-import ./rows { Total, lanes, max_total }
+import ./rows { Total, item, lanes, max_total }
+import ./stream { events_before }
 
 // Long windows are first looked at in steps of this many ticks.
 pub const step = 8
@@ -31,11 +32,25 @@ pub type History {
   allowed: Size = 0,
   // Its copy of the latest total, which is quicker to read back than the list's.
   running: Running = 0,
+  // The whole stream, including what has been forgotten.
+  pub readonly counts: ProofOnly<List<Int>> = proof_only([]),
 } where margin <= newest and allowed < narrow.size
+  claim @counts.size == @oldest + @newest and stream.are_valid(@counts) and @newest < @narrow.size
+  claim if @wide.size == 0 {
+    are_narrow_totals(@narrow, @newest, @counts, @oldest)
+  } else {
+    @wide.size == @newest + 1 and are_wide_totals(@wide, @counts, @oldest)
+  }
+  claim (@stepped - 1) * step <= @newest and @stepped <= @coarse.size
+  claim if @wide.size == 0 {
+    every at in 0..@stepped { item(@coarse, at) == item(@narrow, at * step) }
+  }
 
 // It has room for its first tick.
 pub fn History.new() -> History {
-  var history = History { narrow: [0] }
+  claim result.counts.size == 0 and result.oldest <= 0 and result.allowed_until() <= 0
+
+  var history = History { narrow: List.filled(margin + 1, 0) }
   history.grow_for(1)
   history
 }
@@ -47,6 +62,10 @@ pub fn History.is_wide(self) -> Bool { not @wide.is_empty() }
 
 // The number of events from tick `start` up to but not including tick `end`.
 pub fn History.total(self, start: Int, end: Int) -> i128 {
+  claim if end <= @counts.size and start <= end {
+    result == stream.window(@counts, end - start, end)
+  }
+
   (from, to) = (start - @oldest, end - @oldest)
   if @is_wide() { @wide[to] - @wide[from] } else { @narrow[to] - @narrow[from] }
 }
@@ -55,8 +74,20 @@ pub fn History.total(self, start: Int, end: Int) -> i128 {
 // with none before tick 0. It works on totals of any size, and tries to rule out `stride` ends at a
 // time.
 pub inline fn History.find(self, length: Int, count: Int, first_end: Int, last_end: Int) -> Int? {
+  proved require length >= 0 and first_end >= 0 and last_end <= @counts.size
+  claim if result is some(found) {
+    first_end <= found <= last_end
+      and stream.window(@counts, length, found) >= count
+      and stream.is_quiet(@counts, length, count, first_end, found - 1)
+  } else {
+    stream.is_quiet(@counts, length, count, first_end, last_end)
+  }
+
   var end = first_end, stride = last_end - first_end + 1
   while end <= last_end {
+    invariant end >= first_end and (stride >= 1 or end > last_end)
+    invariant stream.is_quiet(@counts, length, count, first_end, end - 1)
+
     start = max(0, end - length)
     if @total(start, end) >= count { return end }
 
@@ -74,7 +105,12 @@ pub fn History.latest(self, size: Size) -> [Total] { @narrow[@newest + 1 - size.
 
 // Appends some counts, which mustn't be negative. It may forget the ticks before `needed_from`.
 pub fn History.extend(edit self, counts: [Int], needed_from: Int) {
+  proved require stream.are_valid(counts)
+  claim @counts == old @counts + counts and @oldest <= max(old @oldest, needed_from)
+
   @make_room(counts.size, needed_from)
+  spec all = @counts + counts
+  proof stream.appending_adds_to_totals(@counts, counts)
   var done = 0
   if not @is_wide() {
     done = rows.accumulate(counts, @narrow[@newest], edit @narrow[@newest + 1..][..counts.size])
@@ -82,14 +118,25 @@ pub fn History.extend(edit self, counts: [Int], needed_from: Int) {
     if done < counts.size { @wide = @narrow[..=@newest].map(total => i128(total)) }
   }
 
-  for count in counts[done..] {
+  spec was_wide = @wide.size > 0
+  for at, count in counts[done..] {
+    invariant @oldest + @newest == @counts.size + done + at and was_wide == (@wide.size > 0)
+    invariant if was_wide {
+      @wide.size == @newest + 1 and are_wide_totals(@wide, all, @oldest)
+    }
+
     @wide.push(@wide[@newest] + count)
     @newest += 1
   }
+
+  @counts = proof_only(all)
 }
 
 // Appends one count, which mustn't be negative. Room has to have been made for it.
 pub inline fn History.push(edit self, count: Int) {
+  proved require count >= 0
+  claim @counts == old @counts + [count] and @oldest <= old @oldest
+
   latest = @narrow[@newest]
   if @is_wide() or count > max_total - latest {
     @extend([count], @oldest)
@@ -98,11 +145,16 @@ pub inline fn History.push(edit self, count: Int) {
 
   @narrow[@newest + 1] = latest + i32(count)
   @newest += 1
+  proof stream.appending_adds_to_totals(@counts, [count])
+  @counts = proof_only(@counts + [count])
 }
 
 // Lets `push_if` take this many more ticks, if the totals are narrow. Room has to have been made
 // for them, and any other change to the history needs a new allowance.
 pub fn History.allow(edit self, ticks: Size) {
+  claim @has_fresh_allowance() and @allowed_until() <= @counts.size + ticks
+  claim @counts == old @counts and @oldest == old @oldest
+
   @allowed = if @is_wide() { 0 } else { @newest + ticks }
   @running = @narrow[@newest]
 }
@@ -115,6 +167,16 @@ pub inline fn History.push_if(
   depth: Size,
   passes: fn([Total], u32) -> Bool,
 ) -> Bool {
+  proved require @has_fresh_allowance()
+  claim @has_fresh_allowance()
+    and @allowed_until() == old @allowed_until()
+    and @oldest == old @oldest
+  claim if result {
+    count >= 0 and @counts == old @counts + [count] and @counts.size <= @allowed_until()
+  } else {
+    identical(self, old self)
+  }
+
   if @newest >= @allowed or (count >> 31) != 0 { return false }
   edit recent = @narrow[@newest + 1 - depth..@newest + 2]
   total = u32(count) + u32(@running)
@@ -122,22 +184,31 @@ pub inline fn History.push_if(
   recent[depth] = i32(total)
   @running = total
   @newest += 1
+  proof stream.appending_adds_to_totals(@counts, [count])
+  @counts = proof_only(@counts + [count])
   true
 }
 
 // It may forget the ticks before `needed_from`.
 pub fn History.make_room(edit self, ticks: Size, needed_from: Int) {
+  claim @counts == old @counts and @oldest <= max(old @oldest, needed_from)
+  claim @newest + ticks + lanes < @narrow.size
+
   if @newest + ticks + lanes < @narrow.size { return }
   @release_before(needed_from)
   @grow_for(ticks)
 }
 
 fn History.grow_for(edit self, ticks: Size) {
+  claim @newest + ticks + lanes < @narrow.size
+
   @narrow.grow_to(@newest + ticks + lanes + 1, 0)
   @coarse.grow_to(@narrow.size / step + lanes, 0)
 }
 
 pub fn History.update_coarse(edit self) {
+  claim @has_fresh_steps() and @counts == old @counts and @oldest == old @oldest
+
   if @is_wide() { return }
   whole = @newest / step + 1
   from = @narrow[@stepped * step..][..(whole - @stepped) * step]
@@ -149,12 +220,14 @@ pub fn History.update_coarse(edit self) {
 // Ticks are only dropped once they're over half of the list, so that moving the rest costs a
 // constant amount for each tick.
 fn History.release_before(edit self, tick: Int) {
+  claim @counts == old @counts and @oldest <= max(old @oldest, tick)
+
   stale_steps = (tick - margin - @oldest) / step
   stale = stale_steps * step
   if stale * 2 <= @newest { return }
   @oldest += stale
   @newest -= stale
-  if not @is_wide() {
+  if @wide.is_empty() {
     @stepped = max(0, @stepped - stale_steps)
     rows.move_to_front(edit @narrow, stale, @newest + 1)
     rows.move_to_front(edit @coarse, stale_steps, @stepped)
@@ -166,5 +239,35 @@ fn History.release_before(edit self, tick: Int) {
   if @wide[@newest] - @wide[0] <= max_total / 4 {
     for at, total in @wide { @narrow[at] = i32(total - @wide[0]) }
     @wide = []
+  }
+}
+
+// The claims above are written in these terms.
+
+spec fn are_narrow_totals(totals: [Total], newest: Int, counts: [Int], oldest: Int) -> Bool {
+  every at in 0..=newest {
+    item(totals, at) <= max_total
+      and item(totals, at) == events_before(counts, oldest + at) - events_before(counts, oldest)
+  }
+}
+
+spec fn are_wide_totals(totals: [i128], counts: [Int], oldest: Int) -> Bool {
+  every at, total in totals {
+    total - totals[0] == events_before(counts, oldest + at) - events_before(counts, oldest)
+  }
+}
+
+// `push_if` won't make the stream longer than this.
+pub spec fn History.allowed_until(self) -> Int { @oldest + @allowed }
+
+// Whether `allow` has seen every change but those of `push_if`.
+pub spec fn History.has_fresh_allowance(self) -> Bool {
+  @newest >= @allowed or (@wide.size == 0 and @running == item(@narrow, @newest))
+}
+
+// Whether `update_coarse` has seen every tick.
+pub spec fn History.has_fresh_steps(self) -> Bool {
+  @wide.size > 0 or every at in 0..=@newest / step + 1 {
+    item(@coarse, at) == item(@narrow, min(at * step, @newest))
   }
 }

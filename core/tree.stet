@@ -60,8 +60,6 @@ pub type Tree {
   // their places among a piece's episodes, so the next piece is then a small one.
   is_crowded: Bool = false,
   pub readonly thresholds: ProofOnly<List<Threshold>>,
-  // The whole stream, including what has been forgotten.
-  pub readonly counts: ProofOnly<List<Int>>,
 }
 
 pub fn Tree.new(thresholds: [Threshold]) -> Tree {
@@ -69,7 +67,7 @@ pub fn Tree.new(thresholds: [Threshold]) -> Tree {
     1 <= threshold.length <= max_length and threshold.count >= 1
   }
 
-  claim result.thresholds == thresholds and result.counts.size == 0
+  claim result.thresholds == thresholds and result.counts().size == 0
 
   by_length = thresholds.sorted_by(threshold => threshold.length)
   var levels = List<Level>(), size = 1, placed: Size = 0
@@ -90,7 +88,6 @@ pub fn Tree.new(thresholds: [Threshold]) -> Tree {
     screen: Screen(thresholds),
     levels,
     thresholds: proof_only(thresholds),
-    counts: proof_only([]),
   }
 }
 
@@ -109,20 +106,17 @@ fn Tree.checked(self, shift: Shift, now: Int) -> Int { now - ((now - @flushed) &
 // Appends one tick if that's all there is to do, as it is for most. It never takes a negative
 // count.
 pub inline fn Tree.push_quietly(edit self, count: Int) -> Bool {
-  is_taken = @history.push_if(
+  @history.push_if(
     count,
     longest_short,
     (earlier, total) => not @screen.may_have_short_hit(earlier, count, total),
   )
-  if is_taken { @counts = proof_only(@counts + [count]) }
-  is_taken
 }
 
 // Appends one tick, and reports the hits from each node that it completes. It returns false only if
 // no episode can have become final.
 pub inline fn Tree.push(edit self, count: Int, edit open: OpenEpisodes, on_hit: fn(Hit)) -> Bool {
   @history.push(count)
-  @counts = proof_only(@counts + [count])
   now = @now()
   if @history.is_wide() or @screen.has_short_hit(@history.latest(longest_short + 1)) {
     (@short_suspect, @next_check) = (now, now)
@@ -145,7 +139,7 @@ pub inline fn Tree.push(edit self, count: Int, edit open: OpenEpisodes, on_hit: 
 
 // Appends some ticks, and reports the hits from each node that they complete.
 pub fn Tree.extend(edit self, counts: [Int], edit open: OpenEpisodes, on_hit: fn(Hit)) {
-  claim @counts == old @counts + counts and @thresholds == old @thresholds
+  claim @counts() == old @counts() + counts and @thresholds == old @thresholds
   claim open.closed == old open.closed
 
   if counts.size < min_batch {
@@ -159,13 +153,12 @@ pub fn Tree.extend(edit self, counts: [Int], edit open: OpenEpisodes, on_hit: fn
   var done: Size = 0
   while done < counts.size {
     decreases counts.size - done
-    invariant done <= counts.size and @counts == old @counts + counts[..done]
+    invariant done <= counts.size and @counts() == old @counts() + counts[..done]
 
     piece = counts[done..].first_items(if @is_crowded { max_shift } else { max_piece })
     done += piece.size
     (before, episodes_before) = (@now(), open.size())
     @history.extend(piece, @horizon())
-    @counts = proof_only(@counts + piece)
     (@short_suspect, @medium_suspect) = (@now(), @now())
     @check_levels(before, false, edit open, on_hit)
     @is_crowded = open.size() - episodes_before > piece.size / max_shift
@@ -225,8 +218,11 @@ inline fn Tree.allow_quiet_ticks(edit self) {
   @history.allow(min(@next_check, @checked(lanes, now) + lanes) - now - 1)
 }
 
+// The whole stream so far.
+pub spec fn Tree.counts(self) -> [Int] { @history.counts }
+
 // The hits among all the windows that have been checked.
-pub spec fn Tree.hits(self) -> [Hit] { checked_hits(@thresholds, @levels, @counts, @flushed) }
+pub spec fn Tree.hits(self) -> [Hit] { checked_hits(@thresholds, @levels, @counts(), @flushed) }
 
 spec fn checked_hits(
   thresholds: [Threshold],

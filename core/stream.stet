@@ -1,0 +1,80 @@
+// What the proofs know about a whole stream of counts. None of this is built.
+
+import ./hit { Hit, Threshold }
+
+// The number of events before a tick. There are none outside the stream.
+pub spec fn events_before(counts: [Int], tick: Int) -> Int {
+  opaque
+
+  claim if tick <= 0 or counts.size == 0 { result == 0 }
+
+  counts[..max(0, min(tick, counts.size))].sum()
+}
+
+// The number of events in the `length` ticks before `end`.
+pub spec fn window(counts: [Int], length: Int, end: Int) -> Int {
+  events_before(counts, end) - events_before(counts, end - length)
+}
+
+pub spec fn are_valid(counts: [Int]) -> Bool {
+  every count in counts { count >= 0 }
+}
+
+// This is `Hit.occurs_in`, in terms of running totals.
+pub spec fn has(counts: [Int], hit: Hit) -> Bool {
+  hit.end <= counts.size and hit.total == window(counts, hit.end - hit.start, hit.end)
+}
+
+// Whether each window of a threshold's length that ends in `first_end..=last_end` is below it.
+pub spec fn is_quiet(
+  counts: [Int],
+  length: Int,
+  count: Int,
+  first_end: Int,
+  last_end: Int,
+) -> Bool {
+  every end in first_end..=last_end { window(counts, length, end) < count }
+}
+
+pub proof fn has_is_occurring(counts: [Int]) {
+  claim every hit: Hit { has(counts, hit) == hit.occurs_in(counts) }
+}
+
+pub proof fn totals_never_fall(counts: [Int], earlier: Int, later: Int) {
+  about are_valid(counts), events_before(counts, earlier), events_before(counts, later)
+  claim if are_valid(counts) and earlier <= later {
+    events_before(counts, earlier) <= events_before(counts, later)
+  }
+}
+
+pub proof fn appending_adds_to_totals(counts: [Int], more: [Int]) {
+  claim every tick: Int {
+    if tick <= counts.size {
+      events_before(counts + more, tick) == events_before(counts, tick)
+    }
+  }
+
+  claim every tick in counts.size..=counts.size + more.size {
+    events_before(counts + more, tick)
+      == events_before(counts, counts.size) + more[..tick - counts.size].sum()
+  }
+}
+
+// Why a region may be skipped: no count is negative, so no window inside it holds more than it
+// does.
+pub proof fn quiet_regions_hide_no_hits(
+  counts: [Int],
+  length: Int,
+  count: Int,
+  first_end: Int,
+  last_end: Int,
+) {
+  require are_valid(counts) and is_quiet(counts, length, count, first_end, last_end)
+  claim every hit: Hit {
+    if has(counts, hit) and first_end <= hit.end <= last_end and hit.end - hit.start <= length {
+      hit.threshold < count
+    }
+  } by {
+    prove hit.total <= window(counts, length, hit.end)
+  }
+}
