@@ -12,35 +12,62 @@ pub data Episode { start: Int, end: Int, hit_count: Int, peak: Hit }
 // The episodes that a later hit could still join, in order.
 pub type OpenEpisodes {
   episodes: Deque<Episode>,
-  // All the episodes that were ever closed.
-  pub readonly closed: ProofOnly<List<Episode>>,
+  // The hits that have been reported, and are waiting for their run to be added.
+  pub readonly waiting: ProofOnly<List<Hit>> = proof_only([]),
+  // All the other hits that were ever reported, and all the episodes that were ever closed.
+  pub readonly hits: ProofOnly<List<Hit>> = proof_only([]),
+  pub readonly closed: ProofOnly<List<Episode>> = proof_only([]),
 }
-  claim are_apart(@episodes.items())
+  claim are_episodes_of(@closed + @episodes.items(), @hits)
 
 pub fn OpenEpisodes.new() -> OpenEpisodes {
-  claim result.closed.size == 0
+  claim result.closed.size == 0 and result.hits.size == 0 and result.waiting.size == 0
 
-  OpenEpisodes { episodes: Deque(), closed: proof_only([]) }
+  OpenEpisodes { episodes: Deque() }
 }
 
 pub fn OpenEpisodes.size(self) -> Size { @episodes.size }
 
 pub fn OpenEpisodes.list(self) -> List<Episode> {
-  claim are_apart(result)
+  claim are_episodes_of(@closed + result, @hits) and are_apart(result)
 
   (copy @episodes).into_list()
+}
+
+// Tells the caller of a hit. Nothing else calls `on_hit`, or makes a record of a hit.
+pub inline fn OpenEpisodes.report(edit self, hit: Hit, on_hit: fn(Hit)) {
+  claim @waiting == old @waiting + [hit] and @hits == old @hits and @closed == old @closed
+
+  on_hit(hit)
+  @waiting = proof_only(@waiting + [hit])
 }
 
 // Makes one episode of the run and all the episodes that it overlaps.
 pub fn OpenEpisodes.add(edit self, run: Episode) {
   require run.start < run.end
-  claim @closed == old @closed
+  proved require run.sums_up(@waiting) and @can_take(run.start, run.end)
+  claim @hits == old @hits + old @waiting and @waiting.size == 0 and @closed == old @closed
 
-  _ = merge(edit @episodes, run)
+  spec before = @episodes.items()
+  (_from, _to) = merge(edit @episodes, run)
+  prove overlaps_only(@closed + before, @closed.size + _from, @closed.size + _to, run)
+  prove (@closed + before)[@closed.size + _from..@closed.size + _to] == before[_from.._to]
+  proof merging_keeps_episodes(
+    @closed + before,
+    @closed.size + _from,
+    @closed.size + _to,
+    @episodes[_from],
+    run,
+    @hits,
+    @waiting,
+  )
+  (@hits, @waiting) = (proof_only(@hits + @waiting), proof_only([]))
 }
 
 // Whether the latest episode has all the ticks from `start` up to but not including `end`.
 pub inline fn OpenEpisodes.latest_covers(self, start: Int, end: Int) -> Bool {
+  claim if result { are_linked(start, end, @hits) }
+
   @episodes.last() is some(latest) and latest.start <= start and end <= latest.end
 }
 
@@ -54,12 +81,35 @@ pub inline fn OpenEpisodes.add_lesser(
   most: i32,
   threshold: i32,
 ) -> Bool {
+  proved require hit_count == @waiting.size and start < end and @can_take(start, end)
+  proved require every hit in @waiting {
+    start <= hit.start and hit.end <= end and hit.total <= most and hit.threshold == threshold
+  }
+
+  claim @closed == old @closed
+  claim if result {
+    @hits == old @hits + old @waiting and @waiting.size == 0
+  } else {
+    @hits == old @hits and @waiting == old @waiting
+  }
+
+  spec before = @closed + @episodes.items()
   edit latest = @episodes.last() else return false
   peak_total = Int.of(latest.peak.total) else return false
   if not (latest.start <= start < latest.end) { return false }
   if i128(most) * latest.peak.threshold >= i128(peak_total) * threshold { return false }
   latest.end = max(latest.end, end)
   latest.hit_count += hit_count
+
+  // The result is that of merging a run whose peak is the episode's own.
+  spec run = Episode { start, end, hit_count, peak: latest.peak }
+  prove every hit in @waiting { not is_better_peak(hit, latest.peak) } by {
+    lesser_totals_rank_lower(hit, most, latest.peak)
+  }
+
+  proof merging_keeps_episodes(before, before.size - 1, before.size, latest, run, @hits, @waiting)
+  prove @closed + @episodes.items() == before[..before.size - 1] + [latest] + before[before.size..]
+  (@hits, @waiting) = (proof_only(@hits + @waiting), proof_only([]))
   true
 }
 
@@ -109,11 +159,16 @@ fn merge(edit episodes: Deque<Episode>, run: Episode) -> (Int, Int) {
 
 // Removes and returns the episodes that end by `tick`. No later hit may start before `tick`.
 pub fn OpenEpisodes.close_before(edit self, tick: Int) -> List<Episode> {
-  claim @closed == old @closed + result
-  claim every episode in result { episode.end <= tick }
+  claim @closed == old @closed + result and @hits == old @hits and @waiting == old @waiting
+  claim end_by(result, tick)
+  claim every episode in @episodes { episode.end > tick }
 
   var closed = List<Episode>()
-  while not @episodes.is_empty() and @episodes[0].end <= tick { closed.push(@episodes.remove(0)) }
+  while not @episodes.is_empty() and @episodes[0].end <= tick {
+    invariant closed + @episodes.items() == old @episodes.items()
+
+    closed.push(@episodes.remove(0))
+  }
 
   @closed = proof_only(@closed + closed)
   closed
@@ -155,10 +210,28 @@ pub spec fn Episode.has_best_peak(self, hits: [Hit]) -> Bool {
 }
 
 // Wherever the episode might be cut in two, some hit lies across the cut.
-pub spec fn Episode.is_unbroken(self, hits: [Hit]) -> Bool {
-  every cut in @start + 1..@end { is_crossed(cut, hits) }
+pub spec fn Episode.is_unbroken(self, hits: [Hit]) -> Bool { are_linked(@start, @end, hits) }
+
+pub spec fn are_linked(start: Int, end: Int, hits: [Hit]) -> Bool {
+  every cut in start + 1..end { is_crossed(cut, hits) }
 }
 
 pub spec fn is_crossed(cut: Int, hits: [Hit]) -> Bool {
   any hit in hits { hit.start < cut < hit.end }
+}
+
+// Whether a run is made of just these hits.
+pub spec fn Episode.sums_up(self, hits: [Hit]) -> Bool { hits.has(@peak) and @bounds(hits) }
+
+pub spec fn Episode.bounds(self, hits: [Hit]) -> Bool {
+  @hit_count == hits.size and every hit in hits { @holds(hit) and not is_better_peak(hit, @peak) }
+}
+
+// Whether a run over these ticks would be unbroken, and clear of every closed episode.
+pub spec fn OpenEpisodes.can_take(self, start: Int, end: Int) -> Bool {
+  end_by(@closed, start) and (are_linked(start, end, @hits) or are_linked(start, end, @waiting))
+}
+
+pub spec fn end_by(episodes: [Episode], tick: Int) -> Bool {
+  every episode in episodes { episode.end <= tick }
 }

@@ -1,4 +1,4 @@
-// What it means to merge a run with the episodes that it overlaps.
+// Why merging a run with the episodes that it overlaps leaves the right episodes.
 
 part of episodes
 
@@ -24,4 +24,99 @@ proof fn ranking_is_transitive(low: Hit, middle: Hit, high: Hit) {
   claim if not is_better_peak(low, middle) and not is_better_peak(middle, high) {
     not is_better_peak(low, high)
   }
+}
+
+proof fn lesser_totals_rank_lower(hit: Hit, most: Int, peak: Hit) {
+  require hit.total <= most and most * peak.threshold < peak.total * hit.threshold
+  claim not is_better_peak(hit, peak)
+}
+
+// `added` are the run's hits.
+proof fn merging_keeps_episodes(
+  episodes: [Episode],
+  from: Int,
+  to: Int,
+  merged: Episode,
+  run: Episode,
+  hits: [Hit],
+  added: [Hit],
+) {
+  require are_episodes_of(episodes, hits), overlaps_only(episodes, from, to, run)
+  require is_merger(merged, episodes, from, to, run), run.start < run.end, run.bounds(added)
+  require added.has(run.peak) or (from < to and run.peak == episodes[from].peak)
+  require run.is_unbroken(hits) or run.is_unbroken(added)
+  claim are_episodes_of(episodes[..from] + [merged] + episodes[to..], hits + added)
+
+  after = episodes[..from] + [merged] + episodes[to..]
+  more = hits + added
+
+  // Each old episode is before the merged one, after it, or inside it.
+  prove every at, episode in episodes {
+    if at < from {
+      episode.end <= merged.start and after[at] == episode
+    } else if at >= to {
+      merged.end <= episode.start and after[at - to + from + 1] == episode
+    } else {
+      merged.start <= episode.start and episode.end <= merged.end
+    }
+  }
+
+  prove after[from] == merged and every hit in added { merged.holds(hit) }
+  prove are_apart(after)
+  prove every hit in more {
+    any episode in after { episode.holds(hit) }
+  }
+
+  // The others hold none of the run's hits.
+  prove every at, episode in episodes {
+    if at < from or at >= to { episode.describes(more) }
+  } by {
+    other_hits_change_nothing(episode, hits, added)
+  }
+
+  // The merged one holds the run's hits and the hits of its parts, and no others.
+  prove merged.hit_count == more.count(each => merged.holds(each)) by {
+    hit_counts_add_up(episodes, from, to, hits)
+    count_same(hits, each => merged.holds(each), each => is_held(each, episodes, from, to))
+    prove added.count(each => merged.holds(each)) == added.size
+  }
+
+  // Its peak is as good as each part's peak, and so as good as each part's hits.
+  prove every at in from..to {
+    every each in hits {
+      if episodes[at].holds(each) { not is_better_peak(each, merged.peak) }
+    }
+  } by {
+    ranking_is_transitive(each, episodes[at].peak, merged.peak)
+  }
+
+  prove every each in added { not is_better_peak(each, merged.peak) } by {
+    ranking_is_transitive(each, run.peak, merged.peak)
+  }
+
+  prove more.has(merged.peak) and merged.holds(merged.peak)
+  prove merged.has_best_peak(more)
+
+  // Any cut through it goes through one of its parts, or through the run.
+  prove every cut in run.start + 1..run.end { is_crossed(cut, more) }
+  prove every episode in episodes { episode.is_unbroken(more) }
+  prove merged.is_unbroken(more)
+}
+
+proof fn other_hits_change_nothing(episode: Episode, hits: [Hit], added: [Hit]) {
+  require episode.describes(hits), every hit in added { not episode.holds(hit) }
+  claim episode.describes(hits + added)
+}
+
+spec fn is_held(hit: Hit, episodes: [Episode], from: Int, to: Int) -> Bool {
+  any at, episode in episodes { from <= at < to and episode.holds(hit) }
+}
+
+proof fn hit_counts_add_up(episodes: [Episode], from: Int, to: Int, hits: [Hit]) {
+  require are_episodes_of(episodes, hits), 0 <= from <= to <= episodes.size
+  claim episodes[from..to].sum(episode => episode.hit_count)
+    == hits.count(each => is_held(each, episodes, from, to))
+  decreases to - from
+
+  if from < to { hit_counts_add_up(episodes, from, to - 1, hits) }
 }
