@@ -4,6 +4,7 @@
 part episodes_lemmas
 
 import ./hit { Hit, is_better_peak, outranks }
+import ./reports { Reports }
 
 // Hits that share a tick, directly or through other hits. Together they cover the ticks from
 // `start` up to but not including `end`. `peak` is the one with the greatest ratio.
@@ -34,12 +35,12 @@ pub fn OpenEpisodes.list(self) -> List<Episode> {
   (copy @episodes).into_list()
 }
 
-// Tells the caller of a hit. Nothing else calls `on_hit`, or makes a record of a hit.
-pub inline fn OpenEpisodes.report(edit self, hit: Hit, on_hit: fn(Hit)) {
-  claim @waiting == old @waiting + [hit] and @hits == old @hits and @closed == old @closed
+// Notes the hits that the caller has been told of. A loop keeps its own Reports until it's done,
+// since even a write to a proof-only field here would stop it from being vectorized.
+pub inline fn OpenEpisodes.record(edit self, take reports: Reports) {
+  claim @waiting == old @waiting + reports.hits and @hits == old @hits and @closed == old @closed
 
-  on_hit(hit)
-  @waiting = proof_only(@waiting + [hit])
+  reports.add_to(edit @waiting)
 }
 
 // Makes one episode of the run and all the episodes that it overlaps.

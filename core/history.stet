@@ -271,3 +271,15 @@ pub spec fn History.has_fresh_steps(self) -> Bool {
     item(@coarse, at) == item(@narrow, min(at * step, @newest))
   }
 }
+
+pub proof fn History.narrow_windows_are_exact(self, length: Int) {
+  require not @is_wide() and length >= 0
+  claim every end in length..=@newest {
+    rows.window_total(@narrow, length, end) == stream.window(@counts, length, @oldest + end)
+      and rows.window_total(@narrow, length, end) <= max_total
+  }
+
+  claim every end in @oldest + length..=@counts.size {
+    stream.window(@counts, length, end) == rows.window_total(@narrow, length, end - @oldest)
+  }
+}

@@ -313,3 +313,10 @@ proof fn row_is_counted(
     row_is_counted(windows, count, first, from, min(size, row.size - 1), row[..row.size - 1])
   }
 }
+
+pub proof fn Windows.none_reach_if_all_are_below(self, count: Int, from: Int, to: Int) {
+  claim (@count_reaching(count, from, to) == 0) == @are_below(count, from, to - 1)
+  decreases to - from
+
+  if from < to { @none_reach_if_all_are_below(count, from, to - 1) }
+}

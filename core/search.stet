@@ -1,9 +1,11 @@
 // The close look, which finds the hits of one window length in a stretch of the stream.
 
-import ./episodes { Episode, OpenEpisodes }
+import ./episodes { Episode, OpenEpisodes, are_linked }
 import ./history { History }
-import ./hit { Hit, Threshold }
+import ./hit { Hit, Threshold, is_better_peak }
+import ./reports { Reports }
 import ./rows { Span, Windows }
+import ./stream { is_due }
 
 // Reports the hits among the windows that end at these positions of the history, and adds them to
 // their episodes.
@@ -14,6 +16,12 @@ pub simd fn find_hits(
   edit open: OpenEpisodes,
   on_hit: fn(Hit),
 ) {
+  spec first_end = history.oldest + ends.first
+  spec last_end = history.oldest + ends.last
+  proved require threshold.length >= 1 and threshold.count >= 1
+  proved require can_search(history, open, threshold.length, first_end, last_end)
+  claim has_found(open, old open, history.counts, threshold, first_end, last_end)
+
   (length, oldest) = (threshold.length, history.oldest)
 
   // No window starts before tick 0.
@@ -32,7 +40,18 @@ pub simd fn find_hits(
 
   windows = Windows { totals: history.narrow, length }
   limit = rows.to_total(threshold.count)
+  proof history.narrow_windows_are_exact(length)
   while windows.find(limit, rest) is some(first) {
+    invariant rest.last == ends.last and rest.first >= max(ends.first, length - oldest)
+    invariant has_found(
+      open,
+      old open,
+      history.counts,
+      threshold,
+      first_end,
+      min(oldest + rest.first - 1, last_end),
+    )
+
     // Each hit that ends less than a length after the first overlaps it.
     last = windows.find_back(limit, min(first + length - 1, rest.last))
     report_run(history, threshold, Span { first, last }, edit open, on_hit)
@@ -49,35 +68,95 @@ simd fn report_run(
   edit open: OpenEpisodes,
   on_hit: fn(Hit),
 ) {
+  spec first_end = history.oldest + run.first
+  spec last_end = history.oldest + run.last
   require threshold.length >= 1 and threshold.count >= 1
+  proved require not history.is_wide() and threshold.length <= first_end <= last_end
+  proved require can_search(history, open, threshold.length, first_end, last_end)
+  proved require are_linked(first_end - threshold.length, last_end, open.hits)
+    or (last_end - first_end < threshold.length
+      and stream.window(history.counts, threshold.length, first_end) >= threshold.count
+      and stream.window(history.counts, threshold.length, last_end) >= threshold.count)
+  claim has_found(open, old open, history.counts, threshold, first_end, last_end)
 
   windows = Windows { totals: history.narrow, length: threshold.length }
   (length, count, limit) = (windows.length, threshold.count, rows.to_total(threshold.count))
   (hit_count, most) = windows.tally(limit, run)
+  proof history.narrow_windows_are_exact(length)
+  proof windows.none_reach_if_all_are_below(limit, run.first, run.last + 1)
   if hit_count == 0 { return }
 
   start: Size = history.oldest + run.first - length
   end = history.oldest + run.last
+  open.record(report_each(windows, count, run, start, on_hit))
+  prove hit_count == open.waiting.size and limit == count
+  prove every hit: Hit {
+    open.waiting.count_of(hit)
+      == Int(is_due(hit, history.counts, first_end, last_end) and hit.rule() == threshold)
+  }
+
+  prove every hit in open.waiting {
+    open.waiting.count_of(hit) > 0
+      and is_due(hit, history.counts, first_end, last_end)
+      and hit.rule() == threshold
+  }
+
+  proof if not are_linked(start, end, open.hits) {
+    first = Hit { start, end: start + length, total: windows.total(run.first), threshold: count }
+    last = Hit { start: end - length, end, total: windows.total(run.last), threshold: count }
+    overlapping_hits_are_linked(first, last, open.waiting)
+  }
+
   if not open.add_lesser(start, end, hit_count, most, limit) {
     peak_end =
       history.oldest + (windows.find(most, run) else panic("a run holds its greatest total"))
     peak = Hit { start: peak_end - length, end: peak_end, total: most, threshold: count }
+    prove open.waiting.count_of(peak) > 0
+    prove every hit in open.waiting { not is_better_peak(hit, peak) }
     open.add(Episode { start, end, hit_count, peak })
+  }
+}
+
+// Tells the caller of each hit in a run, whose first window starts at the tick `start`.
+inline fn report_each(
+  windows: Windows,
+  count: Int,
+  run: Span,
+  start: Size,
+  on_hit: fn(Hit),
+) -> Reports {
+  proved require run.first <= run.last
+  claim result.hits.size == windows.count_reaching(count, run.first, run.last + 1)
+  claim every hit: Hit {
+    result.hits.count_of(hit) == Int(is_in_run(hit, windows, count, run.first, run.last + 1, start))
   }
 
   // If `on_hit` does nothing, this loop is compiled away, as long as it has no guards and isn't
   // inlined into another loop.
+  length = windows.length
   at_ends = windows.totals[run.first..=run.last]
   at_starts = windows.totals[run.first - length..][..at_ends.size]
+  var reports = Reports()
   for at in 0..at_ends.size {
+    invariant reports.hits.size == windows.count_reaching(count, run.first, run.first + at)
+    invariant every hit: Hit {
+      reports.hits.count_of(hit)
+        == Int(is_in_run(hit, windows, count, run.first, run.first + at, start))
+    }
+
     total = at_ends[at] - at_starts[at]
     if total >= count {
-      on_hit(Hit { start: start + at, end: start + at + length, total, threshold: count })
+      reports.send(
+        Hit { start: start + at, end: start + at + length, total, threshold: count },
+        on_hit,
+      )
     }
   }
+
+  reports
 }
 
-// The same, for totals that are too large for vectors. These ends are ticks.
+// Like `find_hits`, for totals that are too large for vectors. These ends are ticks.
 fn find_wide_hits(
   history: History,
   threshold: Threshold,
@@ -86,9 +165,31 @@ fn find_wide_hits(
   edit open: OpenEpisodes,
   on_hit: fn(Hit),
 ) {
+  proved require 1 <= threshold.length <= first_end
+  proved require can_search(history, open, threshold.length, first_end, last_end)
+  claim has_found(open, old open, history.counts, threshold, first_end, last_end)
+
   (length, count) = (threshold.length, threshold.count)
   var from = first_end, run: Episode? = none
   while history.find(length, count, from, last_end) is some(end) {
+    invariant from >= first_end and open.closed == old open.closed
+    invariant every hit: Hit {
+      open.hits.count_of(hit) + open.waiting.count_of(hit)
+        == (old open).hits.count_of(hit) + Int(
+          is_due(hit, history.counts, first_end, min(from - 1, last_end))
+            and hit.rule() == threshold
+        )
+    }
+
+    invariant if run is some(chain) {
+      chain.sums_up(open.waiting)
+        and are_linked(chain.start, chain.end, open.waiting)
+        and first_end <= chain.start + length <= chain.end < from
+        and chain.peak.rule() == threshold
+    } else {
+      open.waiting.size == 0
+    }
+
     hit = Hit {
       start: end - length,
       end,
@@ -96,7 +197,6 @@ fn find_wide_hits(
       threshold: count,
     }
 
-    on_hit(hit)
     if edit run is some(chain) and hit.start < chain.end {
       chain.end = end
       chain.hit_count += 1
@@ -106,8 +206,61 @@ fn find_wide_hits(
       run = Episode { start: hit.start, end, hit_count: 1, peak: hit }
     }
 
+    var reports = Reports()
+    reports.send(hit, on_hit)
+    open.record(reports)
     from = end + 1
   }
 
   if run is some(chain) { open.add(chain) }
+}
+
+// The claims above are written in these terms.
+
+// Whether the windows of up to `length` ticks with these ends are all in the history, and clear of
+// every closed episode.
+pub spec fn can_search(
+  history: History,
+  open: OpenEpisodes,
+  length: Int,
+  first_end: Int,
+  last_end: Int,
+) -> Bool {
+  first_start = max(0, first_end - length)
+  first_end >= 0
+    and history.oldest <= first_start
+    and last_end <= history.counts.size
+    and episodes.end_by(open.closed, first_start)
+    and open.waiting.size == 0
+}
+
+// Whether all that has happened since `earlier` is that each of a threshold's hits with these ends
+// was reported once, and gathered.
+pub spec fn has_found(
+  open: OpenEpisodes,
+  earlier: OpenEpisodes,
+  counts: [Int],
+  threshold: Threshold,
+  first_end: Int,
+  last_end: Int,
+) -> Bool {
+  open.closed == earlier.closed and open.waiting.size == 0 and every hit: Hit {
+    open.hits.count_of(hit)
+      == earlier.hits.count_of(hit)
+        + Int(is_due(hit, counts, first_end, last_end) and hit.rule() == threshold)
+  }
+}
+
+// Whether a hit is one of the windows that end in `from..to`, the first of which starts at `start`.
+spec fn is_in_run(hit: Hit, windows: Windows, count: Int, from: Int, to: Int, start: Int) -> Bool {
+  at = from + hit.start - start
+  from <= at < to
+    and hit.end - hit.start == windows.length
+    and hit.threshold == count
+    and hit.total == windows.total(at)
+}
+
+proof fn overlapping_hits_are_linked(first: Hit, last: Hit, hits: [Hit]) {
+  require hits.count_of(first) > 0, hits.count_of(last) > 0, last.start < first.end
+  claim are_linked(first.start, last.end, hits)
 }

@@ -25,7 +25,12 @@ pub spec fn has(counts: [Int], hit: Hit) -> Bool {
   hit.end <= counts.size and hit.total == window(counts, hit.end - hit.start, hit.end)
 }
 
-// Whether each window of a threshold's length that ends in `first_end..=last_end` is below it.
+// Whether a hit is a window of the stream that ends in `first_end..=last_end`.
+pub spec fn is_due(hit: Hit, counts: [Int], first_end: Int, last_end: Int) -> Bool {
+  has(counts, hit) and first_end <= hit.end <= last_end
+}
+
+// Whether each window of `length` ticks that ends in `first_end..=last_end` is below `count`.
 pub spec fn is_quiet(
   counts: [Int],
   length: Int,
@@ -71,7 +76,7 @@ pub proof fn quiet_regions_hide_no_hits(
 ) {
   require are_valid(counts) and is_quiet(counts, length, count, first_end, last_end)
   claim every hit: Hit {
-    if has(counts, hit) and first_end <= hit.end <= last_end and hit.end - hit.start <= length {
+    if is_due(hit, counts, first_end, last_end) and hit.end - hit.start <= length {
       hit.threshold < count
     }
   } by {
