@@ -29,6 +29,9 @@ pub data Band {
 
 // Returns the band of some thresholds, which are in order of length, and then all its parts.
 pub fn of(thresholds: [Threshold]) -> List<Band> {
+  proved require are_in_order(thresholds)
+  claim are_bands_of(result, thresholds)
+
   var bands = List<Band>()
   add_band(thresholds, edit bands)
   bands
@@ -36,10 +39,19 @@ pub fn of(thresholds: [Threshold]) -> List<Band> {
 
 fn add_band(thresholds: [Threshold], edit bands: List<Band>) {
   require thresholds.size > 0
+  proved require are_in_order(thresholds)
   decreases thresholds.size
+  claim bands.size > old bands.size and bands[..old bands.size] == old bands
+  claim are_bands_of(bands[old bands.size..], thresholds)
 
   var lowest_count = thresholds[0].count
-  for threshold in thresholds { lowest_count = min(lowest_count, threshold.count) }
+  for done, threshold in thresholds {
+    invariant any other in thresholds { other.count == lowest_count }
+    invariant every at in 0..done { lowest_count <= thresholds[at].count }
+
+    lowest_count = min(lowest_count, threshold.count)
+  }
+
   limit = rows.to_total(lowest_count)
   longest = thresholds[thresholds.size - 1].length
   is_coarse = longest >= coarse_length or longest - thresholds[0].length >= coarse_width
@@ -47,11 +59,28 @@ fn add_band(thresholds: [Threshold], edit bands: List<Band>) {
   at = bands.size
   bands.push(Band { longest, lowest_count, limit, is_coarse, extent: 1 })
   if thresholds.size == 1 { return }
-  for part in thresholds.chunks(thresholds.size.ceil_div(parts_of_a_band)) {
+  var placed: Size = 0
+  while placed < thresholds.size {
+    invariant placed <= thresholds.size and bands.size >= at + 1 + Int(placed > 0)
+    invariant bands[..at] == old bands
+      and bands[at] == Band { longest, lowest_count, limit, is_coarse, extent: 1 }
+    invariant are_nested(bands[at + 1..]) and are_within(bands[at + 1..], longest, lowest_count)
+    invariant list_exactly(bands[at + 1..], thresholds[..placed])
+
+    part = thresholds[placed..].first_items(thresholds.size.ceil_div(parts_of_a_band))
+    spec before = bands
     add_band(part, edit bands)
+    spec added = bands[before.size..]
+    prove bands[at + 1..] == before[at + 1..] + added
+    prove thresholds[..placed + part.size] == thresholds[..placed] + part
+    proof joining_keeps_nesting(before[at + 1..], added)
+    placed += part.size
   }
 
+  spec parts = bands[at + 1..]
   bands[at].extent = bands.size - at
+  prove bands[at..] == [bands[at]] + parts
+  proof wrapping_keeps_nesting(bands[at], parts)
 }
 
 // Calls `look_closely` with each single length that can't be ruled out, alone or in a wider band.
@@ -70,3 +99,73 @@ pub inline fn sift(bands: [Band], may_hit: fn(Band) -> Bool, look_closely: fn(Ba
 }
 
 pub fn Band.threshold(self) -> Threshold { Threshold { length: @longest, count: @lowest_count } }
+
+// The claims above are written in these terms.
+
+pub spec fn are_in_order(thresholds: [Threshold]) -> Bool {
+  every at, threshold in thresholds {
+    threshold.length >= 1
+      and threshold.count >= 1
+      and every earlier in 0..at { thresholds[earlier].length <= threshold.length }
+  }
+}
+
+pub spec fn are_bands_of(bands: [Band], thresholds: [Threshold]) -> Bool {
+  bands.size > 0
+    and thresholds.size > 0
+    and are_nested(bands)
+    and list_exactly(bands, thresholds)
+    and are_within(bands, bands[0].longest, bands[0].lowest_count)
+    and bands[0].longest == thresholds[thresholds.size - 1].length
+    and any threshold in thresholds { threshold.count == bands[0].lowest_count }
+}
+
+// Whether ruling out any band rules out all that its extent skips.
+pub spec fn are_nested(bands: [Band]) -> Bool {
+  opaque
+
+  every at, band in bands {
+    band.is_valid() and at + band.extent <= bands.size and every inner in at..at + band.extent {
+      inner + bands[inner].extent <= at + band.extent
+        and bands[inner].is_within(band.longest, band.lowest_count)
+    }
+  }
+}
+
+pub spec fn Band.is_valid(self) -> Bool {
+  @longest >= 1 and @lowest_count >= 1 and rows.stands_for(@limit, @lowest_count)
+}
+
+pub spec fn Band.is_within(self, longest: Int, lowest_count: Int) -> Bool {
+  @longest <= longest and @lowest_count >= lowest_count
+}
+
+pub spec fn are_within(bands: [Band], longest: Int, lowest_count: Int) -> Bool {
+  every band in bands { band.is_within(longest, lowest_count) }
+}
+
+// How many of the bands are this single threshold.
+pub spec fn times_listed(bands: [Band], threshold: Threshold) -> Int {
+  bands.count(
+    band => band.extent == 1
+      and band.longest == threshold.length
+      and band.lowest_count == threshold.count
+  )
+}
+
+pub spec fn list_exactly(bands: [Band], thresholds: [Threshold]) -> Bool {
+  every threshold: Threshold {
+    times_listed(bands, threshold) == thresholds.count_of(threshold)
+  }
+}
+
+proof fn joining_keeps_nesting(first: [Band], second: [Band]) {
+  require are_nested(first), are_nested(second)
+  claim are_nested(first + second)
+}
+
+proof fn wrapping_keeps_nesting(band: Band, parts: [Band]) {
+  require are_nested(parts), are_within(parts, band.longest, band.lowest_count)
+  require band.is_valid(), band.extent == parts.size + 1
+  claim are_nested([band] + parts)
+}
