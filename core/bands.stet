@@ -84,11 +84,12 @@ fn add_band(thresholds: [Threshold], edit bands: List<Band>) {
 }
 
 // Calls `look_closely` with each single length that can't be ruled out, alone or in a wider band.
-pub inline fn sift(bands: [Band], may_hit: fn(Band) -> Bool, look_closely: fn(Band)) {
+// `may_hit` is given a band's index, so that its invariant can say how far the walk has got.
+pub inline fn sift(bands: [Band], may_hit: fn(Int) -> Bool, look_closely: fn(Band)) {
   var at: Size = 0
   while at < bands.size {
     band = bands[at]
-    if not may_hit(band) {
+    if not may_hit(at) {
       at += band.extent
       continue
     }
@@ -168,4 +169,29 @@ proof fn wrapping_keeps_nesting(band: Band, parts: [Band]) {
   require are_nested(parts), are_within(parts, band.longest, band.lowest_count)
   require band.is_valid(), band.extent == parts.size + 1
   claim are_nested([band] + parts)
+}
+
+// All that a walk through the bands needs to know about the one at `at`.
+pub proof fn band_holds_its_parts(bands: [Band], at: Int) {
+  require are_nested(bands), 0 <= at < bands.size
+
+  band = bands[at]
+  claim band.is_valid() and at + band.extent <= bands.size
+  parts = bands[at + 1..min(at + band.extent, bands.size)]
+  claim are_nested(parts) and are_within(parts, band.longest, band.lowest_count)
+  claim every threshold: Threshold {
+    times_listed(bands[..at + 1], threshold)
+      == times_listed(bands[..at], threshold)
+        + Int(band.extent == 1 and threshold == band.threshold())
+  }
+
+  claim every threshold: Threshold {
+    times_listed(bands[..at + 1 + parts.size], threshold)
+      == times_listed(bands[..at + 1], threshold) + times_listed(parts, threshold)
+  }
+
+  claim every threshold: Threshold {
+    times_listed(parts, threshold) == 0
+      or (threshold.length <= band.longest and threshold.count >= band.lowest_count)
+  }
 }

@@ -283,3 +283,11 @@ pub proof fn History.narrow_windows_are_exact(self, length: Int) {
     stream.window(@counts, length, end) == rows.window_total(@narrow, length, end - @oldest)
   }
 }
+
+// A window holds no more than any whole steps that cover it.
+pub proof fn History.steps_hold_window(self, length: Int, end: Int, steps: Int, last_step: Int) {
+  require not @is_wide(), @has_fresh_steps(), @oldest <= end - length <= end <= @counts.size
+  require (last_step - steps) * step <= end - length - @oldest, end - @oldest <= last_step * step
+  require last_step <= @newest / step + 1
+  claim stream.window(@counts, length, end) <= rows.window_total(@coarse, steps, last_step)
+}

@@ -1,12 +1,13 @@
 // Sifts the windows inside a level's new nodes, a band of lengths at a time. Each way of doing it
 // skips a region only if the region's total is below the band's lowest threshold.
 
-import ./bands { Band, sift }
+import ./bands { Band, are_nested, band_holds_its_parts, sift, times_listed }
 import ./episodes { OpenEpisodes }
 import ./history { History, step }
 import ./hit { Hit }
 import ./rows { Span, Windows, lanes }
 import ./search
+import ./stream
 
 // Reports a level's hits among the windows that end at these positions of the history.
 pub inline fn check(
@@ -16,6 +17,10 @@ pub inline fn check(
   edit open: OpenEpisodes,
   on_hit: fn(Hit),
 ) {
+  proved require can_sift(history, open, bands, ends)
+  proved require every band in bands { band.longest <= bands[0].longest }
+  claim has_sifted(open, old open, history, bands, ends)
+
   size = ends.last + 1 - ends.first
   if history.oldest + ends.first < bands[0].longest or history.is_wide() {
     check_plainly(history, bands, ends, edit open, on_hit)
@@ -42,10 +47,20 @@ fn check_plainly(
   edit open: OpenEpisodes,
   on_hit: fn(Hit),
 ) {
+  proved require can_sift(history, open, bands, ends)
+  claim has_sifted(open, old open, history, bands, ends)
+
   (first_end, last_end) = (history.oldest + ends.first, history.oldest + ends.last)
   sift(
     bands,
-    band => history.find(band.longest, band.lowest_count, first_end, last_end) is not none,
+    at => {
+      invariant 0 <= at <= bands.size and has_sifted(open, old open, history, bands[..at], ends)
+
+      band = bands[at]
+      proof band_holds_its_parts(bands, at)
+      proof quiet_bands_hide_no_hits(history, band, ends.first, ends.last)
+      history.find(band.longest, band.lowest_count, first_end, last_end) is not none
+    },
     band => search.find_hits(history, band.threshold(), ends, edit open, on_hit),
   )
 }
@@ -59,12 +74,20 @@ simd fn check_span(
   on_hit: fn(Hit),
 ) {
   decreases bands.size
-  claim open.closed == old open.closed
+  proved require can_use_vectors(history, bands, ends)
+  proved require can_sift(history, open, bands, ends)
+  claim has_sifted(open, old open, history, bands, ends)
 
   var at: Size = 0
   while at < bands.size {
+    invariant at <= bands.size and has_sifted(open, old open, history, bands[..at], ends)
+
     band = bands[at]
+    proof band_holds_its_parts(bands, at)
+    proof quiet_bands_hide_no_hits(history, band, ends.first, ends.last)
     if suspects(history, band, ends) is some(left) {
+      proof quiet_bands_hide_no_hits(history, band, ends.first, left.first - 1)
+      proof quiet_bands_hide_no_hits(history, band, left.last + 1, ends.last)
       if band.extent == 1 {
         search.find_hits(history, band.threshold(), left, edit open, on_hit)
       } else {
@@ -79,12 +102,36 @@ simd fn check_span(
 
 // Narrows some ends to the stretch in which a band can't be ruled out.
 inline fn suspects(history: History, band: Band, ends: Span) -> Span? {
+  proved require not history.is_wide() and history.has_fresh_steps()
+  proved require 1 <= band.longest <= ends.first and ends.last <= history.newest and band.is_valid()
+  claim if result is some(left) {
+    ends.first <= left.first
+      and left.last <= ends.last
+      and is_quiet(history, band, ends.first, left.first - 1)
+      and is_quiet(history, band, left.last + 1, ends.last)
+  } else {
+    is_quiet(history, band, ends.first, ends.last)
+  }
+
+  proof history.narrow_windows_are_exact(band.longest)
   if not band.is_coarse {
     return Windows { totals: history.narrow, length: band.longest }.trim(band.limit, ends)
   }
 
   // Each region holds all the windows that end in its last step.
   regions = Windows { totals: history.coarse, length: (band.longest - 1).ceil_div(step) + 1 }
+  prove every end in history.oldest + ends.first..=history.oldest + ends.last {
+    stream.window(history.counts, band.longest, end)
+      <= regions.total((end - history.oldest).ceil_div(step))
+  } by {
+    history.steps_hold_window(
+      band.longest,
+      end,
+      regions.length,
+      (end - history.oldest).ceil_div(step),
+    )
+  }
+
   steps = try regions.trim(band.limit, Span {
     first: ends.first.ceil_div(step),
     last: ends.last.ceil_div(step),
@@ -104,21 +151,110 @@ inline fn check_block<n>(
   edit open: OpenEpisodes,
   on_hit: fn(Hit),
 ) {
-  narrow = history.narrow[..]
-  coarse = history.coarse[..]
-  first = ends.first
+  proved require can_use_vectors(history, bands, ends) and ends.last + 1 - ends.first == n * lanes
+  proved require can_sift(history, open, bands, ends)
+  claim has_sifted(open, old open, history, bands, ends)
+
   sift(
     bands,
-    band => if n >= step and band.is_coarse {
-      rows.any_reach<n / step>(
-        coarse,
-        (first - band.longest).floor_div(step),
-        (first + step - 1).ceil_div(step),
-        band.limit,
-      )
-    } else {
-      rows.any_reach<n>(narrow, first - band.longest, first, band.limit)
+    at => {
+      invariant 0 <= at <= bands.size and has_sifted(open, old open, history, bands[..at], ends)
+
+      proof band_holds_its_parts(bands, at)
+      proof quiet_bands_hide_no_hits(history, bands[at], ends.first, ends.last)
+      block_may_hit<n>(history, bands[at], ends.first)
     },
     band => search.find_hits(history, band.threshold(), ends, edit open, on_hit),
   )
+}
+
+inline fn block_may_hit<n>(history: History, band: Band, first: Size) -> Bool {
+  spec last = first + n * lanes - 1
+  proved require not history.is_wide() and history.has_fresh_steps()
+  proved require band.longest <= first and last <= history.newest and band.is_valid()
+  claim result or is_quiet(history, band, first, last)
+
+  proof history.narrow_windows_are_exact(band.longest)
+  if n < step or not band.is_coarse {
+    return rows.any_reach<n>(history.narrow, first - band.longest, first, band.limit)
+  }
+
+  (from, to) = ((first - band.longest).floor_div(step), (first + step - 1).ceil_div(step))
+  prove every end in history.oldest + first..=history.oldest + last {
+    stream.window(history.counts, band.longest, end)
+      <= rows.window_total(history.coarse, to - from, to + (end - history.oldest - first) / step)
+  } by {
+    history.steps_hold_window(
+      band.longest,
+      end,
+      to - from,
+      to + (end - history.oldest - first) / step,
+    )
+  }
+
+  rows.any_reach<n / step>(history.coarse, from, to, band.limit)
+}
+
+// The claims above are written in these terms.
+
+pub spec fn can_sift(history: History, open: OpenEpisodes, bands: [Band], ends: Span) -> Bool {
+  history.has_fresh_steps()
+    and open.waiting.size == 0
+    and are_nested(bands)
+    and every band in bands {
+      search.can_search(
+        history,
+        open,
+        band.longest,
+        history.oldest + ends.first,
+        history.oldest + ends.last,
+      )
+    }
+}
+
+spec fn can_use_vectors(history: History, bands: [Band], ends: Span) -> Bool {
+  not history.is_wide() and every band in bands { band.longest <= ends.first }
+}
+
+// Like `search.has_found`, for each threshold that the bands list.
+pub spec fn has_sifted(
+  open: OpenEpisodes,
+  earlier: OpenEpisodes,
+  history: History,
+  bands: [Band],
+  ends: Span,
+) -> Bool {
+  open.closed == earlier.closed and open.waiting.size == 0 and every hit: Hit {
+    is_due =
+      stream.is_due(hit, history.counts, history.oldest + ends.first, history.oldest + ends.last)
+    open.hits.count_of(hit)
+      == earlier.hits.count_of(hit) + if is_due { times_listed(bands, hit.rule()) } else { 0 }
+  }
+}
+
+// Whether the band's longest window is below its lowest threshold, at each of these positions.
+spec fn is_quiet(history: History, band: Band, first: Int, last: Int) -> Bool {
+  stream.is_quiet(
+    history.counts,
+    band.longest,
+    band.lowest_count,
+    history.oldest + first,
+    history.oldest + last,
+  )
+}
+
+proof fn quiet_bands_hide_no_hits(history: History, band: Band, first: Int, last: Int) {
+  (first_end, last_end) = (history.oldest + first, history.oldest + last)
+  claim if is_quiet(history, band, first, last) {
+    every hit: Hit {
+      if stream.is_due(hit, history.counts, first_end, last_end)
+          and hit.end - hit.start <= band.longest {
+        hit.threshold < band.lowest_count
+      }
+    }
+  } by {
+    stream.quiet_regions_hide_no_hits(
+      history.counts, band.longest, band.lowest_count, first_end, last_end,
+    )
+  }
 }
