@@ -267,6 +267,12 @@ pub spec fn item(totals: [Total], at: Int) -> Int {
   if 0 <= at < totals.size { totals[at] } else { 0 }
 }
 
+pub spec fn never_fall(totals: [Total]) -> Bool {
+  every later, total in totals {
+    every at in 0..later { totals[at] <= total }
+  }
+}
+
 // Whether each window that ends from `first` to `last` holds fewer than `count` events.
 pub spec fn are_below(totals: [Total], length: Int, count: Int, first: Int, last: Int) -> Bool {
   every end in first..=last { window_total(totals, length, end) < count }

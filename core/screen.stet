@@ -4,7 +4,7 @@
 // one of those totals reaches its band's lowest threshold.
 
 import ./hit { Threshold }
-import ./rows { Total, lanes }
+import ./rows { Total, item, lanes, never_fall, window_total }
 
 // Short windows are screened at every tick, and medium ones a row of ticks at a time. These are the
 // longest windows of the levels whose shifts are less than a row, and less than the greatest shift.
@@ -37,15 +37,27 @@ pub type Screen {
 }
 
 pub fn Screen.new(thresholds: [Threshold]) -> Screen {
+  claim every threshold in thresholds { result.watches(threshold.length, threshold.count) }
+
   var screen = Screen {}
-  for threshold in thresholds {
+  for done, threshold in thresholds {
+    invariant every at in 0..done { screen.watches(thresholds[at].length, thresholds[at].count) }
+
+    spec earlier = screen
     screen.watch(threshold.length, rows.to_total(threshold.count))
+    proof wariness_keeps_watch(screen, earlier)
   }
 
   screen
 }
 
 fn Screen.watch(edit self, length: Int, limit: Total) {
+  claim every count: Int {
+    if count >= limit { @watches(length, count) }
+  }
+
+  claim @is_as_wary_as(old self)
+
   if short_sizes.find_where(size => length <= size) is some(band) {
     @length_limits[length - 1] = min(@length_limits[length - 1], limit)
     @short_limits[band] = min(@short_limits[band], limit)
@@ -63,7 +75,13 @@ fn Screen.watch(edit self, length: Int, limit: Total) {
 // Whether a short hit could end with a tick of `count` events, whose running total comes after
 // those in `earlier`.
 pub inline fn Screen.may_have_short_hit(self, earlier: [Total], count: Int, total: u32) -> Bool {
+  spec are_running = never_fall(earlier) and total == item(earlier, longest_short - 1) + count
   require earlier.size == longest_short
+  claim result or every threshold: Threshold {
+    if are_running and @watches_short(threshold.length, threshold.count) {
+      total - item(earlier, longest_short - threshold.length) < threshold.count
+    }
+  }
 
   if count >= @short_limits[0] { return true }
   for band in 1..short_sizes.size {
@@ -77,6 +95,12 @@ pub inline fn Screen.may_have_short_hit(self, earlier: [Total], count: Int, tota
 // Whether a short hit ends at the last of these running totals.
 pub inline fn Screen.has_short_hit(self, totals: [Total]) -> Bool {
   require totals.size == longest_short + 1
+  proved require never_fall(totals)
+  claim result or every threshold: Threshold {
+    if @watches_short(threshold.length, threshold.count) {
+      window_total(totals, threshold.length, longest_short) < threshold.count
+    }
+  }
 
   total = totals[longest_short]
   if not @may_have_short_hit(
@@ -97,8 +121,16 @@ pub inline fn Screen.has_short_hit(self, totals: [Total]) -> Bool {
 // Whether a medium hit could end in the last row of these running totals.
 pub simd fn Screen.may_have_medium_hit(self, totals: [Total]) -> Bool {
   require totals.size == longest_medium + lanes
+  proved require never_fall(totals)
+  claim result or every threshold: Threshold {
+    if @watches_medium(threshold.length, threshold.count) {
+      last_row_is_below(totals, threshold.length, threshold.count)
+    }
+  }
 
   for group in 0..medium_sizes.size {
+    invariant every done in 0..group { @rules_out_group(totals, done) }
+
     if not last_row_reaches(totals, medium_sizes[group][3], @group_limits[group]) { continue }
     for band in 0..4 {
       size = medium_sizes[group][band]
@@ -106,9 +138,95 @@ pub simd fn Screen.may_have_medium_hit(self, totals: [Total]) -> Bool {
     }
   }
 
+  prove every threshold: Threshold {
+    if @watches_medium(threshold.length, threshold.count) {
+      last_row_is_below(totals, threshold.length, threshold.count)
+    }
+  } by {
+    @groups_rule_out_their_lengths(totals, threshold.length, threshold.count)
+  }
+
   false
 }
 
 inline fn last_row_reaches(totals: [Total], size: Int, limit: Total) -> Bool {
+  claim result or last_row_is_below(totals, size, limit)
+
   rows.any_reach<1>(totals, longest_medium - size, longest_medium, limit)
+}
+
+// The claims above are written in these terms.
+
+// Whether a threshold is too long for the screen, or is in a band whose limit is no higher.
+pub spec fn Screen.watches(self, length: Int, count: Int) -> Bool {
+  if length <= longest_short { return @watches_short(length, count) }
+  length > longest_medium or @watches_medium(length, count)
+}
+
+pub spec fn Screen.watches_short(self, length: Int, count: Int) -> Bool {
+  opaque
+
+  1 <= length <= longest_short
+    and @length_limits[length - 1] <= count
+    and any band in 0..short_sizes.size {
+      length <= short_sizes[band] and @short_limits[band] <= count
+    }
+}
+
+pub spec fn Screen.watches_medium(self, length: Int, count: Int) -> Bool {
+  opaque
+
+  length >= 1 and any group in 0..medium_sizes.size {
+    @group_limits[group] <= count and any band in 0..4 {
+      length <= medium_sizes[group][band] and @medium_limits[group][band] <= count
+    }
+  }
+}
+
+spec fn Screen.is_as_wary_as(self, other: Screen) -> Bool {
+  (every at in 0..longest_short { @length_limits[at] <= other.length_limits[at] })
+    and (every band in 0..short_sizes.size { @short_limits[band] <= other.short_limits[band] })
+    and every group in 0..medium_sizes.size {
+      @group_limits[group] <= other.group_limits[group] and every band in 0..4 {
+        @medium_limits[group][band] <= other.medium_limits[group][band]
+      }
+    }
+}
+
+spec fn Screen.rules_out_group(self, totals: [Total], group: Int) -> Bool {
+  require 0 <= group < medium_sizes.size
+
+  last_row_is_below(totals, medium_sizes[group][3], @group_limits[group]) or every band in 0..4 {
+    last_row_is_below(totals, medium_sizes[group][band], @medium_limits[group][band])
+  }
+}
+
+spec fn last_row_is_below(totals: [Total], length: Int, count: Int) -> Bool {
+  rows.are_below(totals, length, count, longest_medium, longest_medium + lanes - 1)
+}
+
+proof fn wariness_keeps_watch(screen: Screen, earlier: Screen) {
+  require screen.is_as_wary_as(earlier)
+  claim every threshold: Threshold {
+    if earlier.watches(threshold.length, threshold.count) {
+      screen.watches(threshold.length, threshold.count)
+    }
+  }
+}
+
+proof fn Screen.groups_rule_out_their_lengths(self, totals: [Total], length: Int, count: Int) {
+  require totals.size == longest_medium + lanes, never_fall(totals), @watches_medium(length, count)
+  require every group in 0..medium_sizes.size { @rules_out_group(totals, group) }
+  claim last_row_is_below(totals, length, count)
+
+  unfold @watches_medium(length, count)
+  prove every group in 0..medium_sizes.size {
+    every band in 0..4 {
+      medium_sizes[group][band] <= medium_sizes[group][3] <= longest_medium
+    }
+  }
+
+  prove every size in length..=longest_medium {
+    if last_row_is_below(totals, size, count) { last_row_is_below(totals, length, count) }
+  }
 }
