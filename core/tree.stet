@@ -11,6 +11,8 @@
 // A window of up to `size - shift + 1` ticks lies inside the first node that reaches its end. No
 // count is negative, so a node that's below a threshold rules out all such windows at once.
 
+part tree_lemmas
+
 import ./bands { Band }
 import ./episodes { OpenEpisodes }
 import ./history { History }
@@ -18,6 +20,7 @@ import ./hit { Hit, Threshold }
 import ./nodes
 import ./rows { Span, lanes }
 import ./screen { Screen, longest_medium, longest_short }
+import ./shifts { is_shift, node_end, shift_for }
 
 // How many of a level's nodes cover each tick. More of them fit the windows more closely, and
 // report hits sooner, but each costs a check.
@@ -61,6 +64,11 @@ pub type Tree {
   is_crowded: Bool = false,
   pub readonly thresholds: ProofOnly<List<Threshold>>,
 }
+  claim are_levels_of(@levels, @thresholds)
+  claim every threshold in @thresholds {
+    threshold.length <= longest_below(@levels, @levels.size)
+      and @screen.watches(threshold.length, threshold.count)
+  }
 
 pub fn Tree.new(thresholds: [Threshold]) -> Tree {
   require every threshold in thresholds {
@@ -70,13 +78,33 @@ pub fn Tree.new(thresholds: [Threshold]) -> Tree {
   claim result.thresholds == thresholds and result.counts().size == 0
 
   by_length = thresholds.sorted_by(threshold => threshold.length)
+  prove bands.are_in_order(by_length)
   var levels = List<Level>(), size = 1, placed: Size = 0
   while placed < by_length.size {
+    spec below = longest_below(levels, levels.size)
+
+    invariant (is_shift(size) or size == 512 or size >= 1024) and 0 <= below * 2 <= size
+    invariant placed <= by_length.size and are_levels_of(levels, thresholds)
+    invariant every at, threshold in by_length {
+      (at < placed) == (threshold.length <= below)
+        and (at < placed or shift_for(threshold.length) >= min(size / overlap, max_shift))
+    }
+
     shift = (size / overlap).clamp(1, max_shift)
     covered = by_length.partition_point(threshold => threshold.length <= size - shift + 1)
     if covered > placed {
       own = by_length[placed..covered]
-      levels.push(Level { shift, longest: own[own.size - 1].length, bands: bands.of(own) })
+      level = Level { shift, longest: own[own.size - 1].length, bands: bands.of(own) }
+      proof stretch_has_its_lengths(
+        by_length,
+        placed,
+        covered,
+        longest_below(levels, levels.size),
+        level.longest,
+      )
+      prove every threshold in own { shift_for(threshold.length) == shift }
+      prove level.has_lengths_above(longest_below(levels, levels.size), thresholds)
+      levels.push(level)
     }
 
     placed = covered
