@@ -8,6 +8,7 @@ pub module
 import ./core/episodes { OpenEpisodes }
 import ./core/hit
 import ./core/rows
+import ./core/stream
 import ./core/tree { Tree }
 
 pub type Threshold = hit.Threshold
@@ -39,7 +40,7 @@ pub NegativeCount is Shown {
 // It's unique so that `finish` uses it up, and can't return the same episode twice.
 pub unique type Detector { tree: Tree, open: OpenEpisodes }
   claim every threshold: Threshold { @tree.thresholds.count_of(threshold) <= 1 }
-  tested claim episodes.are_episodes_of(@open.closed + @open.list(), @tree.hits())
+  claim @tree.is_ready(@open)
 
 // The thresholds may be in any order, and needn't grow with their lengths.
 pub fn Detector.new(thresholds: [Threshold]) -> Detector fails BadThresholds {
@@ -103,7 +104,7 @@ pub inline fn Detector.push(edit self, count: Int, on_hit: fn(Hit) = ignore_hit)
     identical(self, old self)
   }
 
-  if @tree.push_quietly(count) { return [] }
+  if @tree.push_quietly(count, @open) { return [] }
   @push_slowly(count, on_hit)
 }
 
@@ -116,7 +117,7 @@ fn Detector.push_slowly(edit self, count: Int, on_hit: fn(Hit)) -> List<Episode>
 // Finds every hit so far that hasn't been found yet, and returns the episodes that no later hit
 // could join. The stream can go on afterward.
 pub fn Detector.flush(edit self, on_hit: fn(Hit) = ignore_hit) -> List<Episode> {
-  tested claim are_hits_of(@hits(), @thresholds(), @counts())
+  claim are_hits_of(@hits(), @thresholds(), @counts()) by { stream.has_is_occurring(@counts()) }
   claim @thresholds() == old @thresholds() and @counts() == old @counts()
   claim @closed() == old @closed() + result
 
@@ -126,7 +127,7 @@ pub fn Detector.flush(edit self, on_hit: fn(Hit) = ignore_hit) -> List<Episode> 
 
 // The episodes that haven't been returned yet, in order. They may still grow or merge.
 pub fn Detector.open_episodes(self) -> List<Episode> {
-  tested claim episodes.are_episodes_of(@closed() + result, @hits())
+  claim episodes.are_episodes_of(@closed() + result, @hits())
   claim episodes.are_apart(result)
 
   @open.list()
@@ -152,7 +153,7 @@ pub spec fn Detector.thresholds(self) -> [Threshold] { @tree.thresholds }
 // All the counts that have been taken, the hits that have been found, and the episodes that have
 // been returned.
 pub spec fn Detector.counts(self) -> [Int] { @tree.counts() }
-pub spec fn Detector.hits(self) -> [Hit] { @tree.hits() }
+pub spec fn Detector.hits(self) -> [Hit] { @open.hits }
 pub spec fn Detector.closed(self) -> [Episode] { @open.closed }
 
 // Whether `hits` has each window that reaches its length's threshold once, and nothing else. A

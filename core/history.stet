@@ -177,6 +177,11 @@ pub inline fn History.push_if(
     identical(self, old self)
   }
 
+  claim if result {
+    not (old self).is_wide()
+      and passes((old self).latest(depth), u32(item(old @narrow, old @newest) + count))
+  }
+
   if @newest >= @allowed or (count >> 31) != 0 { return false }
   edit recent = @narrow[@newest + 1 - depth..@newest + 2]
   total = u32(count) + u32(@running)
@@ -290,4 +295,13 @@ pub proof fn History.steps_hold_window(self, length: Int, end: Int, steps: Int, 
   require (last_step - steps) * step <= end - length - @oldest, end - @oldest <= last_step * step
   require last_step <= @newest / step + 1
   claim stream.window(@counts, length, end) <= rows.window_total(@coarse, steps, last_step)
+}
+
+pub proof fn History.latest_are_exact(self, size: Size) {
+  require not @is_wide() and size <= margin + 1
+  claim rows.never_fall(@latest(size))
+  claim every at in 0..size {
+    item(@latest(size), at)
+      == events_before(@counts, @counts.size + 1 - size + at) - events_before(@counts, @oldest)
+  }
 }

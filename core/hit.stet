@@ -54,16 +54,3 @@ pub spec fn Hit.occurs_in(self, counts: [Int]) -> Bool {
 
 // The threshold that a hit says it reached.
 pub spec fn Hit.rule(self) -> Threshold { Threshold { length: @end - @start, count: @threshold } }
-
-// A threshold's hits that end at or before `last_end`.
-pub spec fn Threshold.hits_in(self, counts: [Int], last_end: Int) -> [Hit] {
-  decreases last_end
-  claim if counts.size == 0 { result.size == 0 }
-
-  if not (1 <= @length <= last_end <= min(counts.size, Int.max_value())) { return [] }
-  start = last_end - @length
-  total = counts[start..last_end].sum()
-  earlier = @hits_in(counts, last_end - 1)
-  if not (1 <= @count <= total <= i128.max_value()) { return earlier }
-  earlier + [Hit { start, end: last_end, total, threshold: @count }]
-}

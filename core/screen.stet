@@ -75,12 +75,9 @@ fn Screen.watch(edit self, length: Int, limit: Total) {
 // Whether a short hit could end with a tick of `count` events, whose running total comes after
 // those in `earlier`.
 pub inline fn Screen.may_have_short_hit(self, earlier: [Total], count: Int, total: u32) -> Bool {
-  spec are_running = never_fall(earlier) and total == item(earlier, longest_short - 1) + count
   require earlier.size == longest_short
-  claim result or every threshold: Threshold {
-    if are_running and @watches_short(threshold.length, threshold.count) {
-      total - item(earlier, longest_short - threshold.length) < threshold.count
-    }
+  claim if never_fall(earlier) and total == item(earlier, longest_short - 1) + count {
+    result or @rules_out_short(earlier, total)
   }
 
   if count >= @short_limits[0] { return true }
@@ -96,11 +93,7 @@ pub inline fn Screen.may_have_short_hit(self, earlier: [Total], count: Int, tota
 pub inline fn Screen.has_short_hit(self, totals: [Total]) -> Bool {
   require totals.size == longest_short + 1
   proved require never_fall(totals)
-  claim result or every threshold: Threshold {
-    if @watches_short(threshold.length, threshold.count) {
-      window_total(totals, threshold.length, longest_short) < threshold.count
-    }
-  }
+  claim result or @rules_out_short(totals, totals[longest_short])
 
   total = totals[longest_short]
   if not @may_have_short_hit(
@@ -179,6 +172,15 @@ pub spec fn Screen.watches_medium(self, length: Int, count: Int) -> Bool {
   length >= 1 and any group in 0..medium_sizes.size {
     @group_limits[group] <= count and any band in 0..4 {
       length <= medium_sizes[group][band] and @medium_limits[group][band] <= count
+    }
+  }
+}
+
+// Whether no short hit ends with a running total that comes after `earlier[..longest_short]`.
+pub spec fn Screen.rules_out_short(self, earlier: [Total], total: Int) -> Bool {
+  every threshold: Threshold {
+    if @watches_short(threshold.length, threshold.count) {
+      total - item(earlier, longest_short - threshold.length) < threshold.count
     }
   }
 }

@@ -83,3 +83,24 @@ pub proof fn quiet_regions_hide_no_hits(
     prove hit.total <= window(counts, length, hit.end)
   }
 }
+
+// How many of the thresholds make this window a hit of the stream.
+pub spec fn times_hit(thresholds: [Threshold], counts: [Int], hit: Hit) -> Int {
+  if has(counts, hit) { thresholds.count_of(hit.rule()) } else { 0 }
+}
+
+// Whether no hit with a length in `shortest..=longest` ends in `first_end..=last_end`.
+pub spec fn has_no_hits(
+  thresholds: [Threshold],
+  counts: [Int],
+  shortest: Int,
+  longest: Int,
+  first_end: Int,
+  last_end: Int,
+) -> Bool {
+  every hit: Hit {
+    if shortest <= hit.end - hit.start <= longest and first_end <= hit.end <= last_end {
+      times_hit(thresholds, counts, hit) == 0
+    }
+  }
+}

@@ -21,6 +21,7 @@ import ./nodes
 import ./rows { Span, lanes }
 import ./screen { Screen, longest_medium, longest_short }
 import ./shifts { is_shift, node_end, shift_for }
+import ./stream { has_no_hits }
 
 // How many of a level's nodes cover each tick. More of them fit the windows more closely, and
 // report hits sooner, but each costs a check.
@@ -53,7 +54,7 @@ pub type Tree {
   levels: List<Level>,
   screen: Screen,
   // The tick of the last flush, from which all nodes are shifted.
-  flushed: Int = 0,
+  pub readonly flushed: Int = 0,
   // The screen has ruled out each short or medium window that ends after these ticks.
   short_suspect: Int = 0,
   medium_suspect: Int = 0,
@@ -76,6 +77,7 @@ pub fn Tree.new(thresholds: [Threshold]) -> Tree {
   }
 
   claim result.thresholds == thresholds and result.counts().size == 0
+  claim result.is_ready(OpenEpisodes())
 
   by_length = thresholds.sorted_by(threshold => threshold.length)
   prove bands.are_in_order(by_length)
@@ -123,40 +125,69 @@ pub fn Tree.now(self) -> Int { @history.now() }
 
 // No hit that's still to be reported starts before this tick. The top level reaches furthest back.
 pub fn Tree.horizon(self) -> Int {
+  proved require @flushed <= @counts().size
+  claim result == @horizon_at(@counts().size)
+
   top = @levels.last() else return @now()
   max(0, @checked(top.shift, @now()) - top.longest + 1)
 }
 
 // The end of a level's latest node at the tick `now`. Every window of the level that ends by then
 // has been reported or ruled out.
-fn Tree.checked(self, shift: Shift, now: Int) -> Int { now - ((now - @flushed) & (shift - 1)) }
+fn Tree.checked(self, shift: Shift, now: Int) -> Int {
+  proved require is_shift(shift) and @flushed <= now
+  claim result == node_end(shift, @flushed, now) by {
+    shifts.masking_finds_node_end(shift, @flushed, now)
+  }
+
+  now - ((now - @flushed) & (shift - 1))
+}
 
 // Appends one tick if that's all there is to do, as it is for most. It never takes a negative
-// count.
-pub inline fn Tree.push_quietly(edit self, count: Int) -> Bool {
-  @history.push_if(
+// count. `_open` is only for the claims.
+pub inline fn Tree.push_quietly(edit self, count: Int, _open: OpenEpisodes) -> Bool {
+  proved require @is_ready(_open)
+  claim @is_ready(_open) and @thresholds == old @thresholds
+  claim if result {
+    count >= 0 and @counts() == old @counts() + [count]
+  } else {
+    identical(self, old self)
+  }
+
+  is_taken = @history.push_if(
     count,
     longest_short,
     (earlier, total) => not @screen.may_have_short_hit(earlier, count, total),
   )
+  proof if is_taken {
+    (old @history).latest_are_exact(longest_short)
+    (old self).quiet_tick_has_no_short_hit(count)
+    @appending_changes_no_hits(old self, [count], _open)
+    @unplanned_tick_needs_no_check(_open)
+  }
+
+  is_taken
 }
 
 // Appends one tick, and reports the hits from each node that it completes. It returns false only if
 // no episode can have become final.
 pub inline fn Tree.push(edit self, count: Int, edit open: OpenEpisodes, on_hit: fn(Hit)) -> Bool {
+  proved require @is_ready(open) and count >= 0
+  claim @is_ready(open) and @thresholds == old @thresholds and open.closed == old open.closed
+  claim @counts() == old @counts() + [count]
+
   @history.push(count)
+  proof @appending_changes_no_hits(old self, [count], open)
   now = @now()
-  if @history.is_wide() or @screen.has_short_hit(@history.latest(longest_short + 1)) {
-    (@short_suspect, @next_check) = (now, now)
-  }
+  if @history.is_wide() or @sees_short_hit() { (@short_suspect, @next_check) = (now, now) }
 
   ends_row = @checked(lanes, now) == now
-  if @history.is_wide()
-      or (ends_row and @screen.may_have_medium_hit(@history.latest(longest_medium + lanes))) {
+  if @history.is_wide() or (ends_row and @may_see_medium_hit()) {
     (@medium_suspect, @next_check) = (now, now)
   }
 
   if now < @next_check {
+    proof @unplanned_tick_needs_no_check(open)
     @allow_quiet_ticks()
     return false
   }
@@ -165,14 +196,36 @@ pub inline fn Tree.push(edit self, count: Int, edit open: OpenEpisodes, on_hit: 
   true
 }
 
+inline fn Tree.sees_short_hit(self) -> Bool {
+  spec now = @counts().size
+  proved require not @history.is_wide()
+  claim result or @has_no_short_hits(now, now)
+
+  proof @history.latest_are_exact(longest_short + 1)
+  @screen.has_short_hit(@history.latest(longest_short + 1))
+}
+
+inline fn Tree.may_see_medium_hit(self) -> Bool {
+  spec now = @counts().size
+  proved require not @history.is_wide()
+  claim result or @has_no_medium_hits(now + 1 - lanes, now)
+
+  proof @history.latest_are_exact(longest_medium + lanes)
+  @screen.may_have_medium_hit(@history.latest(longest_medium + lanes))
+}
+
 // Appends some ticks, and reports the hits from each node that they complete.
 pub fn Tree.extend(edit self, counts: [Int], edit open: OpenEpisodes, on_hit: fn(Hit)) {
+  proved require @is_ready(open) and stream.are_valid(counts)
   claim @counts() == old @counts() + counts and @thresholds == old @thresholds
-  claim open.closed == old open.closed
+  claim @is_ready(open) and open.closed == old open.closed
 
   if counts.size < min_batch {
-    for count in counts {
-      if not @push_quietly(count) { _ = @push(count, edit open, on_hit) }
+    for at, count in counts {
+      invariant @counts() == old @counts() + counts[..at] and @thresholds == old @thresholds
+      invariant @is_ready(open) and open.closed == old open.closed
+
+      if not @push_quietly(count, open) { _ = @push(count, edit open, on_hit) }
     }
 
     return
@@ -182,11 +235,14 @@ pub fn Tree.extend(edit self, counts: [Int], edit open: OpenEpisodes, on_hit: fn
   while done < counts.size {
     decreases counts.size - done
     invariant done <= counts.size and @counts() == old @counts() + counts[..done]
+    invariant @is_ready(open) and open.closed == old open.closed and @thresholds == old @thresholds
 
     piece = counts[done..].first_items(if @is_crowded { max_shift } else { max_piece })
     done += piece.size
     (before, episodes_before) = (@now(), open.size())
+    spec earlier = self
     @history.extend(piece, @horizon())
+    proof @appending_changes_no_hits(earlier, piece, open)
     (@short_suspect, @medium_suspect) = (@now(), @now())
     @check_levels(before, false, edit open, on_hit)
     @is_crowded = open.size() - episodes_before > piece.size / max_shift
@@ -195,6 +251,10 @@ pub fn Tree.extend(edit self, counts: [Int], edit open: OpenEpisodes, on_hit: fn
 
 // Reports the hits from the nodes that aren't complete yet. The next nodes are shifted from here.
 pub fn Tree.flush(edit self, edit open: OpenEpisodes, on_hit: fn(Hit)) {
+  proved require @is_ready(open)
+  claim @is_ready(open) and @thresholds == old @thresholds and open.closed == old open.closed
+  claim @counts() == old @counts() and @flushed == @counts().size
+
   @medium_suspect = @now()  // The screen hasn't seen a row that's incomplete.
   @check_levels(@now(), true, edit open, on_hit)
 }
@@ -207,19 +267,42 @@ simd fn Tree.check_levels(
   edit open: OpenEpisodes,
   on_hit: fn(Hit),
 ) {
+  proved require @has_reported(open, before)
+  proved require @has_screened(@counts().size)
+    and (not is_flush or @medium_suspect == @counts().size)
+  claim @is_ready(open) and @thresholds == old @thresholds and open.closed == old open.closed
+  claim @counts() == old @counts() and (not is_flush or @flushed == @counts().size)
+
   now = @now()
   @history.update_coarse()
 
   // The longest windows go first, since their hits make an episode that covers most of the others.
-  for level in reverse @levels {
+  for at, level in reverse @levels {
+    invariant open.closed == old open.closed and open.waiting.size == 0
+    invariant @has_checked_above(longest_below(@levels, at), open.hits, before, is_flush)
+
+    prove level.has_lengths_above(longest_below(@levels, at), @thresholds)
+    prove level.longest <= longest_below(@levels, @levels.size)
     checked = @checked(level.shift, before)
     end = if is_flush { now } else { @checked(level.shift, now) }
-    if end == checked or checked >= @last_suspect(level) { continue }
+    if end == checked or checked >= @last_suspect(level) {
+      proof @skipped_level_has_no_hits(
+        level,
+        longest_below(@levels, at),
+        open.hits,
+        before,
+        is_flush,
+      )
+      continue
+    }
+
+    prove @horizon_at(before) <= max(0, checked + 1 - level.longest)
     ends = Span { first: checked + 1 - @history.oldest, last: end - @history.oldest }
     nodes.check(@history, level.bands, ends, edit open, on_hit)
   }
 
   if is_flush { @flushed = now }
+  prove @has_reported(open, now) and @has_screened(now)
   shift = @shift_to_watch(open.size() > 0)
   @next_check = @checked(shift, now) + shift
   @history.make_room(max_shift, @horizon())
@@ -234,6 +317,10 @@ fn Tree.last_suspect(self, level: Level) -> Int {
 // The least shift among the nodes that matter even if the screen sees nothing more: those that hold
 // a suspect, and those that move the horizon toward an open episode's end.
 fn Tree.shift_to_watch(self, has_episodes: Bool) -> Shift {
+  proved require @flushed <= @counts().size
+  claim is_shift(result)
+    and @is_soon_enough(node_end(result, @flushed, @counts().size) + result, @counts().size)
+
   now = @now()
   if @checked(lanes / 2, now) < @short_suspect { return 1 }
   shift: Shift = if @checked(max_shift / 2, now) < @medium_suspect { lanes } else { max_shift }
@@ -242,6 +329,11 @@ fn Tree.shift_to_watch(self, has_episodes: Bool) -> Shift {
 
 // Lets `push_quietly` take the ticks before the next one that ends a row or needs a check.
 inline fn Tree.allow_quiet_ticks(edit self) {
+  proved require @flushed <= @counts().size
+  claim @allows_only_quiet_ticks()
+    and @counts() == old @counts()
+    and @history.oldest == old @history.oldest
+
   now = @now()
   @history.allow(min(@next_check, @checked(lanes, now) + lanes) - now - 1)
 }
@@ -249,19 +341,32 @@ inline fn Tree.allow_quiet_ticks(edit self) {
 // The whole stream so far.
 pub spec fn Tree.counts(self) -> [Int] { @history.counts }
 
-// The hits among all the windows that have been checked.
-pub spec fn Tree.hits(self) -> [Hit] { checked_hits(@thresholds, @levels, @counts(), @flushed) }
+// What holds between calls.
+pub spec fn Tree.is_ready(self, open: OpenEpisodes) -> Bool {
+  now = @counts().size
+  @has_reported(open, now)
+    and @has_screened(now)
+    and @is_soon_enough(@next_check, now)
+    and @allows_only_quiet_ticks()
+}
 
-spec fn checked_hits(
+// Whether `hits` are just those of the nodes that end by `tick`.
+pub spec fn are_reported(
+  hits: [Hit],
   thresholds: [Threshold],
-  levels: [Level],
   counts: [Int],
   flushed: Int,
-) -> [Hit] {
-  claim if counts.size == 0 { result.size == 0 }
+  tick: Int,
+) -> Bool {
+  opaque
 
-  threshold = thresholds.last() else return []
-  shift = levels.first_where(level => threshold.length <= level.longest)?.shift else 1
-  checked_hits(thresholds[..thresholds.size - 1], levels, counts, flushed)
-    + threshold.hits_in(counts, counts.size - (counts.size - flushed) % shift)
+  every hit: Hit {
+    is_checked = hit.end <= node_end(shift_for(hit.end - hit.start), flushed, tick)
+    hits.count_of(hit) == if is_checked { stream.times_hit(thresholds, counts, hit) } else { 0 }
+  }
+}
+
+pub spec fn Tree.horizon_at(self, tick: Int) -> Int {
+  longest = max(1, longest_below(@levels, @levels.size))
+  max(0, node_end(shift_for(longest), @flushed, tick) - longest + 1)
 }

@@ -55,3 +55,124 @@ proof fn stretch_has_its_lengths(
     count_of_positive(sorted[to..], threshold)
   }
 }
+
+// Whether the nodes that end by `tick` have been checked, and the later ones still can be.
+spec fn Tree.has_reported(self, open: OpenEpisodes, tick: Int) -> Bool {
+  0 <= @flushed <= tick <= @counts().size
+    and open.waiting.size == 0
+    and are_reported(open.hits, @thresholds, @counts(), @flushed, tick)
+    and episodes.end_by(open.closed, @horizon_at(tick))
+    and @history.oldest <= @horizon_at(tick)
+}
+
+// Whether the suspects take in every short hit up to `tick`, and every medium one in a whole row.
+spec fn Tree.has_screened(self, tick: Int) -> Bool {
+  @has_no_short_hits(@short_suspect + 1, tick)
+    and @has_no_medium_hits(@medium_suspect + 1, node_end(lanes, @flushed, tick))
+}
+
+spec fn Tree.has_no_short_hits(self, first_end: Int, last_end: Int) -> Bool {
+  has_no_hits(@thresholds, @counts(), 1, longest_short, first_end, last_end)
+}
+
+spec fn Tree.has_no_medium_hits(self, first_end: Int, last_end: Int) -> Bool {
+  has_no_hits(@thresholds, @counts(), longest_short + 1, longest_medium, first_end, last_end)
+}
+
+// Whether a check comes by the end of each node that's open at `tick` and may hold a hit already.
+spec fn Tree.is_soon_enough(self, check: Int, tick: Int) -> Bool {
+  check <= node_end(max_shift, @flushed, tick) + max_shift
+    and (@medium_suspect <= node_end(shift_for(longest_medium), @flushed, tick)
+      or check <= node_end(lanes, @flushed, tick) + lanes)
+    and (@short_suspect <= node_end(shift_for(longest_short), @flushed, tick) or check <= tick + 1)
+}
+
+// Whether `push_quietly` will stop short of the next check, and of the row's end.
+spec fn Tree.allows_only_quiet_ticks(self) -> Bool {
+  (now, until) = (@counts().size, @history.allowed_until())
+  @history.has_fresh_allowance()
+    and (until <= now or until < min(@next_check, node_end(lanes, @flushed, now) + lanes))
+}
+
+proof fn Tree.appending_changes_no_hits(self, earlier: Tree, more: [Int], open: OpenEpisodes) {
+  tick = earlier.counts().size
+
+  require earlier.is_ready(open), @counts() == earlier.counts() + more
+  require @thresholds == earlier.thresholds, @flushed == earlier.flushed
+  require @short_suspect == earlier.short_suspect, @medium_suspect == earlier.medium_suspect
+
+  claim are_reported(open.hits, @thresholds, @counts(), @flushed, tick) and @has_screened(tick)
+
+  stream.appending_adds_to_totals(earlier.counts(), more)
+  prove every hit: Hit {
+    if hit.end <= tick {
+      stream.has(@counts(), hit) == stream.has(earlier.counts(), hit)
+    }
+  }
+}
+
+proof fn Tree.quiet_tick_has_no_short_hit(self, count: Int) {
+  require not @history.is_wide()
+
+  earlier = @history.latest(longest_short)
+  now = @counts().size + 1
+
+  require @screen.rules_out_short(earlier, rows.item(earlier, longest_short - 1) + count)
+
+  claim has_no_hits(@thresholds, @counts() + [count], 1, longest_short, now, now)
+
+  @history.latest_are_exact(longest_short)
+  stream.appending_adds_to_totals(@counts(), [count])
+}
+
+// The nodes that end before the next check hold no hits.
+proof fn Tree.unplanned_tick_needs_no_check(self, open: OpenEpisodes) {
+  now = @counts().size
+
+  require @has_reported(open, now - 1), @has_screened(now)
+  require @is_soon_enough(@next_check, now - 1), now < @next_check
+
+  claim @has_reported(open, now) and @is_soon_enough(@next_check, now)
+
+  prove every hit: Hit {
+    shift = shift_for(hit.end - hit.start)
+    if node_end(shift, @flushed, now - 1) < hit.end <= node_end(shift, @flushed, now) {
+      stream.times_hit(@thresholds, @counts(), hit) == 0
+    }
+  }
+}
+
+// Partway through a check, the lengths above `below` are up to date, and the rest are as they were
+// at the tick `before`.
+spec fn Tree.has_checked_above(self, below: Int, hits: [Hit], before: Int, is_flush: Bool) -> Bool {
+  every hit: Hit {
+    length = hit.end - hit.start
+    tick = if length > below { @counts().size } else { before }
+    is_checked =
+      (is_flush and length > below) or hit.end <= node_end(shift_for(length), @flushed, tick)
+    hits.count_of(hit) == if is_checked { stream.times_hit(@thresholds, @counts(), hit) } else { 0 }
+  }
+}
+
+// A level is skipped if it has no new node, or if the screen has ruled out all their windows.
+proof fn Tree.skipped_level_has_no_hits(
+  self,
+  level: Level,
+  below: Int,
+  hits: [Hit],
+  before: Int,
+  is_flush: Bool,
+) {
+  now = @counts().size
+  checked = node_end(level.shift, @flushed, before)
+  end = if is_flush { now } else { node_end(level.shift, @flushed, now) }
+
+  require before <= now, @has_screened(now), not is_flush or @medium_suspect == now
+  require level.has_lengths_above(below, @thresholds)
+  require @has_checked_above(level.longest, hits, before, is_flush)
+  require checked >= end
+    or (level.longest <= longest_short and checked >= @short_suspect)
+    or (longest_short < level.longest <= longest_medium and checked >= @medium_suspect)
+
+  claim @has_checked_above(below, hits, before, is_flush)
+}
