@@ -71,7 +71,11 @@ pub fn Detector.new(thresholds: [Threshold]) -> Detector fails BadThresholds {
 }
 
 // The number of ticks that have been fed in.
-pub fn Detector.ticks(self) -> Int { @tree.now() }
+pub fn Detector.ticks(self) -> Int {
+  claim result == @counts().size
+
+  @tree.now()
+}
 
 // Takes the counts for the next ticks, and returns the episodes that no later hit could join, in
 // order. `on_hit` is called with each hit that's found, in no particular order. If any count is
@@ -117,11 +121,12 @@ fn Detector.push_slowly(edit self, count: Int, on_hit: fn(Hit)) -> List<Episode>
 // Finds every hit so far that hasn't been found yet, and returns the episodes that no later hit
 // could join. The stream can go on afterward.
 pub fn Detector.flush(edit self, on_hit: fn(Hit) = ignore_hit) -> List<Episode> {
-  claim are_hits_of(@hits(), @thresholds(), @counts()) by { stream.has_is_occurring(@counts()) }
+  claim are_hits_of(@hits(), @thresholds(), @counts())
   claim @thresholds() == old @thresholds() and @counts() == old @counts()
   claim @closed() == old @closed() + result
 
   @tree.flush(edit @open, on_hit)
+  proof flushing_leaves_no_hit_unreported(@open.hits, @tree.thresholds, @tree.counts())
   @open.close_before(@tree.horizon())
 }
 
@@ -135,7 +140,7 @@ pub fn Detector.open_episodes(self) -> List<Episode> {
 
 // Ends the stream. It flushes, and returns all the episodes that haven't been returned yet.
 pub fn Detector.finish(take self, on_hit: fn(Hit) = ignore_hit) -> List<Episode> {
-  tested claim any found: Found {
+  claim any found: Found {
     found.explains(old @closed() + result, old @thresholds(), old @counts())
   }
 
@@ -150,8 +155,8 @@ pub fn ignore_hit(_hit: Hit) {}
 
 pub spec fn Detector.thresholds(self) -> [Threshold] { @tree.thresholds }
 
-// All the counts that have been taken, the hits that have been found, and the episodes that have
-// been returned.
+// All the counts that have been taken, the hits that have been sent to `on_hit`, and the episodes
+// that have been returned.
 pub spec fn Detector.counts(self) -> [Int] { @tree.counts() }
 pub spec fn Detector.hits(self) -> [Hit] { @open.hits }
 pub spec fn Detector.closed(self) -> [Episode] { @open.closed }
@@ -183,4 +188,34 @@ pub spec fn Found.explains(
   counts: [Int],
 ) -> Bool {
   are_hits_of(@hits, thresholds, counts) and episodes.are_episodes_of(gathered, @hits)
+}
+
+// Even without a flush, no hit is false or repeated, and each is heard less than its own length and
+// less than 256 ticks after it ends.
+pub proof fn Detector.hits_are_true_and_prompt(self, window: Hit) {
+  qualifies = window.occurs_in(@counts()) and @thresholds().has(window.rule())
+  is_overdue = @counts().size - window.end >= min(window.end - window.start, 256) - 1
+  claim @hits().count_of(window) <= Int(qualifies)
+  claim if qualifies and is_overdue { @hits().count_of(window) == 1 }
+
+  stream.hits_are_counted_once(@thresholds(), @counts())
+}
+
+// No hit that's still to be heard can overlap an episode that has been returned, whatever counts
+// come next.
+pub proof fn Detector.returned_episodes_are_final(self, next: [Int], window: Hit) {
+  require window.occurs_in(@counts() + next), @thresholds().has(window.rule())
+  claim @hits().has(window) or every episode in @closed() { episode.end <= window.start }
+
+  stream.hits_are_counted_once(@thresholds(), @counts())
+  prove if window.end <= @counts().size { window.occurs_in(@counts()) }
+  count_of_positive(@hits(), window)
+}
+
+proof fn flushing_leaves_no_hit_unreported(hits: [Hit], thresholds: [Threshold], counts: [Int]) {
+  require tree.are_reported(hits, thresholds, counts, counts.size, counts.size)
+  require every threshold: Threshold { thresholds.count_of(threshold) <= 1 }
+  claim are_hits_of(hits, thresholds, counts)
+
+  stream.hits_are_counted_once(thresholds, counts)
 }

@@ -41,8 +41,39 @@ pub spec fn is_quiet(
   every end in first_end..=last_end { window(counts, length, end) < count }
 }
 
-pub proof fn has_is_occurring(counts: [Int]) {
-  claim every hit: Hit { has(counts, hit) == hit.occurs_in(counts) }
+// How many of the thresholds make this window a hit of the stream.
+pub spec fn times_hit(thresholds: [Threshold], counts: [Int], hit: Hit) -> Int {
+  if has(counts, hit) { thresholds.count_of(hit.rule()) } else { 0 }
+}
+
+// Whether no hit with a length in `shortest..=longest` ends in `first_end..=last_end`.
+pub spec fn has_no_hits(
+  thresholds: [Threshold],
+  counts: [Int],
+  shortest: Int,
+  longest: Int,
+  first_end: Int,
+  last_end: Int,
+) -> Bool {
+  every hit: Hit {
+    if shortest <= hit.end - hit.start <= longest and first_end <= hit.end <= last_end {
+      times_hit(thresholds, counts, hit) == 0
+    }
+  }
+}
+
+proof fn has_is_occurring(counts: [Int], hit: Hit) {
+  claim has(counts, hit) == hit.occurs_in(counts)
+}
+
+pub proof fn hits_are_counted_once(thresholds: [Threshold], counts: [Int]) {
+  require every threshold: Threshold { thresholds.count_of(threshold) <= 1 }
+  claim every hit: Hit {
+    times_hit(thresholds, counts, hit) == Int(hit.occurs_in(counts) and thresholds.has(hit.rule()))
+  } by {
+    has_is_occurring(counts, hit)
+    count_of_positive(thresholds, hit.rule())
+  }
 }
 
 pub proof fn totals_never_fall(counts: [Int], earlier: Int, later: Int) {
@@ -81,26 +112,5 @@ pub proof fn quiet_regions_hide_no_hits(
     }
   } by {
     prove hit.total <= window(counts, length, hit.end)
-  }
-}
-
-// How many of the thresholds make this window a hit of the stream.
-pub spec fn times_hit(thresholds: [Threshold], counts: [Int], hit: Hit) -> Int {
-  if has(counts, hit) { thresholds.count_of(hit.rule()) } else { 0 }
-}
-
-// Whether no hit with a length in `shortest..=longest` ends in `first_end..=last_end`.
-pub spec fn has_no_hits(
-  thresholds: [Threshold],
-  counts: [Int],
-  shortest: Int,
-  longest: Int,
-  first_end: Int,
-  last_end: Int,
-) -> Bool {
-  every hit: Hit {
-    if shortest <= hit.end - hit.start <= longest and first_end <= hit.end <= last_end {
-      times_hit(thresholds, counts, hit) == 0
-    }
   }
 }
