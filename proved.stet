@@ -1,7 +1,8 @@
 // This file is only here for its proofs, which join the claims of the Detector's calls into ones
 // about a whole stream. The package's users can't import it.
 
-import ./bursts { Detector, Episode, Found, Threshold }
+import ./bursts { Detector, Episode, Found, Hit, Threshold }
+import ./core/episodes { are_apart, are_episodes_of, is_crossed }
 
 pub type Call = push(Int) | feed(List<Int>) | flush
 
@@ -32,6 +33,39 @@ pub fn run(thresholds: [Threshold], calls: [Call]) -> List<Episode> {
   episodes + detector.finish()
 }
 
+// Two ways to batch and flush the same counts end with the very same episodes.
+pub fn batching_makes_no_difference(thresholds: [Threshold], one: [Call], other: [Call]) -> Bool {
+  claim if succeeds and counts_of(one) == counts_of(other) { result }
+
+  (ours, theirs) = (run(thresholds, one), run(thresholds, other))
+  prove every found: Found {
+    every also: Found {
+      if found.explains(ours, thresholds, counts_of(one))
+          and also.explains(theirs, thresholds, counts_of(one)) {
+        ours == theirs
+      }
+    }
+  } by {
+    a_stream_has_one_answer(thresholds, counts_of(one), found, ours, also, theirs)
+  }
+
+  ours == theirs
+}
+
+// No hit is lost or counted twice, and none is parted from one that it overlaps.
+pub proof fn each_hit_is_in_one_episode(gathered: [Episode], hits: [Hit]) {
+  require are_episodes_of(gathered, hits)
+  claim every hit in hits { gathered.count(episode => episode.holds(hit)) == 1 } by {
+    at_most_one_holds(gathered, hit)
+  }
+
+  claim every episode in gathered {
+    every hit in hits {
+      episode.holds(hit) == (hit.start < episode.end and episode.start < hit.end)
+    }
+  }
+}
+
 pub spec fn counts_of(calls: [Call]) -> [Int] { calls.flat_map(call => call.counts()) }
 
 pub spec fn Call.counts(self) -> [Int] {
@@ -40,4 +74,76 @@ pub spec fn Call.counts(self) -> [Int] {
     :feed(counts) => counts
     :flush => []
   }
+}
+
+proof fn at_most_one_holds(gathered: [Episode], hit: Hit) {
+  require are_apart(gathered)
+  claim gathered.count(episode => episode.holds(hit)) <= 1
+
+  if gathered.size > 0 { at_most_one_holds(gathered[..gathered.size - 1], hit) }
+}
+
+proof fn a_stream_has_one_answer(
+  thresholds: [Threshold],
+  counts: [Int],
+  found: Found,
+  ours: [Episode],
+  also: Found,
+  theirs: [Episode],
+) {
+  require bursts.are_usable(thresholds)
+  require found.explains(ours, thresholds, counts), also.explains(theirs, thresholds, counts)
+  claim ours == theirs
+
+  hits = found.hits
+  prove is_permutation(hits, also.hits)
+  order_of_hits_is_ignored(theirs, also.hits, hits)
+  prove every hit in hits {
+    hits.count_of(hit) > 0 and hit.occurs_in(counts) and thresholds.has(hit.rule())
+  }
+
+  prove has_one_for_each_window(hits)
+  prove every episode in ours { theirs.has(episode) } by { both_have(episode, ours, theirs, hits) }
+  prove every episode in theirs { ours.has(episode) } by { both_have(episode, theirs, ours, hits) }
+  same_members_are_in_same_order(ours, theirs)
+}
+
+spec fn has_one_for_each_window(hits: [Hit]) -> Bool {
+  every hit in hits {
+    every other in hits {
+      if hit.start == other.start and hit.end == other.end { hit == other }
+    }
+  }
+}
+
+proof fn order_of_hits_is_ignored(gathered: [Episode], hits: [Hit], shuffled: [Hit]) {
+  require are_episodes_of(gathered, hits), is_permutation(shuffled, hits)
+  claim are_episodes_of(gathered, shuffled)
+}
+
+// An episode ends just where no hit lies across, so the one that holds its peak has the same ticks.
+proof fn both_have(episode: Episode, ours: [Episode], theirs: [Episode], hits: [Hit]) {
+  require are_episodes_of(ours, hits), are_episodes_of(theirs, hits)
+  require ours.has(episode), has_one_for_each_window(hits)
+  claim theirs.has(episode)
+
+  prove episode.describes(hits) and episode.start < episode.end
+  prove not is_crossed(episode.start, hits) and not is_crossed(episode.end, hits)
+
+  if theirs.first_where(each => each.holds(episode.peak)) is some(other) {
+    prove other.describes(hits)
+    prove not is_crossed(other.start, hits) and not is_crossed(other.end, hits)
+    prove other.start == episode.start and other.end == episode.end
+    count_same(hits, hit => episode.holds(hit), hit => other.holds(hit))
+    prove other.peak == episode.peak
+  }
+}
+
+proof fn same_members_are_in_same_order(ours: [Episode], theirs: [Episode]) {
+  require are_apart(ours), are_apart(theirs)
+  require every episode in ours { theirs.has(episode) },
+    every episode in theirs { ours.has(episode) }
+  claim ours == theirs
+
+  same_members_sorted(ours, theirs, (a, b) => a.start < b.start)
 }
