@@ -41,6 +41,7 @@ pub NegativeCount is Shown {
 pub unique type Detector { tree: Tree, open: OpenEpisodes }
   claim every threshold: Threshold { @tree.thresholds.count_of(threshold) <= 1 }
   claim @tree.is_ready(@open)
+  claim @open.end_after(@tree.horizon_at(@tree.counts().size))
 
 // The thresholds may be in any order, and needn't grow with their lengths.
 pub fn Detector.new(thresholds: [Threshold]) -> Detector fails BadThresholds {
@@ -134,6 +135,11 @@ pub fn Detector.flush(edit self, on_hit: fn(Hit) = ignore_hit) -> List<Episode> 
 pub fn Detector.open_episodes(self) -> List<Episode> {
   claim episodes.are_episodes_of(@closed() + result, @hits())
   claim episodes.are_apart(result)
+
+  // An episode is returned within the longest window and 256 ticks of its end.
+  claim any threshold in @thresholds() {
+    every episode in result { @counts().size < episode.end + threshold.length + 256 }
+  }
 
   @open.list()
 }

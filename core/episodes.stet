@@ -31,6 +31,11 @@ pub fn OpenEpisodes.size(self) -> Size { @episodes.size }
 
 pub fn OpenEpisodes.list(self) -> List<Episode> {
   claim are_episodes_of(@closed + result, @hits) and are_apart(result)
+  claim every tick: Int {
+    if @end_after(tick) {
+      every episode in result { episode.end > tick }
+    }
+  }
 
   (copy @episodes).into_list()
 }
@@ -162,7 +167,7 @@ fn merge(edit episodes: Deque<Episode>, run: Episode) -> (Int, Int) {
 pub fn OpenEpisodes.close_before(edit self, tick: Int) -> List<Episode> {
   claim @closed == old @closed + result and @hits == old @hits and @waiting == old @waiting
   claim end_by(result, tick)
-  claim every episode in @episodes { episode.end > tick }
+  claim @end_after(tick) and @size() <= old @size()
 
   var closed = List<Episode>()
   while not @episodes.is_empty() and @episodes[0].end <= tick {
@@ -231,6 +236,10 @@ pub spec fn Episode.bounds(self, hits: [Hit]) -> Bool {
 // Whether a run over these ticks would be unbroken, and clear of every closed episode.
 pub spec fn OpenEpisodes.can_take(self, start: Int, end: Int) -> Bool {
   end_by(@closed, start) and (are_linked(start, end, @hits) or are_linked(start, end, @waiting))
+}
+
+pub spec fn OpenEpisodes.end_after(self, tick: Int) -> Bool {
+  every episode in @episodes { episode.end > tick }
 }
 
 pub spec fn end_by(episodes: [Episode], tick: Int) -> Bool {

@@ -91,6 +91,7 @@ pub inline fn Windows.tally(self, count: i32, span: Span) -> (Int, i32) {
   proved require count >= 1 and span.first <= span.last
   claim result.0 == @count_reaching(count, span.first, span.last + 1)
   claim @are_below(result.1 + 1, span.first, span.last)
+  claim @is_seen(result.1, span)
 
   size = span.last + 1 - span.first
   ends = @totals[span.first..][..size + lanes]
@@ -98,11 +99,16 @@ pub inline fn Windows.tally(self, count: i32, span: Span) -> (Int, i32) {
   var reached = 0, most = [i32(0); lanes], row = [i32(0); lanes], at: Size = 0
   while at + lanes < size {
     invariant at < size and reached == @count_reaching(count, span.first, span.first + at)
+    invariant every lane in 0..lanes { @is_seen(most[lane], span) }
     invariant every end in span.first..span.first + at {
       any lane in 0..lanes { @total(end) <= most[lane] }
     }
 
     for lane in 0..lanes { row[lane] = ends[at + lane] - starts[at + lane] }
+    prove every lane in 0..lanes {
+      row[lane] == @total(span.first + at + lane) and @is_seen(row[lane], span)
+    }
+
     for lane in 0..lanes { most[lane] = max(most[lane], row[lane]) }
     reached += lanes_reaching(row, count)
     proof row_is_counted(self, count, span.first, span.first + at, lanes, row)
@@ -118,6 +124,10 @@ pub inline fn Windows.tally(self, count: i32, span: Span) -> (Int, i32) {
   reached += lanes_reaching(row, count)
   proof row_is_counted(self, count, span.first, span.first + at, left, row)
   prove every end in span.first + at..=span.last { @total(end) == row[end - span.first - at] }
+  prove every lane in 0..lanes {
+    (lane >= left or row[lane] == @total(span.first + at + lane)) and @is_seen(row[lane], span)
+  }
+
   spec earlier = most
 
   var greatest: i32 = 0
@@ -286,6 +296,13 @@ pub spec fn Windows.total(self, end: Int) -> Int { window_total(@totals, @length
 
 pub spec fn Windows.are_below(self, count: Int, first: Int, last: Int) -> Bool {
   are_below(@totals, @length, count, first, last)
+}
+
+// Whether a total is 0, or is that of one of the span's windows.
+pub spec fn Windows.is_seen(self, total: Int, span: Span) -> Bool {
+  opaque
+
+  total == 0 or any end in span.first..=span.last { @total(end) == total }
 }
 
 // How many of the windows that end in `from..to` hold at least `count` events.

@@ -66,6 +66,8 @@ pub type Tree {
   pub readonly thresholds: ProofOnly<List<Threshold>>,
 }
   claim are_levels_of(@levels, @thresholds)
+  claim @levels.size > 0
+    and any threshold in @thresholds { threshold.length == longest_below(@levels, @levels.size) }
   claim every threshold in @thresholds {
     threshold.length <= longest_below(@levels, @levels.size)
       and @screen.watches(threshold.length, threshold.count)
@@ -76,6 +78,7 @@ pub fn Tree.new(thresholds: [Threshold]) -> Tree {
     1 <= threshold.length <= max_length and threshold.count >= 1
   }
 
+  proved require thresholds.size > 0
   claim result.thresholds == thresholds and result.counts().size == 0
   claim result.is_ready(OpenEpisodes())
 
@@ -87,6 +90,7 @@ pub fn Tree.new(thresholds: [Threshold]) -> Tree {
 
     invariant (is_shift(size) or size == 512 or size >= 1024) and 0 <= below * 2 <= size
     invariant placed <= by_length.size and are_levels_of(levels, thresholds)
+    invariant levels.size == 0 or any threshold in thresholds { threshold.length == below }
     invariant every at, threshold in by_length {
       (at < placed) == (threshold.length <= below)
         and (at < placed or shift_for(threshold.length) >= min(size / overlap, max_shift))
@@ -148,6 +152,7 @@ fn Tree.checked(self, shift: Shift, now: Int) -> Int {
 pub inline fn Tree.push_quietly(edit self, count: Int, _open: OpenEpisodes) -> Bool {
   proved require @is_ready(_open)
   claim @is_ready(_open) and @thresholds == old @thresholds
+  claim @closes_nothing_since(old self, _open)
   claim if result {
     count >= 0 and @counts() == old @counts() + [count]
   } else {
@@ -175,6 +180,7 @@ pub inline fn Tree.push(edit self, count: Int, edit open: OpenEpisodes, on_hit: 
   proved require @is_ready(open) and count >= 0
   claim @is_ready(open) and @thresholds == old @thresholds and open.closed == old open.closed
   claim @counts() == old @counts() + [count]
+  claim result or (identical(open, old open) and @closes_nothing_since(old self, open))
 
   @history.push(count)
   proof @appending_changes_no_hits(old self, [count], open)
@@ -318,6 +324,10 @@ fn Tree.last_suspect(self, level: Level) -> Int {
 // a suspect, and those that move the horizon toward an open episode's end.
 fn Tree.shift_to_watch(self, has_episodes: Bool) -> Shift {
   proved require @flushed <= @counts().size
+  claim if has_episodes {
+    @sees_horizon_move(node_end(result, @flushed, @counts().size) + result, @counts().size)
+  }
+
   claim is_shift(result)
     and @is_soon_enough(node_end(result, @flushed, @counts().size) + result, @counts().size)
 
@@ -348,6 +358,7 @@ pub spec fn Tree.is_ready(self, open: OpenEpisodes) -> Bool {
     and @has_screened(now)
     and @is_soon_enough(@next_check, now)
     and @allows_only_quiet_ticks()
+    and (open.size() == 0 or @sees_horizon_move(@next_check, now))
 }
 
 // Whether `hits` are just those of the nodes that end by `tick`.
@@ -367,6 +378,11 @@ pub spec fn are_reported(
 }
 
 pub spec fn Tree.horizon_at(self, tick: Int) -> Int {
-  longest = max(1, longest_below(@levels, @levels.size))
-  max(0, node_end(shift_for(longest), @flushed, tick) - longest + 1)
+  max(0, node_end(shift_for(@longest()), @flushed, tick) - @longest() + 1)
+}
+
+pub spec fn Tree.longest(self) -> Int { max(1, longest_below(@levels, @levels.size)) }
+
+pub spec fn Tree.closes_nothing_since(self, earlier: Tree, open: OpenEpisodes) -> Bool {
+  open.size() == 0 or @horizon_at(@counts().size) == earlier.horizon_at(earlier.counts().size)
 }

@@ -87,6 +87,12 @@ spec fn Tree.is_soon_enough(self, check: Int, tick: Int) -> Bool {
     and (@short_suspect <= node_end(shift_for(longest_short), @flushed, tick) or check <= tick + 1)
 }
 
+// Whether a check comes by the end of the top level's node that's open at `tick`.
+spec fn Tree.sees_horizon_move(self, check: Int, tick: Int) -> Bool {
+  shift = shift_for(@longest())
+  check <= node_end(shift, @flushed, tick) + shift
+}
+
 // Whether `push_quietly` will stop short of the next check, and of the row's end.
 spec fn Tree.allows_only_quiet_ticks(self) -> Bool {
   (now, until) = (@counts().size, @history.allowed_until())
