@@ -3,6 +3,7 @@
 
 import ./bursts { Detector, Episode, Found, Hit, Threshold }
 import ./core/episodes { are_apart, are_episodes_of, is_crossed }
+import ./core/reports { Reports }
 
 pub type Call = push(Int) | feed(List<Int>) | flush
 
@@ -50,6 +51,16 @@ pub fn batching_makes_no_difference(thresholds: [Threshold], one: [Call], other:
   }
 
   ours == theirs
+}
+
+// The record that the Detector's claims call `hits()` is made of just what a closure hears.
+pub fn closure_hears_what_is_recorded(hits: [Hit]) -> ProofOnly<Bool> {
+  claim result
+
+  var sent = Reports(), heard = List<Hit>(), record: ProofOnly<List<Hit>> = proof_only([])
+  for hit in hits { sent.send(hit, each => heard.push(each)) }
+  sent.add_to(edit record)
+  proof_only(heard == hits and record == hits)
 }
 
 // No hit is lost or counted twice, and none is parted from one that it overlaps.
