@@ -222,6 +222,4 @@ proof fn flushing_leaves_no_hit_unreported(hits: [Hit], thresholds: [Threshold],
   require tree.are_reported(hits, thresholds, counts, counts.size, counts.size)
   require every threshold: Threshold { thresholds.count_of(threshold) <= 1 }
   claim are_hits_of(hits, thresholds, counts)
-
-  stream.hits_are_counted_once(thresholds, counts)
 }

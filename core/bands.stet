@@ -62,9 +62,6 @@ fn add_band(thresholds: [Threshold], edit bands: List<Band>) {
   var placed: Size = 0
   while placed < thresholds.size {
     invariant placed <= thresholds.size and bands.size >= at + 1 + Int(placed > 0)
-    invariant bands[..at] == old bands
-      and bands[at] == Band { longest, lowest_count, limit, is_coarse, extent: 1 }
-    invariant are_nested(bands[at + 1..]) and are_within(bands[at + 1..], longest, lowest_count)
     invariant list_exactly(bands[at + 1..], thresholds[..placed])
 
     part = thresholds[placed..].first_items(thresholds.size.ceil_div(parts_of_a_band))
@@ -72,14 +69,11 @@ fn add_band(thresholds: [Threshold], edit bands: List<Band>) {
     add_band(part, edit bands)
     spec added = bands[before.size..]
     prove bands[at + 1..] == before[at + 1..] + added
-    prove thresholds[..placed + part.size] == thresholds[..placed] + part
-    proof joining_keeps_nesting(before[at + 1..], added)
     placed += part.size
   }
 
   spec parts = bands[at + 1..]
   bands[at].extent = bands.size - at
-  prove bands[at..] == [bands[at]] + parts
   proof wrapping_keeps_nesting(bands[at], parts)
 }
 
@@ -158,11 +152,6 @@ pub spec fn list_exactly(bands: [Band], thresholds: [Threshold]) -> Bool {
   every threshold: Threshold {
     times_listed(bands, threshold) == thresholds.count_of(threshold)
   }
-}
-
-proof fn joining_keeps_nesting(first: [Band], second: [Band]) {
-  require are_nested(first), are_nested(second)
-  claim are_nested(first + second)
 }
 
 proof fn wrapping_keeps_nesting(band: Band, parts: [Band]) {

@@ -56,8 +56,6 @@ pub fn OpenEpisodes.add(edit self, run: Episode) {
 
   spec before = @episodes.items()
   (_from, _to) = merge(edit @episodes, run)
-  prove overlaps_only(@closed + before, @closed.size + _from, @closed.size + _to, run)
-  prove (@closed + before)[@closed.size + _from..@closed.size + _to] == before[_from.._to]
   proof merging_keeps_episodes(
     @closed + before,
     @closed.size + _from,
@@ -109,10 +107,6 @@ pub inline fn OpenEpisodes.add_lesser(
 
   // The result is that of merging a run whose peak is the episode's own.
   spec run = Episode { start, end, hit_count, peak: latest.peak }
-  prove every hit in @waiting { not is_better_peak(hit, latest.peak) } by {
-    lesser_totals_rank_lower(hit, most, latest.peak)
-  }
-
   proof merging_keeps_episodes(before, before.size - 1, before.size, latest, run, @hits, @waiting)
   prove @closed + @episodes.items() == before[..before.size - 1] + [latest] + before[before.size..]
   (@hits, @waiting) = (proof_only(@hits + @waiting), proof_only([]))

@@ -26,11 +26,6 @@ proof fn ranking_is_transitive(low: Hit, middle: Hit, high: Hit) {
   }
 }
 
-proof fn lesser_totals_rank_lower(hit: Hit, most: Int, peak: Hit) {
-  require hit.total <= most and most * peak.threshold < peak.total * hit.threshold
-  claim not is_better_peak(hit, peak)
-}
-
 // `added` are the run's hits.
 proof fn merging_keeps_episodes(
   episodes: [Episode],
@@ -62,10 +57,6 @@ proof fn merging_keeps_episodes(
   }
 
   prove after[from] == merged and every hit in added { merged.holds(hit) }
-  prove are_apart(after)
-  prove every hit in more {
-    any episode in after { episode.holds(hit) }
-  }
 
   // The others hold none of the run's hits.
   prove every at, episode in episodes {
@@ -78,7 +69,6 @@ proof fn merging_keeps_episodes(
   prove merged.hit_count == more.count(each => merged.holds(each)) by {
     hit_counts_add_up(episodes, from, to, hits)
     count_same(hits, each => merged.holds(each), each => is_held(each, episodes, from, to))
-    prove added.count(each => merged.holds(each)) == added.size
   }
 
   // Its peak is as good as each part's peak, and so as good as each part's hits.
@@ -90,11 +80,6 @@ proof fn merging_keeps_episodes(
     ranking_is_transitive(each, episodes[at].peak, merged.peak)
   }
 
-  prove every each in added { not is_better_peak(each, merged.peak) } by {
-    ranking_is_transitive(each, run.peak, merged.peak)
-  }
-
-  prove more.has(merged.peak) and merged.holds(merged.peak)
   prove merged.has_best_peak(more)
 
   // Any cut through it goes through one of its parts, or through the run.

@@ -86,6 +86,8 @@ pub inline fn History.find(self, length: Int, count: Int, first_end: Int, last_e
   var end = first_end, stride = last_end - first_end + 1
   while end <= last_end {
     invariant end >= first_end and (stride >= 1 or end > last_end)
+
+    // Every window that has been passed over is below the count.
     invariant stream.is_quiet(@counts, length, count, first_end, end - 1)
 
     start = max(0, end - length)
@@ -145,7 +147,6 @@ pub inline fn History.push(edit self, count: Int) {
 
   @narrow[@newest + 1] = latest + i32(count)
   @newest += 1
-  proof stream.appending_adds_to_totals(@counts, [count])
   @counts = proof_only(@counts + [count])
 }
 

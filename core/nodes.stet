@@ -58,7 +58,14 @@ fn check_plainly(
 
       band = bands[at]
       proof band_holds_its_parts(bands, at)
-      proof quiet_bands_hide_no_hits(history, band, ends.first, ends.last)
+
+      // If this finds nothing, none of the band's parts has a hit.
+      proof if is_quiet(history, band, ends.first, ends.last) {
+        stream.quiet_regions_hide_no_hits(
+          history.counts, band.longest, band.lowest_count, first_end, last_end,
+        )
+      }
+
       history.find(band.longest, band.lowest_count, first_end, last_end) is not none
     },
     band => search.find_hits(history, band.threshold(), ends, edit open, on_hit),
@@ -84,10 +91,7 @@ simd fn check_span(
 
     band = bands[at]
     proof band_holds_its_parts(bands, at)
-    proof quiet_bands_hide_no_hits(history, band, ends.first, ends.last)
     if suspects(history, band, ends) is some(left) {
-      proof quiet_bands_hide_no_hits(history, band, ends.first, left.first - 1)
-      proof quiet_bands_hide_no_hits(history, band, left.last + 1, ends.last)
       if band.extent == 1 {
         search.find_hits(history, band.threshold(), left, edit open, on_hit)
       } else {
@@ -113,7 +117,6 @@ inline fn suspects(history: History, band: Band, ends: Span) -> Span? {
     is_quiet(history, band, ends.first, ends.last)
   }
 
-  proof history.narrow_windows_are_exact(band.longest)
   if not band.is_coarse {
     return Windows { totals: history.narrow, length: band.longest }.trim(band.limit, ends)
   }
@@ -124,6 +127,7 @@ inline fn suspects(history: History, band: Band, ends: Span) -> Span? {
     stream.window(history.counts, band.longest, end)
       <= regions.total((end - history.oldest).ceil_div(step))
   } by {
+    // The region starts no later than the window, and ends no sooner.
     history.steps_hold_window(
       band.longest,
       end,
@@ -161,7 +165,6 @@ inline fn check_block<n>(
       invariant 0 <= at <= bands.size and has_sifted(open, old open, history, bands[..at], ends)
 
       proof band_holds_its_parts(bands, at)
-      proof quiet_bands_hide_no_hits(history, bands[at], ends.first, ends.last)
       block_may_hit<n>(history, bands[at], ends.first)
     },
     band => search.find_hits(history, band.threshold(), ends, edit open, on_hit),
@@ -174,7 +177,6 @@ inline fn block_may_hit<n>(history: History, band: Band, first: Size) -> Bool {
   proved require band.longest <= first and last <= history.newest and band.is_valid()
   claim result or is_quiet(history, band, first, last)
 
-  proof history.narrow_windows_are_exact(band.longest)
   if n < step or not band.is_coarse {
     return rows.any_reach<n>(history.narrow, first - band.longest, first, band.limit)
   }
@@ -183,13 +185,6 @@ inline fn block_may_hit<n>(history: History, band: Band, first: Size) -> Bool {
   prove every end in history.oldest + first..=history.oldest + last {
     stream.window(history.counts, band.longest, end)
       <= rows.window_total(history.coarse, to - from, to + (end - history.oldest - first) / step)
-  } by {
-    history.steps_hold_window(
-      band.longest,
-      end,
-      to - from,
-      to + (end - history.oldest - first) / step,
-    )
   }
 
   rows.any_reach<n / step>(history.coarse, from, to, band.limit)
@@ -241,20 +236,4 @@ spec fn is_quiet(history: History, band: Band, first: Int, last: Int) -> Bool {
     history.oldest + first,
     history.oldest + last,
   )
-}
-
-proof fn quiet_bands_hide_no_hits(history: History, band: Band, first: Int, last: Int) {
-  (first_end, last_end) = (history.oldest + first, history.oldest + last)
-  claim if is_quiet(history, band, first, last) {
-    every hit: Hit {
-      if stream.is_due(hit, history.counts, first_end, last_end)
-          and hit.end - hit.start <= band.longest {
-        hit.threshold < band.lowest_count
-      }
-    }
-  } by {
-    stream.quiet_regions_hide_no_hits(
-      history.counts, band.longest, band.lowest_count, first_end, last_end,
-    )
-  }
 }

@@ -105,10 +105,6 @@ pub inline fn Windows.tally(self, count: i32, span: Span) -> (Int, i32) {
     }
 
     for lane in 0..lanes { row[lane] = ends[at + lane] - starts[at + lane] }
-    prove every lane in 0..lanes {
-      row[lane] == @total(span.first + at + lane) and @is_seen(row[lane], span)
-    }
-
     for lane in 0..lanes { most[lane] = max(most[lane], row[lane]) }
     reached += lanes_reaching(row, count)
     proof row_is_counted(self, count, span.first, span.first + at, lanes, row)
@@ -123,10 +119,6 @@ pub inline fn Windows.tally(self, count: i32, span: Span) -> (Int, i32) {
 
   reached += lanes_reaching(row, count)
   proof row_is_counted(self, count, span.first, span.first + at, left, row)
-  prove every end in span.first + at..=span.last { @total(end) == row[end - span.first - at] }
-  prove every lane in 0..lanes {
-    (lane >= left or row[lane] == @total(span.first + at + lane)) and @is_seen(row[lane], span)
-  }
 
   spec earlier = most
 
@@ -161,16 +153,9 @@ pub inline fn any_reach<n>(
     invariant every at in 0..row * lanes { ends[at] - starts[at] <= most[at % lanes] }
 
     for lane in 0..lanes {
-      invariant every at in 0..row * lanes + lane { ends[at] - starts[at] <= most[at % lanes] }
-
       total = ends[row * lanes + lane] - starts[row * lanes + lane]
       most[lane] = if row == 0 { total } else { max(most[lane], total) }
     }
-  }
-
-  prove every end in first_end..first_end + n * lanes {
-    window_total(totals, first_end - first_start, end)
-      == ends[end - first_end] - starts[end - first_end]
   }
 
   masks.bitmask_x16(lane => most[lane] >= limit) != 0

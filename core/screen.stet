@@ -40,12 +40,8 @@ pub fn Screen.new(thresholds: [Threshold]) -> Screen {
   claim every threshold in thresholds { result.watches(threshold.length, threshold.count) }
 
   var screen = Screen {}
-  for done, threshold in thresholds {
-    invariant every at in 0..done { screen.watches(thresholds[at].length, thresholds[at].count) }
-
-    spec earlier = screen
+  for threshold in thresholds {
     screen.watch(threshold.length, rows.to_total(threshold.count))
-    proof wariness_keeps_watch(screen, earlier)
   }
 
   screen
@@ -122,8 +118,6 @@ pub simd fn Screen.may_have_medium_hit(self, totals: [Total]) -> Bool {
   }
 
   for group in 0..medium_sizes.size {
-    invariant every done in 0..group { @rules_out_group(totals, done) }
-
     if not last_row_reaches(totals, medium_sizes[group][3], @group_limits[group]) { continue }
     for band in 0..4 {
       size = medium_sizes[group][band]
@@ -205,15 +199,6 @@ spec fn Screen.rules_out_group(self, totals: [Total], group: Int) -> Bool {
 
 spec fn last_row_is_below(totals: [Total], length: Int, count: Int) -> Bool {
   rows.are_below(totals, length, count, longest_medium, longest_medium + lanes - 1)
-}
-
-proof fn wariness_keeps_watch(screen: Screen, earlier: Screen) {
-  require screen.is_as_wary_as(earlier)
-  claim every threshold: Threshold {
-    if earlier.watches(threshold.length, threshold.count) {
-      screen.watches(threshold.length, threshold.count)
-    }
-  }
 }
 
 proof fn Screen.groups_rule_out_their_lengths(self, totals: [Total], length: Int, count: Int) {

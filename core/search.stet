@@ -139,10 +139,6 @@ inline fn report_each(
   var reports = Reports()
   for at in 0..at_ends.size {
     invariant reports.hits.size == windows.count_reaching(count, run.first, run.first + at)
-    invariant every hit: Hit {
-      reports.hits.count_of(hit)
-        == Int(is_in_run(hit, windows, count, run.first, run.first + at, start))
-    }
 
     total = at_ends[at] - at_starts[at]
     if total >= count {

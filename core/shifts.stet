@@ -29,7 +29,7 @@ pub spec fn node_end(shift: Int, flushed: Int, now: Int) -> Int {
 
 pub proof fn masking_finds_node_end(shift: Int, flushed: Int, now: Int) {
   require is_shift(shift), flushed <= now
-  claim now - ((now - flushed) & (shift - 1)) == node_end(shift, flushed, now) by { cases shift }
+  claim now - ((now - flushed) & (shift - 1)) == node_end(shift, flushed, now)
 }
 
 // Each shift divides the greater ones, so a small node ends wherever a large one does.
@@ -48,7 +48,5 @@ pub proof fn nodes_end_a_shift_apart(shift: Int, flushed: Int, now: Int, later: 
   claim if is_shift(shift) and now <= later {
     node_end(shift, flushed, later) == node_end(shift, flushed, now)
       or node_end(shift, flushed, later) >= node_end(shift, flushed, now) + shift
-  } by {
-    cases shift
   }
 }

@@ -62,17 +62,10 @@ pub spec fn has_no_hits(
   }
 }
 
-proof fn has_is_occurring(counts: [Int], hit: Hit) {
-  claim has(counts, hit) == hit.occurs_in(counts)
-}
-
 pub proof fn hits_are_counted_once(thresholds: [Threshold], counts: [Int]) {
   require every threshold: Threshold { thresholds.count_of(threshold) <= 1 }
   claim every hit: Hit {
     times_hit(thresholds, counts, hit) == Int(hit.occurs_in(counts) and thresholds.has(hit.rule()))
-  } by {
-    has_is_occurring(counts, hit)
-    count_of_positive(thresholds, hit.rule())
   }
 }
 
@@ -110,7 +103,5 @@ pub proof fn quiet_regions_hide_no_hits(
     if is_due(hit, counts, first_end, last_end) and hit.end - hit.start <= length {
       hit.threshold < count
     }
-  } by {
-    prove hit.total <= window(counts, length, hit.end)
   }
 }

@@ -83,7 +83,6 @@ pub fn Tree.new(thresholds: [Threshold]) -> Tree {
   claim result.is_ready(OpenEpisodes())
 
   by_length = thresholds.sorted_by(threshold => threshold.length)
-  prove bands.are_in_order(by_length)
   var levels = List<Level>(), size = 1, placed: Size = 0
   while placed < by_length.size {
     spec below = longest_below(levels, levels.size)
@@ -108,7 +107,6 @@ pub fn Tree.new(thresholds: [Threshold]) -> Tree {
         longest_below(levels, levels.size),
         level.longest,
       )
-      prove every threshold in own { shift_for(threshold.length) == shift }
       prove level.has_lengths_above(longest_below(levels, levels.size), thresholds)
       levels.push(level)
     }
@@ -165,10 +163,9 @@ pub inline fn Tree.push_quietly(edit self, count: Int, _open: OpenEpisodes) -> B
     (earlier, total) => not @screen.may_have_short_hit(earlier, count, total),
   )
   proof if is_taken {
-    (old @history).latest_are_exact(longest_short)
     (old self).quiet_tick_has_no_short_hit(count)
     @appending_changes_no_hits(old self, [count], _open)
-    @unplanned_tick_needs_no_check(_open)
+    @unplanned_tick_needs_no_check(_open)  // The allowance ends before the next check.
   }
 
   is_taken
@@ -207,7 +204,6 @@ inline fn Tree.sees_short_hit(self) -> Bool {
   proved require not @history.is_wide()
   claim result or @has_no_short_hits(now, now)
 
-  proof @history.latest_are_exact(longest_short + 1)
   @screen.has_short_hit(@history.latest(longest_short + 1))
 }
 
@@ -240,8 +236,6 @@ pub fn Tree.extend(edit self, counts: [Int], edit open: OpenEpisodes, on_hit: fn
   var done: Size = 0
   while done < counts.size {
     decreases counts.size - done
-    invariant done <= counts.size and @counts() == old @counts() + counts[..done]
-    invariant @is_ready(open) and open.closed == old open.closed and @thresholds == old @thresholds
 
     piece = counts[done..].first_items(if @is_crowded { max_shift } else { max_piece })
     done += piece.size
@@ -302,7 +296,6 @@ simd fn Tree.check_levels(
       continue
     }
 
-    prove @horizon_at(before) <= max(0, checked + 1 - level.longest)
     ends = Span { first: checked + 1 - @history.oldest, last: end - @history.oldest }
     nodes.check(@history, level.bands, ends, edit open, on_hit)
   }

@@ -48,11 +48,6 @@ proof fn stretch_has_its_lengths(
   claim every threshold: Threshold {
     sorted[from..to].count_of(threshold)
       == if below < threshold.length <= longest { sorted.count_of(threshold) } else { 0 }
-  } by {
-    prove sorted == sorted[..from] + sorted[from..to] + sorted[to..]
-    count_of_positive(sorted[..from], threshold)
-    count_of_positive(sorted[from..to], threshold)
-    count_of_positive(sorted[to..], threshold)
   }
 }
 
@@ -109,7 +104,6 @@ proof fn Tree.appending_changes_no_hits(self, earlier: Tree, more: [Int], open: 
 
   claim are_reported(open.hits, @thresholds, @counts(), @flushed, tick) and @has_screened(tick)
 
-  stream.appending_adds_to_totals(earlier.counts(), more)
   prove every hit: Hit {
     if hit.end <= tick {
       stream.has(@counts(), hit) == stream.has(earlier.counts(), hit)
@@ -128,7 +122,6 @@ proof fn Tree.quiet_tick_has_no_short_hit(self, count: Int) {
   claim has_no_hits(@thresholds, @counts() + [count], 1, longest_short, now, now)
 
   @history.latest_are_exact(longest_short)
-  stream.appending_adds_to_totals(@counts(), [count])
 }
 
 // The nodes that end before the next check hold no hits.
@@ -139,13 +132,6 @@ proof fn Tree.unplanned_tick_needs_no_check(self, open: OpenEpisodes) {
   require @is_soon_enough(@next_check, now - 1), now < @next_check
 
   claim @has_reported(open, now) and @is_soon_enough(@next_check, now)
-
-  prove every hit: Hit {
-    shift = shift_for(hit.end - hit.start)
-    if node_end(shift, @flushed, now - 1) < hit.end <= node_end(shift, @flushed, now) {
-      stream.times_hit(@thresholds, @counts(), hit) == 0
-    }
-  }
 }
 
 // Partway through a check, the lengths above `below` are up to date, and the rest are as they were
