@@ -80,19 +80,29 @@ bench/main.stet runs a million ticks over 500 lengths, and hears every hit. It t
 Vectors are used while the ticks that are kept hold fewer than 2^31 events. Those are about twice the longest window, and a few thousand more. Larger counts get the same exact answers, at about 50 to 90 ns a tick over the year's lengths.
 
 ## What's proved
-For any thresholds and counts, however they're batched and flushed:
-- Input is refused in just the cases above, and a refused call changes nothing.
-- The episodes that `open_episodes()` lists are in order, and never overlap.
-- When two episodes merge, their peaks are compared by their exact ratios and the better one is kept, and their hit counts add up. Most hits join an episode by a quicker path, whose counts and peaks are only tested.
+These hold for any thresholds and counts, however they're pushed, fed and flushed. They cover the vector code and the path for large totals, and are stated in bursts.stet and proved.stet.
 
-The proofs are about calls that return. Indexes and arithmetic that the compiler hasn't proved safe are checked at run time.
+**Hits**
+- After `flush`, the hits that have been reported are exactly the windows that reach their thresholds, each once and with its true total. So no skipped region hid one.
+- Without a flush, no hit is false or repeated, and each is reported less than its own length and less than 256 ticks after it ends.
+
+**Episodes**
+- Each hit that has been reported lies in exactly one episode, either returned or still open. The episodes are in order and never overlap. Each is one unbroken chain of overlapping hits, and its `hit_count` is right.
+- An episode's peak is one of its hits, and none of them has a greater ratio, or wins a tie with it.
+- No later hit can overlap an episode that has been returned. None is still open once the longest window and 256 ticks have passed since its end.
+
+**A whole stream**
+- After `finish`, the episodes that have been returned are those of exactly the stream's hits. Two ways to batch and flush the same counts give the very same episodes.
+- Input is refused in just the cases above, and a refused call changes nothing. `ticks()` is the number of counts taken.
+
+### Where the proofs stop
+- **Your closure.** A proof can't see what a closure does, so "reported" means sent through `Reports.send`, in core/reports.stet. Only that can add a hit to the record that the claims call `hits()`, and it's proved to give a closure just what it records. It's only tested that `push`, `feed`, `flush` and `finish` pass your closure down to it, and that nothing else calls the closure.
+- **Panics.** The proofs are about calls that return. Indexes and arithmetic that the compiler hasn't proved safe are checked at run time, and it's only tested that no call panics or runs forever.
+
+Some of the proofs depend on which closure is passed, so `stet prove` makes those again in your program. That took about 20 seconds in a small one, the first time.
 
 ## What's only tested
-These were proved of an earlier, slower version, and haven't been proved of this one:
-- After a flush, the hits found are exactly the windows that reach their thresholds, each found once and with its true total. So no skipped region hid one.
-- Each hit found lies in exactly one episode, either returned or still open. Returned episodes are in order and never overlap. Each episode is one unbroken chain of overlapping hits, and its `hit_count` is right.
-- An episode's peak is one of its hits, and none of them has a greater ratio.
+- Which failure a refusal gives and what it says, what `length()` and `ratio()` return, and that old ticks stop taking up memory.
+- Exactly which call returns each episode. tests/calls.tests compares each call with a plain version that checks every length at every tick. Its streams have totals on either side of 2^31, windows of up to two hours, and batches of many thousand ticks.
 
-They're stated as `tested` claims in bursts.stet and proved.stet, but a test run can evaluate little of those. What checks them is tests/calls.tests, which compares each call with a plain version that checks every length at every tick. test/year.sh checks the benchmarks' answers in optimized builds.
-
-These are only tested too: that your closure is called once with each hit found, how soon hits and episodes come out, that old ticks stop taking up memory, and what `ticks()`, `length()`, `ratio()` and the failures say. How much work the tree saves is only measured.
+test/year.sh checks the benchmarks' answers in optimized builds. How much work the tree saves is only measured.
