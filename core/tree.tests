@@ -58,3 +58,12 @@ test "old ticks are forgotten" {
     expect tree.now() - tree.history.oldest <= (30 + history.margin) * 2 + max_shift
   }
 }
+
+test "heavy traffic gets its vectors back once a huge spike has been forgotten" {
+  // Three hours of this traffic fit in 32 bits, and fewer ticks than that are kept.
+  traffic = List.filled(300, 150_000)
+  var tree = Tree([Threshold { length: streams.hour, count: 1 << 40 }])
+  expect tree.hits_from([1 << 31]).is_empty() and tree.history.is_wide()
+  while tree.now() < 4 * streams.hour { expect tree.hits_from(traffic).is_empty() }
+  expect not tree.history.is_wide()
+}
