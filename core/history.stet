@@ -41,6 +41,11 @@ pub type History {
   } else {
     @wide.size == @newest + 1 and are_wide_totals(@wide, @counts, @oldest)
   }
+
+  // The slow totals are only used while the quick ones wouldn't fit.
+  claim if @is_wide() {
+    stream.window(@counts, @newest, @counts.size) >= (1 << 31) - 1
+  }
   claim (@stepped - 1) * step <= @newest and @stepped <= @coarse.size
   claim if @wide.size == 0 {
     every at in 0..@stepped { item(@coarse, at) == item(@narrow, at * step) }

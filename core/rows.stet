@@ -190,6 +190,7 @@ const max_small_count = (1 << 24) - 1
 pub simd fn accumulate(counts: [Int], earlier: Total, edit totals: [Total]) -> Size {
   require totals.size == counts.size
   claim result <= counts.size
+  claim result == counts.size or earlier + counts[..result + 1].sum() > max_total
   claim every at in 0..result {
     totals[at] == earlier + counts[..at + 1].sum() and totals[at] <= max_total
   }

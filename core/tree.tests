@@ -67,3 +67,16 @@ test "heavy traffic gets its vectors back once a huge spike has been forgotten" 
   while tree.now() < 4 * streams.hour { expect tree.hits_from(traffic).is_empty() }
   expect not tree.history.is_wide()
 }
+
+// With History's claim on when it's wide, this bounds how long any count can slow a stream.
+test "old ticks are forgotten, whatever their counts and batches" (seed: u64) {
+  set_time_limit(120s)
+  var rng = random.new(seed), open = OpenEpisodes()
+  length = 1 + rng.below(2 << rng.below(12))
+  var tree = Tree([Threshold { length, count: Int.max_value() }])
+  while tree.now() < 4 * length + 20_000 {
+    counts = List.filled(rng.below(2 << rng.below(13)), 1 << rng.below(34))
+    tree.extend(counts, edit open, _ => {})
+    expect tree.now() - tree.history.oldest <= 2 * length + 6000
+  }
+}
