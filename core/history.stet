@@ -247,7 +247,7 @@ fn History.release_before(edit self, tick: Int) {
 
   @stepped = 0
   @wide.remove_range(0, stale)
-  if @wide[@newest] - @wide[0] <= max_total / 4 {
+  if @wide[@newest] - @wide[0] <= max_total {
     for at, total in @wide { @narrow[at] = i32(total - @wide[0]) }
     @wide = []
   }
