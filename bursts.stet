@@ -175,9 +175,10 @@ pub spec fn are_hits_of(hits: [Hit], thresholds: [Threshold], counts: [Int]) -> 
   }
 }
 
+// The limit is the README's. It's written out so that a slip in the code's own can't move it.
 pub spec fn are_usable(thresholds: [Threshold]) -> Bool {
   every at, threshold in thresholds {
-    1 <= threshold.length <= tree.max_length
+    1 <= threshold.length <= 1 << 47
       and threshold.count >= 1
       and every earlier in 0..at { thresholds[earlier].length != threshold.length }
   }

@@ -10,6 +10,22 @@ expect Detector([limit(Int.max_value(), 1)]) fails :bad_length(_)
 expect Detector([limit(1, 0)]) fails :bad_count(_)
 expect Detector([limit(3, 5), limit(1, 5), limit(3, 6)]) fails :repeated_length(3)
 
+test "the longest window that's allowed is 2^47 ticks" {
+  expect Detector([limit(1 << 47, 1)]).finish().is_empty()
+  expect Detector([limit((1 << 47) + 1, 1)]) fails :bad_length(_)
+}
+
+test "of several bad thresholds or counts, the failure names the first" {
+  expect Detector([limit(9, 0), limit(0, 1), limit(2, -1)]) fails :bad_count(Threshold {
+    length: 9,
+    ..,
+  })
+
+  expect Detector([limit(9, 1), limit(9, 2), limit(0, 1)]) fails :repeated_length(9)
+  var detector = Detector([limit(1, 5)])
+  expect detector.feed([0, -1, 0, -7]) fails NegativeCount { tick: 1, count: -1 }
+}
+
 expect "{BadThresholds.bad_count(limit(7, 0))}"
   == "the threshold for length 7 must be at least 1, not 0"
 
