@@ -3,6 +3,7 @@
 ## Open questions about the spec
 - **Is a total that equals its threshold a hit?** The spec says both "fifty events in a second" and "exceeded its threshold". Here it is a hit: a threshold of 50 fires on 50 events.
 - **Does flushing end the stream?** Here it doesn't. `flush` brings the hits up to date, and leaves open any episode that a later hit could still join. `finish` flushes, and closes those too.
+- **Can a long window fire before the stream is that long?** Here it can't. With only a threshold of 5,000 in an hour, 6,000 events in the first ten seconds aren't reported until the hour is up, and never if the stream is finished sooner. The alternative is to count the time before tick 0 as empty, which would give hits that start before the stream does.
 
 ## Rules that always hold
 1. After a flush, I have been told of exactly the windows that checking every length at every tick would find, each of them once.

@@ -77,7 +77,9 @@ bench/main.stet runs a million ticks over 500 lengths, and hears every hit. It t
 | Ten events a tick, with lengths up to 10,000 | 8 | 23 | 300 |
 | Every window is a hit | 300 | 670 | 500 |
 
-Vectors are used while the ticks that are kept hold fewer than 2^31 events. Those are about twice the longest window, and a few thousand more. Larger counts get the same exact answers, at about 50 to 90 ns a tick over the year's lengths.
+Vectors are used while the ticks that are kept hold fewer than 2^31 - 1 events. Those are up to twice the longest window, and a few thousand more. Larger counts get the same exact answers, but slowly: 50 to 90 ns a tick on the year's stream, 300 to 500 on steady traffic that's close to the thresholds, and 4,000 if every window only just misses.
+
+A flush checks every level, so one after each tick can cost several thousand nanoseconds a tick over 500 lengths.
 
 ## What's proved
 These hold for any thresholds and counts, however they're pushed, fed and flushed. They cover the vector code and the path for large totals, and are stated in bursts.stet and proved.stet.
@@ -94,12 +96,13 @@ These hold for any thresholds and counts, however they're pushed, fed and flushe
 **A whole stream**
 - After `finish`, the episodes that have been returned are those of exactly the stream's hits. Two ways to batch and flush the same counts give the very same episodes.
 - Input is refused in just the cases above, and a refused call changes nothing. `ticks()` is the number of counts taken.
+- Large counts only keep the detector on its slow path while the ticks that are kept hold 2^31 - 1 events or more. How many ticks are kept is only tested.
 
 ### Where the proofs stop
 - **Your closure.** A proof can't see what a closure does, so "reported" means sent through `Reports.send`, in core/reports.stet. Only that can add a hit to the record that the claims call `hits()`, and it's proved to give a closure just what it records. It's only tested that `push`, `feed`, `flush` and `finish` pass your closure down to it, and that nothing else calls the closure.
 - **Panics.** The proofs are about calls that return. Indexes and arithmetic that the compiler hasn't proved safe are checked at run time, and it's only tested that no call panics or runs forever.
 
-Some of the proofs depend on which closure is passed, so `stet prove` makes those again in your program. That took about 20 seconds in a small one, the first time.
+Some of the proofs depend on which closure is passed, so `stet prove` and `stet release` make those again for each closure in your program. The first time, that took about 20 seconds in a small program, and over 3 minutes in one with six different closures.
 
 ## What's only tested
 - Which failure a refusal gives and what it says, what `length()` and `ratio()` return, and that old ticks stop taking up memory.
