@@ -3,21 +3,50 @@
 import ../core/episodes { Episode }
 import ../core/hit { Hit, Threshold }
 
-// Checks every length at every tick.
-pub fn hits(thresholds: [Threshold], counts: [Int]) -> List<Hit> {
+// A new set of thresholds, and the first tick that it applies to. A list of these is in order.
+pub data Change { tick: Int, thresholds: List<Threshold> }
+
+// Checks every length at every tick. `thresholds` are the first set.
+pub fn hits(thresholds: [Threshold], counts: [Int], changes: [Change] = []) -> List<Hit> {
   var found = List<Hit>()
   for end in 1..=counts.size {
-    for threshold in thresholds {
-      start = end - threshold.length
+    for watched in in_force(thresholds, changes, end - 1) {
+      start = end - watched.length
       if start < 0 { continue }
+      threshold = highest(thresholds, changes, watched.length, start, end) else continue
       total = counts[start..end].sum(count => i128(count))
-      if total >= threshold.count {
-        found.push(Hit { start, end, total, threshold: threshold.count })
-      }
+      if total >= threshold { found.push(Hit { start, end, total, threshold }) }
     }
   }
 
   in_order(found)
+}
+
+pub fn in_force(thresholds: [Threshold], changes: [Change], tick: Int) -> [Threshold] {
+  latest = changes.last_where(change => change.tick <= tick) else return thresholds
+  latest.thresholds
+}
+
+// The highest threshold that a length had at the ticks `start..end`, if it had one at each of them.
+pub fn highest(
+  thresholds: [Threshold],
+  changes: [Change],
+  length: Int,
+  start: Int,
+  end: Int,
+) -> Int? {
+  var most = try count_for(in_force(thresholds, changes, start), length)
+  for change in changes {
+    if start < change.tick < end {
+      most = max(most, try count_for(in_force(thresholds, changes, change.tick), length))
+    }
+  }
+
+  most
+}
+
+fn count_for(thresholds: [Threshold], length: Int) -> Int? {
+  thresholds.first_where(threshold => threshold.length == length)?.count
 }
 
 pub fn in_order(found: [Hit]) -> List<Hit> { found.sorted_by(hit => (hit.start, hit.end)) }

@@ -1,0 +1,63 @@
+import ../tests/model
+
+type Length = Int where 1 <= it <= 6
+type Count = Int where 1 <= it <= 4
+type Ticks = Int where 0 <= it <= 3
+
+fn limit(length: Int, count: Int) -> Threshold { Threshold { length, count } }
+
+// Each set comes some ticks after the one before, and watches most of the lengths.
+fn changes_of(drawn: [(Ticks, List<(Length, Count)>)]) -> List<model.Change> {
+  var changes = List<model.Change>(), tick = 0
+  for (ticks, pairs) in drawn {
+    tick += ticks
+    thresholds = Map.of(pairs, ((length, count)) => (Int(length), limit(length, count))).values()
+    changes.push(model.Change { tick, thresholds })
+  }
+
+  changes
+}
+
+test "a window is held to what the model says, whatever changes it spans" (
+  drawn: List<(Ticks, List<(Length, Count)>)>,
+) {
+  (first, changes) = ([limit(2, 2), limit(6, 3)], changes_of(drawn))
+  var schedule = Schedule(first)
+  for at, change in changes {
+    schedule.change(change.thresholds, change.tick)
+    for threshold in change.thresholds {
+      length = threshold.length
+      for start in change.tick + 1 - length..change.tick + 2 {
+        step = schedule.step_from(threshold, start)
+        expect start <= step.start < step.end
+        for later in start..min(step.end, change.tick + 3) {
+          held = if later >= 0 {
+            model.highest(first, changes[..=at], length, later, later + length)
+          } else {
+            none
+          }
+
+          expect held == if later >= step.start { step.count } else { none }
+        }
+      }
+    }
+  }
+}
+
+test "changes that no window can span stop taking up memory" {
+  var schedule = Schedule([limit(10, 9999)])
+  for now in 1..2000 {
+    // The threshold that falls keeps making steps, and the other length is new each time.
+    schedule.change([limit(10, 9999 - now), limit(1000 + now, 1)], now)
+    expect schedule.past.size <= 2 and schedule.past[10].size <= 20
+  }
+}
+
+test "a threshold that stays, rises or lasts for no tick adds no step" {
+  var schedule = Schedule([limit(1 << 40, 1)])
+  for now in 1..100 {
+    schedule.change([limit(1 << 40, 1000)], now)
+    schedule.change([limit(1 << 40, 1 + now / 2)], now)
+    expect schedule.past[1 << 40] == [Step { start: 0, end: now, count: 1 + (now - 1) / 2 }]
+  }
+}
