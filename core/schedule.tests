@@ -44,6 +44,30 @@ test "a window is held to what the model says, whatever changes it spans" (
   }
 }
 
+test "the horizon is the earliest start that could still be a hit's" (
+  drawn: List<(Ticks, List<(Length, Count)>)>,
+) {
+  (first, changes) = ([limit(2, 2), limit(6, 3)], changes_of(drawn))
+  var schedule = Schedule(first)
+  for at, change in changes {
+    schedule.change(change.thresholds, change.tick)
+    for tick in change.tick..change.tick + 7 {
+      starts = List.filled_by(tick + 1, start => start)
+      expect starts.find_where(start => model.is_open(first, changes[..=at], start, tick))
+        == schedule.horizon(tick)
+    }
+  }
+}
+
+test "the horizon only looks at the longest length, once that has been watched long enough" {
+  thresholds = List.filled_by(50, at => limit(at + 1, 9))
+  var schedule = Schedule(thresholds[..20])
+  schedule.change(thresholds, 100)
+  expect schedule.reaches.map(reach => reach.length) == [20, 50]
+  schedule.change(thresholds, 120)
+  expect schedule.reaches.map(reach => reach.length) == [50]
+}
+
 test "changes that no window can span stop taking up memory" {
   var schedule = Schedule([limit(10, 9999)])
   for now in 1..2000 {

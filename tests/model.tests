@@ -45,6 +45,14 @@ pub fn highest(
   most
 }
 
+// Whether a window that starts at `start` and ends after `tick` could still be a hit.
+pub fn is_open(thresholds: [Threshold], changes: [Change], start: Int, tick: Int) -> Bool {
+  start >= tick or in_force(thresholds, changes, start).any(watched => {
+    start + watched.length > tick
+      and highest(thresholds, changes, watched.length, start, tick) is not none
+  })
+}
+
 fn count_for(thresholds: [Threshold], length: Int) -> Int? {
   thresholds.first_where(threshold => threshold.length == length)?.count
 }
