@@ -53,6 +53,13 @@ pub fn Detector.new(thresholds: [Threshold]) -> Detector fails BadThresholds {
       and result.closed().size == 0
   }
 
+  check_thresholds(thresholds)
+  Detector { tree: Tree(thresholds), open: OpenEpisodes() }
+}
+
+fn check_thresholds(thresholds: [Threshold]) fails BadThresholds {
+  claim succeeds == (thresholds.size > 0 and are_usable(thresholds))
+
   // A detector that watched nothing would look like one that saw no bursts.
   if thresholds.is_empty() { fail :empty }
 
@@ -67,8 +74,20 @@ pub fn Detector.new(thresholds: [Threshold]) -> Detector fails BadThresholds {
     if lengths.has(threshold.length) { fail :repeated_length(threshold.length) }
     lengths.add(threshold.length)
   }
+}
 
-  Detector { tree: Tree(thresholds), open: OpenEpisodes() }
+// Flushes, and replaces all the thresholds from the next tick on. A window that spans changes is
+// held to the highest threshold that its length had at any of its ticks, and can only be a hit if
+// it had one at each. If the set is refused, as it would be by `new`, nothing is flushed.
+pub fn Detector.change_thresholds(
+  edit self,
+  thresholds: [Threshold],
+  on_hit: fn(Hit) = ignore_hit,
+) -> List<Episode> fails BadThresholds {
+  check_thresholds(thresholds)
+  closed = @flush(on_hit)
+  @tree.change(thresholds)
+  closed
 }
 
 // The number of ticks that have been fed in.

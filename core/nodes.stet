@@ -1,17 +1,20 @@
 // Sifts the windows inside a level's new nodes, a band of lengths at a time. Each way of doing it
-// skips a region only if the region's total is below the band's lowest threshold.
+// skips a region only if the region's total is below the band's lowest threshold in force. No
+// window is held to less than that, since its last tick had it.
 
 import ./bands { Band, are_nested, band_holds_its_parts, sift, times_listed }
 import ./episodes { OpenEpisodes }
-import ./history { History, step }
+import ./history { History, margin, step }
 import ./hit { Hit }
 import ./rows { Span, Windows, lanes }
+import ./schedule { Schedule }
 import ./search
 import ./stream
 
 // Reports a level's hits among the windows that end at these positions of the history.
 pub inline fn check(
   history: History,
+  schedule: Schedule,
   bands: [Band],
   ends: Span,
   edit open: OpenEpisodes,
@@ -22,26 +25,28 @@ pub inline fn check(
   claim has_sifted(open, old open, history, bands, ends)
 
   size = ends.last + 1 - ends.first
-  if history.oldest + ends.first < bands[0].longest or history.is_wide() {
-    check_plainly(history, bands, ends, edit open, on_hit)
+  if ends.first < margin + bands[0].longest or history.is_wide() {
+    check_plainly(history, schedule, bands, ends, edit open, on_hit)
   } else if size == 16 {
-    check_block<1>(history, bands, ends, edit open, on_hit)
+    check_block<1>(history, schedule, bands, ends, edit open, on_hit)
   } else if size == 32 {
-    check_block<2>(history, bands, ends, edit open, on_hit)
+    check_block<2>(history, schedule, bands, ends, edit open, on_hit)
   } else if size == 64 {
-    check_block<4>(history, bands, ends, edit open, on_hit)
+    check_block<4>(history, schedule, bands, ends, edit open, on_hit)
   } else if size == 128 {
-    check_block<8>(history, bands, ends, edit open, on_hit)
+    check_block<8>(history, schedule, bands, ends, edit open, on_hit)
   } else if size == 256 {
-    check_block<16>(history, bands, ends, edit open, on_hit)
+    check_block<16>(history, schedule, bands, ends, edit open, on_hit)
   } else {
-    check_span(history, bands, ends, edit open, on_hit)
+    check_span(history, schedule, bands, ends, edit open, on_hit)
   }
 }
 
-// Without vectors. It works when some windows would start before tick 0, and on totals of any size.
+// Without vectors. It works on totals of any size, and when some windows would start before the
+// history does, as they may at first and after a longer length is added.
 fn check_plainly(
   history: History,
+  schedule: Schedule,
   bands: [Band],
   ends: Span,
   edit open: OpenEpisodes,
@@ -66,15 +71,17 @@ fn check_plainly(
         )
       }
 
-      history.find(band.longest, band.lowest_count, first_end, last_end) is not none
+      max(0, first_end - band.longest) < history.oldest
+        or history.find(band.longest, band.lowest_count, first_end, last_end) is not none
     },
-    band => search.find_hits(history, band.threshold(), ends, edit open, on_hit),
+    band => search.find_held_hits(history, schedule, band.threshold(), ends, edit open, on_hit),
   )
 }
 
 // For any number of ends. A band's parts only look at those that the band itself can't rule out.
 simd fn check_span(
   history: History,
+  schedule: Schedule,
   bands: [Band],
   ends: Span,
   edit open: OpenEpisodes,
@@ -93,10 +100,10 @@ simd fn check_span(
     proof band_holds_its_parts(bands, at)
     if suspects(history, band, ends) is some(left) {
       if band.extent == 1 {
-        search.find_hits(history, band.threshold(), left, edit open, on_hit)
+        search.find_held_hits(history, schedule, band.threshold(), left, edit open, on_hit)
       } else {
         // allow(deep-input): each part has about a third of its band's lengths.
-        check_span(history, bands[at + 1..at + band.extent], left, edit open, on_hit)
+        check_span(history, schedule, bands[at + 1..at + band.extent], left, edit open, on_hit)
       }
     }
 
@@ -150,6 +157,7 @@ inline fn suspects(history: History, band: Band, ends: Span) -> Span? {
 // For `n` rows of ends, as one node has. They're too few to be worth narrowing.
 inline fn check_block<n>(
   history: History,
+  schedule: Schedule,
   bands: [Band],
   ends: Span,
   edit open: OpenEpisodes,
@@ -167,7 +175,7 @@ inline fn check_block<n>(
       proof band_holds_its_parts(bands, at)
       block_may_hit<n>(history, bands[at], ends.first)
     },
-    band => search.find_hits(history, band.threshold(), ends, edit open, on_hit),
+    band => search.find_held_hits(history, schedule, band.threshold(), ends, edit open, on_hit),
   )
 }
 

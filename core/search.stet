@@ -5,7 +5,30 @@ import ./history { History }
 import ./hit { Hit, Threshold, is_better_peak }
 import ./reports { Reports }
 import ./rows { Span, Windows }
+import ./schedule { Schedule }
 import ./stream { is_due }
+
+// Reports a length's hits among the windows that end at these positions of the history. `threshold`
+// is the one in force, but a window that starts before it took over may be held to a higher one.
+pub inline fn find_held_hits(
+  history: History,
+  schedule: Schedule,
+  threshold: Threshold,
+  ends: Span,
+  edit open: OpenEpisodes,
+  on_hit: fn(Hit),
+) {
+  // A window's start is this much more than the position of its end.
+  offset = history.oldest - threshold.length
+  var start = ends.first + offset
+  while start <= ends.last + offset {
+    step = schedule.step_from(threshold, start)
+    if step.start > ends.last + offset { return }
+    start = min(step.end, ends.last + offset + 1)
+    span = Span { first: step.start - offset, last: start - 1 - offset }
+    find_hits(history, Threshold { ..threshold, count: step.count }, span, edit open, on_hit)
+  }
+}
 
 // Reports the hits among the windows that end at these positions of the history, and adds them to
 // their episodes.

@@ -19,6 +19,7 @@ import ./history { History }
 import ./hit { Hit, Threshold }
 import ./nodes
 import ./rows { Span, lanes }
+import ./schedule { Schedule }
 import ./screen { Screen, longest_medium, longest_short }
 import ./shifts { is_shift, node_end, shift_for }
 import ./stream { has_no_hits }
@@ -51,6 +52,7 @@ type Level {
 
 pub type Tree {
   history: History,
+  schedule: Schedule,
   levels: List<Level>,
   screen: Screen,
   // The tick of the last flush, from which all nodes are shifted.
@@ -82,6 +84,26 @@ pub fn Tree.new(thresholds: [Threshold]) -> Tree {
   claim result.thresholds == thresholds and result.counts().size == 0
   claim result.is_ready(OpenEpisodes())
 
+  Tree {
+    history: History(),
+    schedule: Schedule(thresholds),
+    screen: Screen(thresholds),
+    levels: levels_of(thresholds),
+    thresholds: proof_only(thresholds),
+  }
+}
+
+// Replaces the thresholds from the next tick on. The tree has to have just been flushed.
+pub fn Tree.change(edit self, thresholds: [Threshold]) {
+  now = @now()
+  @schedule.change(thresholds, now)
+  (@levels, @screen, @thresholds) =
+    (levels_of(thresholds), Screen(thresholds), proof_only(thresholds))
+  (@short_suspect, @medium_suspect, @next_check) = (now, now, now + 1)
+  @allow_quiet_ticks()
+}
+
+fn levels_of(thresholds: [Threshold]) -> List<Level> {
   by_length = thresholds.sorted_by(threshold => threshold.length)
   var levels = List<Level>(), size = 1, placed: Size = 0
   while placed < by_length.size {
@@ -115,23 +137,18 @@ pub fn Tree.new(thresholds: [Threshold]) -> Tree {
     size *= 2
   }
 
-  Tree {
-    history: History(),
-    screen: Screen(thresholds),
-    levels,
-    thresholds: proof_only(thresholds),
-  }
+  levels
 }
 
 pub fn Tree.now(self) -> Int { @history.now() }
 
-// No hit that's still to be reported starts before this tick. The top level reaches furthest back.
+// No hit that's still to be reported starts before this tick. The top level is checked least often.
 pub fn Tree.horizon(self) -> Int {
   proved require @flushed <= @counts().size
   claim result == @horizon_at(@counts().size)
 
   top = @levels.last() else return @now()
-  max(0, @checked(top.shift, @now()) - top.longest + 1)
+  @schedule.horizon(@checked(top.shift, @now()))
 }
 
 // The end of a level's latest node at the tick `now`. Every window of the level that ends by then
@@ -297,7 +314,7 @@ simd fn Tree.check_levels(
     }
 
     ends = Span { first: checked + 1 - @history.oldest, last: end - @history.oldest }
-    nodes.check(@history, level.bands, ends, edit open, on_hit)
+    nodes.check(@history, @schedule, level.bands, ends, edit open, on_hit)
   }
 
   if is_flush { @flushed = now }

@@ -1,0 +1,165 @@
+// Worked examples of changing the thresholds while a stream runs.
+
+import bursts { BadThresholds, Detector, Episode, Hit, Threshold }
+import ./model
+
+// A detector, and all that it has told its caller.
+type Run { detector: Detector, hits: List<Hit> = [], episodes: List<Episode> = [] }
+
+fn set_of(pairs: [(Int, Int)]) -> List<Threshold> {
+  pairs.map(((length, count)) => Threshold { length, count })
+}
+
+fn Run.new(pairs: [(Int, Int)]) -> Run { Run { detector: Detector(set_of(pairs)) } }
+
+fn Run.feed(edit self, counts: [Int]) {
+  @episodes += @detector.feed(counts, hit => @hits.push(hit))
+}
+
+fn Run.change(edit self, pairs: [(Int, Int)]) {
+  @episodes += @detector.change_thresholds(set_of(pairs), hit => @hits.push(hit))
+}
+
+// Returns all the stream's hits and episodes.
+fn Run.finish(take self) -> (Text, Text) {
+  Run { detector, hits, episodes } = take self
+  var heard = hits
+  all = episodes + detector.finish(hit => heard.push(hit))
+  (show_hits(heard), show_episodes(all))
+}
+
+fn show(hit: Hit) -> Text { "{hit.start}..{hit.end} {hit.total}/{hit.threshold}" }
+
+fn show_hits(hits: [Hit]) -> Text { model.in_order(hits).map(show).join(", ") }
+
+fn show_episodes(episodes: [Episode]) -> Text {
+  episodes.map(each => "{each.start}..{each.end} x{each.hit_count} ({show(each.peak)})").join(", ")
+}
+
+test "a lowered threshold applies once the whole window lies after the change" {
+  var run = Run([(3, 30)])
+  run.feed([9, 9, 9])
+  run.change([(3, 10)])
+  run.feed([2, 2, 2, 8])
+  expect run.finish() == ("4..7 12/10", "4..7 x1 (4..7 12/10)")
+}
+
+test "a raised threshold applies at once" {
+  var run = Run([(2, 10)])
+  run.feed([0, 6, 6])
+  run.change([(2, 20)])
+  expect show_hits(run.hits) == "1..3 12/10"
+  run.feed([6, 14])
+  expect run.finish() == ("1..3 12/10, 3..5 20/20", "1..3 x1 (1..3 12/10), 3..5 x1 (3..5 20/20)")
+}
+
+test "an episode carries on across a change" {
+  var run = Run([(2, 10)])
+  run.feed([0, 9, 9])
+  run.change([(2, 20)])
+  expect run.episodes.is_empty()
+  run.feed([15, 15])
+  expect run.finish() == ("1..3 18/10, 2..4 24/20, 3..5 30/20", "1..5 x3 (1..3 18/10)")
+}
+
+test "a window that spans several changes is held to the highest" {
+  var run = Run([(4, 8)])
+  run.feed([3, 3])
+  run.change([(4, 100)])
+  run.feed([3])
+  run.change([(4, 8)])
+  run.feed([3; 5])
+  expect run.finish() == ("3..7 12/8, 4..8 12/8", "3..8 x2 (3..7 12/8)")
+}
+
+test "a length has to be watched at each tick of its window" {
+  var run = Run([(2, 10)])
+  run.feed([5, 5])
+  run.change([(3, 12)])
+  run.feed([5; 4])
+  expect run.finish()
+    == ("0..2 10/10, 2..5 15/12, 3..6 15/12", "0..2 x1 (0..2 10/10), 2..6 x2 (2..5 15/12)")
+}
+
+test "a set that no tick saw has no effect" {
+  var run = Run([(2, 10)])
+  run.feed([5])
+  run.change([(7, 1)])
+  run.change([(2, 10)])
+  run.feed([5, 5])
+  expect run.finish() == ("0..2 10/10, 1..3 10/10", "0..3 x2 (0..2 10/10)")
+}
+
+test "even the first set has no effect if no tick saw it" {
+  var run = Run([(1, 1), (2, 99)])
+  run.change([(2, 10)])
+  run.feed([5, 5])
+  expect run.finish() == ("0..2 10/10", "0..2 x1 (0..2 10/10)")
+}
+
+test "a set that no tick saw doesn't let an episode go" {
+  var run = Run([(1, 5), (4, 11)])
+  run.feed([5, 0, 0])
+  run.change([(1, 5)])
+  expect run.detector.flush().is_empty() and run.detector.feed([]).is_empty()
+  run.change([(1, 5), (4, 11)])
+  run.feed([6])
+  expect run.finish() == ("0..1 5/5, 0..4 11/11, 3..4 6/5", "0..4 x3 (3..4 6/5)")
+}
+
+test "a refused set changes nothing, and doesn't flush" {
+  var run = Run([(2, 10)])
+  run.feed([6, 6])
+  heard = run.hits.size
+  expect run.change([]) fails BadThresholds.empty
+  expect run.change([(2, 50), (0, 5)]) fails BadThresholds.bad_length(Threshold {
+    length: 0,
+    count: 5,
+  })
+
+  expect run.change([(2, 50), (3, 0)]) fails BadThresholds.bad_count(Threshold {
+    length: 3,
+    count: 0,
+  })
+
+  expect run.change([(2, 50), (2, 60)]) fails BadThresholds.repeated_length(2)
+  expect run.hits.size == heard
+  run.feed([6])
+  expect run.finish() == ("0..2 12/10, 1..3 12/10", "0..3 x2 (0..2 12/10)")
+}
+
+test "a hit that's waiting for its node is told of by a change, but not by a refused one" {
+  var run = Run([(10, 10)])
+  run.feed([1; 10])
+  expect run.change([]) fails BadThresholds.empty
+  expect run.hits.is_empty()
+  run.change([(10, 99)])
+  expect show_hits(run.hits) == "0..10 10/10"
+}
+
+test "a dropped length stops holding episodes back" {
+  var run = Run([(1, 5), (1_000_000, 1_000_000)])
+  run.feed([9] + [0; 9])
+  run.change([(1, 5)])
+  run.feed([9] + [0; 257])
+  episodes = "0..1 x1 (0..1 9/5), 10..11 x1 (10..11 9/5)"
+  expect show_episodes(run.episodes) == episodes
+  expect run.finish() == ("0..1 9/5, 10..11 9/5", episodes)
+}
+
+test "an added length doesn't hold back an episode that ended before it" {
+  var run = Run([(1, 5), (20, 99)])
+  run.feed([9])
+  run.change([(1, 5), (20, 99), (1 << 47, 1)])
+  run.feed([0; 20 + 256])
+  expect show_episodes(run.episodes) == "0..1 x1 (0..1 9/5)"
+}
+
+test "an added length may be longer than all the history that's kept" {
+  var run = Run([(1, 5)])
+  run.feed([1; 9000])
+  run.change([(2990, 9999), (3000, 3000)])
+  run.feed([1; 3001])
+  expect run.finish()
+    == ("9000..12000 3000/3000, 9001..12001 3000/3000", "9000..12001 x2 (9000..12000 3000/3000)")
+}
