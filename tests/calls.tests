@@ -3,7 +3,7 @@
 
 import bursts { Detector, Episode, Hit, Threshold }
 import random
-import ./model { Progress }
+import ./model { Change, Progress }
 import ./streams { Stream, hour }
 
 type Call = push | feed(Size) | flush
@@ -18,24 +18,32 @@ fn any_call(edit rng: random.Rng) -> Call {
 
 fn expect_like_model(stream: Stream, next_call: fn() -> Call) {
   (thresholds, counts) = (stream.thresholds, stream.counts)
-  var future = Deque.of(model.hits(thresholds, counts).sorted_by(hit => hit.end))
+  var future = Deque.of(model.hits(thresholds, counts, stream.changes).sorted_by(hit => hit.end))
   var waiting = List<Hit>(), found = List<Hit>(), episodes = List<Episode>(), progress = Progress {}
-  var detector = Detector(thresholds), closed = List<Episode>()
-  while progress.flushed < counts.size {
+  var detector = Detector(thresholds), closed = List<Episode>(), made = List<Change>()
+  while progress.flushed < counts.size or made.size < stream.changes.size {
     var heard = List<Hit>()
-    call = if progress.now < counts.size { next_call() } else { Call.flush }
+    change = stream.changes.get(made.size)
+    until = change?.tick else counts.size
+    call = if progress.now < until { next_call() } else { Call.flush }
     match call {
       :push => {
         closed += detector.push(counts[progress.now], hit => heard.push(hit))
         progress.now += 1
       }
       :feed(size) => {
-        batch = counts[progress.now..].first_items(size)
+        batch = counts[progress.now..until].first_items(size)
         closed += detector.feed(batch, hit => heard.push(hit))
         progress.now += batch.size
       }
       :flush => {
-        closed += detector.flush(hit => heard.push(hit))
+        if change is some(due) and due.tick == progress.now {
+          closed += detector.change_thresholds(due.thresholds, hit => heard.push(hit))
+          made.push(due)
+        } else {
+          closed += detector.flush(hit => heard.push(hit))
+        }
+
         progress.flushed = progress.now
       }
     }
@@ -50,8 +58,12 @@ fn expect_like_model(stream: Stream, next_call: fn() -> Call) {
 
     expect detector.ticks() == progress.now
     expect model.in_order(heard) == model.in_order(due)
-    expect closed == episodes.filter(episode => progress.is_final(episode, thresholds))
+    expect closed == episodes.filter(episode => progress.is_final(episode, thresholds, made))
     expect closed + detector.open_episodes() == episodes
+    for episode in episodes[closed.size..] {
+      expect model.in_force(thresholds, made, episode.end - 1)
+        .any(watched => progress.now < episode.end + watched.length + 256)
+    }
   }
 
   expect closed + detector.finish() == episodes
@@ -140,4 +152,50 @@ test "each call does what the model does, as totals keep crossing 2^31" (seed: u
   var rng = random.new(seed)
   stream = streams.draw_near_overflow(edit rng)
   expect_like_model(stream, () => any_call(edit rng))
+}
+
+test "each call does what the model does, as a short stream's thresholds change" (seed: u64) {
+  var rng = random.new(seed)
+  stream = streams.with_changes(streams.draw(edit rng), edit rng)
+  expect_like_model(stream, () => any_call(edit rng))
+}
+
+test "each call does what the model does, as thresholds change among surges or huge totals" (
+  seed: u64,
+) {
+  set_time_limit(120s)
+  var rng = random.new(seed)
+  plain = if rng.chance(0.7) {
+    streams.draw_surges(edit rng)
+  } else {
+    streams.draw_near_overflow(edit rng)
+  }
+
+  expect_like_model(streams.with_changes(plain, edit rng), () => any_call(edit rng))
+}
+
+test "each call does what the model does, as thresholds change over hours" (seed: u64) {
+  set_time_limit(120s)
+  var rng = random.new(seed)
+  stream = streams.with_changes(streams.draw_hours(edit rng), edit rng)
+  expect_like_model(stream, () => {
+    if rng.chance(0.05) { Call.feed(rng.below(4 * hour)) } else { any_call(edit rng) }
+  })
+}
+
+test "an added length's first window is found on time, however little history there is" {
+  set_time_limit(120s)
+  length = each(30, 385, 386, 410, 700, 1500)
+  count = each(1, wide)
+  call = each(Call.push, Call.feed(1000))
+  for tick in [1, 399, 900, 1100, 1300] {
+    // The window that starts a tick sooner reaches the threshold too, but wasn't watched.
+    counts = List.filled_by(tick + length + 300, at => if at == tick { count } else { 0 })
+    added = [length - 1, length].map(own => Threshold { length: own, count })
+    changes: List<Change> = [Change { tick, thresholds: added }]
+    expect_like_model(
+      Stream { thresholds: [Threshold { length: 1, count }], counts, changes },
+      () => call,
+    )
+  }
 }

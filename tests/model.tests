@@ -96,7 +96,14 @@ pub data Progress { now: Int = 0, flushed: Int = 0 }
 // The last end at which windows of this length have been checked.
 pub fn Progress.checked(self, length: Int) -> Int { @now - (@now - @flushed) % shift(length) }
 
-// Whether every window that could join the episode has been checked.
-pub fn Progress.is_final(self, episode: Episode, thresholds: [Threshold]) -> Bool {
-  thresholds.all(threshold => @checked(threshold.length) + 1 - threshold.length >= episode.end)
+// Whether every window that could join the episode has been checked. `changes` are those so far.
+pub fn Progress.is_final(
+  self,
+  episode: Episode,
+  thresholds: [Threshold],
+  changes: [Change],
+) -> Bool {
+  in_force(thresholds, changes, @now).all(watched => {
+    not is_open(thresholds, changes, episode.end - 1, @checked(watched.length))
+  })
 }

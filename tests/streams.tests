@@ -3,10 +3,11 @@
 
 import random
 import ../core/hit { Threshold }
+import ./model { Change }
 
 pub const hour = 3600
 
-pub data Stream { thresholds: List<Threshold>, counts: List<Int> }
+pub data Stream { thresholds: List<Threshold>, counts: List<Int>, changes: List<Change> = [] }
 
 pub fn draw(edit rng: random.Rng) -> Stream {
   noise = rng.below(4)
@@ -108,6 +109,40 @@ pub fn draw_near_overflow(edit rng: random.Rng) -> Stream {
 }
 
 fn near_overflow(edit rng: random.Rng) -> Int { ((1 + rng.below(3)) << 30) + rng.below(5) - 2 }
+
+// Adds changes, a few of them at the same tick. Each set has some of the stream's lengths, with
+// thresholds close to the first ones, and may be the set before it again.
+pub fn with_changes(stream: Stream, edit rng: random.Rng) -> Stream {
+  keeps = if rng.chance(0.5) { 0.95 } else { 0.6 }
+  first = varied(stream.thresholds, keeps, edit rng)
+  gap = 2 + stream.counts.size / (1 + rng.below(20))
+  var changes = List<Change>(), tick = 0, thresholds = first
+  loop {
+    if rng.chance(0.8) {
+      tick += rng.below(if rng.chance(0.2) { 4 } else { 2 * gap })
+    }
+
+    if tick > stream.counts.size {
+      return Stream { thresholds: first, counts: stream.counts, changes }
+    }
+
+    if rng.chance(0.9) { thresholds = varied(stream.thresholds, keeps, edit rng) }
+    changes.push(Change { tick, thresholds })
+  }
+}
+
+fn varied(thresholds: [Threshold], keeps: F64, edit rng: random.Rng) -> List<Threshold> {
+  var kept = List<Threshold>()
+  var shuffled = copy thresholds
+  rng.shuffle(edit shuffled)
+  for threshold in shuffled {
+    if not (kept.is_empty() or rng.chance(keeps)) { continue }
+    unit = 1 + threshold.count / (8 * threshold.length)
+    kept.push(Threshold { ..threshold, count: max(1, threshold.count + unit * (rng.below(7) - 4)) })
+  }
+
+  kept
+}
 
 // Cuts the counts into batches of uneven sizes, some of them empty.
 pub fn batches(counts: [Int], edit rng: random.Rng) -> List<List<Int>> {
