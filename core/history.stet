@@ -12,6 +12,9 @@ pub const step = 8
 // lengths are watched, and a row of steps that runs past its windows reads less.
 pub const margin = 400
 
+// The lists may always have room for this many totals, which is more than large batches call for.
+const usual_room = 1 << 14
+
 type Running = Int where 0 <= it < 1 << 31
 
 pub type History {
@@ -207,7 +210,17 @@ pub fn History.make_room(edit self, ticks: Size, needed_from: Int) {
 
   if @newest + ticks + lanes < @narrow.size { return }
   @release_before(needed_from)
+  if @narrow.size > 4 * @newest + usual_room { @shrink() }
   @grow_for(ticks)
+}
+
+// Gives back the room that a dropped length needed. Ticks are only released when the room runs out,
+// so it would otherwise go on filling with old ones.
+fn History.shrink(edit self) {
+  @allowed = 0
+  @narrow = copy @narrow[..=@newest]
+  @coarse = copy @coarse[..@stepped]
+  @wide.shrink_to_fit()
 }
 
 fn History.grow_for(edit self, ticks: Size) {

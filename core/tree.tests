@@ -80,3 +80,21 @@ test "old ticks are forgotten, whatever their counts and batches" (seed: u64) {
     expect tree.now() - tree.history.oldest <= 2 * length + 6000
   }
 }
+
+test "a dropped length's ticks are forgotten, and so is the room that they took" {
+  set_time_limit(120s)
+  count = each(0, 150_000)
+  (short, long) =
+    (Threshold { length: 10, count: 1 << 40 }, Threshold { length: 50_000, count: 1 << 40 })
+  traffic = List.filled(1000, count)
+  var tree = Tree([short, long])
+  while tree.now() < 2 * long.length { expect tree.hits_from(traffic).is_empty() }
+  expect tree.hits_from_flush().is_empty()
+  tree.change([short])
+  while tree.now() < 6 * long.length {
+    expect tree.hits_from(traffic).is_empty()
+    if tree.now() > 4 * long.length {
+      expect tree.history.narrow.size <= 6000 and not tree.history.is_wide()
+    }
+  }
+}
