@@ -5,8 +5,8 @@ import bursts { Detector, Episode, Hit, Threshold }
 import math { tau }
 import random
 
-const hour = 3600
-const day = 24 * hour
+pub const hour = 3600
+pub const day = 24 * hour
 const days = 365
 
 const quietest_mean = 2.0
@@ -21,11 +21,11 @@ table Surge | extra: Int | ticks: Int {
 }
 
 // Every length up to two minutes, and then every tenth. Each count is six standard deviations above
-// the busiest hour's mean.
-fn thresholds() -> List<Threshold> {
+// what `rate` events a second would give.
+pub fn thresholds(rate: F64) -> List<Threshold> {
   lengths = List.filled_by(120, at => at + 1) + List.filled_by(380, at => 130 + at * 10)
   lengths.map(length => {
-    mean = busiest_mean * F64(length)
+    mean = rate * F64(length)
     Threshold { length, count: (mean + 6.0 * mean.sqrt()).ceil().to_int() else panic("too large") }
   })
 }
@@ -41,11 +41,13 @@ fn poisson(mean: F64, edit rng: random.Rng) -> Int {
   events
 }
 
-fn draw_day(edit counts: [Int], edit rng: random.Rng) {
-  for second, edit count in counts {
-    height = (1.0 - (tau * F64(second) / F64(day)).cos()) / 2.0
-    count = poisson(quietest_mean + (busiest_mean - quietest_mean) * height, edit rng)
-  }
+pub fn rate_at(second: Int) -> F64 {
+  height = (1.0 - (tau * F64(second) / F64(day)).cos()) / 2.0
+  quietest_mean + (busiest_mean - quietest_mean) * height
+}
+
+pub fn draw_day(edit counts: [Int], edit rng: random.Rng) {
+  for second, edit count in counts { count = poisson(rate_at(second), edit rng) }
 
   for second in 0..day {
     if not rng.chance(surges_a_day / F64(day)) { continue }
@@ -55,9 +57,9 @@ fn draw_day(edit counts: [Int], edit rng: random.Rng) {
 }
 
 // Stands for the hits, which are too many to keep. Their order doesn't matter.
-data Digest { hits_heard: Int = 0, checksum: u64 = 0 }
+pub data Digest { hits_heard: Int = 0, checksum: u64 = 0 }
 
-fn Digest.hear(edit self, hit: Hit) {
+pub fn Digest.hear(edit self, hit: Hit) {
   @hits_heard += 1
   @checksum +%= fingerprint(hit)
 }
@@ -65,7 +67,7 @@ fn Digest.hear(edit self, hit: Hit) {
 fn fingerprint(hit: Hit) -> u64 { (u64(hit.start) *% u64(hit.end)) ^ u64.wrap(hit.total) }
 
 fn watch(label: Str, is_batched: Bool, on_hit: fn(edit Digest, Hit)) {
-  var detector = Detector(thresholds()), digest = Digest {}, episodes = List<Episode>()
+  var detector = Detector(thresholds(busiest_mean)), digest = Digest {}, episodes = List<Episode>()
   var rng = random.new(1), counts = List.filled(day, 0), spent = 0s
   for _ in 0..days {
     draw_day(edit counts, edit rng)

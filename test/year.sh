@@ -5,9 +5,11 @@ set -eu
 built=$(mktemp -d)
 trap 'rm -rf "$built"' EXIT
 
-# This one panics if the detector's hits aren't those of checking everything.
+# These panic if the detector's hits aren't those of checking everything.
 stet build bench/main.stet -o "$built/main"
 "$built/main"
+stet build bench/daily.stet -o "$built/daily"
+"$built/daily"
 
 # These are the answers that the package gave before it was tuned, when they were proved.
 stet build bench/year.stet -o "$built/year"
