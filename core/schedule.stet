@@ -9,7 +9,10 @@
 //
 // The set in force only joins the steps when it's replaced, and only if a tick has seen it.
 
-import ./hit { Threshold }
+part schedule_lemmas
+
+import ./changes { Change, count_at, count_for, in_force, is_held, is_set, is_watched }
+import ./hit { Hit, Threshold }
 
 // The windows of some length that start in `start..end` are held to `count`.
 pub data Step { start: Int, end: Int, count: Int }
@@ -28,23 +31,43 @@ pub type Schedule {
   // The lengths in force that may reach furthest back. Unless a longer one has just been added,
   // that's only the longest.
   reaches: List<Reach>,
+  // Every set that was ever given.
+  pub readonly given: ProofOnly<List<Change>>,
 }
+  claim is_set(@thresholds) and @began >= 0 and is_last_of(@given, @thresholds, @began)
+  claim is_past_of(@past, @given, @began)
+  claim @first_horizon == changes.horizon(@given, @began)
+  claim are_reaches_of(@reaches, @given, @began)
 
 pub fn Schedule.new(thresholds: [Threshold]) -> Schedule {
-  Schedule { thresholds, reaches: reaches_of(thresholds, Map(), 0) }
+  proved require is_set(thresholds)
+  claim result.given == [Change { tick: 0, thresholds }]
+  claim result.thresholds == thresholds and result.began == 0
+
+  given: ProofOnly<List<Change>> = proof_only([Change { tick: 0, thresholds }])
+  Schedule { thresholds, reaches: reaches_of(thresholds, Map(), 0, given), given }
 }
 
 // Replaces the thresholds from the tick `now` on.
 pub fn Schedule.change(edit self, thresholds: [Threshold], now: Int) {
   require now >= @began
+  proved require is_set(thresholds)
+  claim @given == old @given + [Change { tick: now, thresholds }]
+  claim @thresholds == thresholds and @began == now
 
   @first_horizon = @horizon(now)
   if now > @began {
-    @past = extended(replace(edit @past, Map()), @thresholds, @began, now)
+    @past = extended(replace(edit @past, Map()), @thresholds, @began, now, @given)
   }
 
+  spec change = Change { tick: now, thresholds }
+  spec given = @given + [change]
+  proof changes.a_change_leaves_the_past_alone(@given, change)
+  proof changes.only_the_past_matters(@given, given, now)
+  proof past_outlasts_a_change(@past, @given, given, now)
+  @given = proof_only(given)
   (@thresholds, @began) = (thresholds, now)
-  @reaches = reaches_of(thresholds, @past, now)
+  @reaches = reaches_of(thresholds, @past, now, @given)
 }
 
 // Adds a set that was in force for the ticks `from..to`, and forgets the lengths that it lacks.
@@ -53,13 +76,32 @@ fn extended(
   thresholds: [Threshold],
   from: Int,
   to: Int,
+  given: ProofOnly<List<Change>>,
 ) -> Map<Int, List<Step>> {
+  proved require is_set(thresholds) and 0 <= from < to and is_last_of(given, thresholds, from)
+  proved require is_past_of(past, given, from)
+  claim is_past_of(result, given, to)
+
+  proof changes.a_set_has_one_count_for_each_length(thresholds)
+  proof last_set_has_the_counts(given, thresholds, from)
   var kept = Map<Int, List<Step>>()
   kept.reserve(thresholds.size)
-  for threshold in thresholds {
+  for at, threshold in thresholds {
+    invariant every length: Int {
+      kept.has(length) == any earlier in 0..at { thresholds[earlier].length == length }
+    }
+
+    invariant every length: Int {
+      if kept.has(length) {
+        are_steps_of(steps_of(kept, length), given, length, to)
+      } else {
+        are_steps_of(steps_of(past, length), given, length, from)
+      }
+    }
+
     var steps: List<Step> = past.swap_remove(threshold.length) else []
-    add_step(edit steps, Step { start: from, end: to, count: threshold.count })
-    forget_before(edit steps, to + 1 - threshold.length)
+    add_step(edit steps, threshold, from, to, given)
+    forget_steps(edit steps, threshold.length, to, given)
     kept.put(threshold.length, steps)
   }
 
@@ -67,26 +109,62 @@ fn extended(
 }
 
 // The new step takes over the starts of those that are no higher.
-fn add_step(edit steps: List<Step>, step: Step) {
-  higher = steps.partition_point(earlier => earlier.count > step.count)
-  start = steps.get(higher)?.start else step.start
+fn add_step(
+  edit steps: List<Step>,
+  threshold: Threshold,
+  from: Int,
+  to: Int,
+  _given: ProofOnly<List<Change>>,
+) {
+  proved require are_steps_of(steps, _given, threshold.length, from) and 0 <= from < to
+  proved require every tick in from..to {
+    count_at(_given, threshold.length, tick) == threshold.count >= 1
+  }
+
+  claim are_steps_of(steps, _given, threshold.length, to)
+
+  higher = steps.partition_point(earlier => earlier.count > threshold.count)
+  start = steps.get(higher)?.start else from
   steps.truncate(higher)
-  steps.push(Step { ..step, start })
+  steps.push(Step { start, end: to, count: threshold.count })
 }
 
-// Steps are only dropped once they're over half of the list, so that moving the rest costs a
-// constant amount for each change.
-fn forget_before(edit steps: List<Step>, tick: Int) {
-  stale = steps.partition_point(step => step.end <= tick)
+// Drops the steps whose windows have all ended, but only once they're over half of the list, so
+// that moving the rest costs a constant amount for each change.
+fn forget_steps(edit steps: List<Step>, length: Int, now: Int, _given: ProofOnly<List<Change>>) {
+  proved require are_steps_of(steps, _given, length, now)
+  claim are_steps_of(steps, _given, length, now)
+
+  stale = steps.partition_point(step => step.end <= now + 1 - length)
   if stale * 2 > steps.size { steps.remove_range(0, stale) }
 }
 
-fn reaches_of(thresholds: [Threshold], past: Map<Int, List<Step>>, began: Int) -> List<Reach> {
+fn reaches_of(
+  thresholds: [Threshold],
+  past: Map<Int, List<Step>>,
+  began: Int,
+  _given: ProofOnly<List<Change>>,
+) -> List<Reach> {
+  proved require is_set(thresholds) and began >= 0 and is_last_of(_given, thresholds, began)
+  proved require is_past_of(past, _given, began)
+  claim are_reaches_of(result, _given, began)
+
+  proof changes.a_set_has_one_count_for_each_length(thresholds)
+  proof last_set_has_the_counts(_given, thresholds, began)
   var reaches = List<Reach>()
-  for threshold in thresholds {
+  for at, threshold in thresholds {
+    invariant every reach in reaches { reach.is_live(_given, began) }
+    invariant every other: Reach {
+      if other.is_live(_given, began)
+          and (any earlier in 0..at { thresholds[earlier].length == other.length }) {
+        any reach in reaches { reach.covers(other) }
+      }
+    }
+
     length = threshold.length
     watched_since = past.get(length)?.first()?.start else began
     reach = Reach { length, since: max(watched_since, began + 1 - length) }
+    proof steps_give_the_reach(steps_of(past, length), _given, began, reach)
     if reaches.any(other => other.covers(reach)) { continue }
     reaches.retain(other => not reach.covers(other))
     reaches.push(reach)
@@ -100,30 +178,92 @@ fn Reach.covers(self, other: Reach) -> Bool { @length >= other.length and @since
 
 // The earliest start of a window that ends after `tick` and could be a hit, whatever comes next.
 pub fn Schedule.horizon(self, tick: Int) -> Int {
+  proved require tick >= @began
+  claim result == changes.horizon(@given, tick)
+
   if tick == @began { return @first_horizon }
   var earliest = tick
-  for reach in @reaches {
+  for at, reach in @reaches {
+    invariant earliest <= tick
+      and every done in 0..at { earliest <= @reaches[done].start_after(tick) }
+    invariant earliest == tick or any other in @reaches { earliest == other.start_after(tick) }
+
     earliest = min(earliest, max(reach.since, tick + 1 - reach.length))
   }
 
+  proof @reaches_give_the_horizon(tick, earliest)
   earliest
 }
 
 // The first step from `start` on, for the windows that end under one of the thresholds in force.
 // It starts later if the length wasn't watched yet.
 pub inline fn Schedule.step_from(self, threshold: Threshold, start: Int) -> Step {
-  if start < @began and @past_step_from(threshold.length, start) is some(step) {
-    return Step {
-      start: max(start, step.start),
-      end: step.end,
-      count: max(step.count, threshold.count),
+  proved require @thresholds.has(threshold) and @began < start + threshold.length <= Int.max_value()
+  claim start <= result.start <= result.end and result.start >= 0 and result.count >= 1
+  claim changes.horizon(@given, start + threshold.length - 1) <= result.start
+  claim every hit: Hit {
+    if hit.end - hit.start == threshold.length and start <= hit.start < result.end {
+      (@rule_for(hit) == threshold) == (hit.start >= result.start and hit.threshold == result.count)
     }
   }
 
-  Step { start: max(start, @began), end: Int.max_value(), count: threshold.count }
+  proof changes.a_set_has_one_count_for_each_length(@thresholds)
+  proof last_set_has_the_counts(@given, @thresholds, @began)
+  prove are_steps_of(steps_of(@past, threshold.length), @given, threshold.length, @began)
+  if start < @began and @past_step_from(threshold.length, start) is some(past) {
+    step = Step {
+      start: max(start, past.start),
+      end: past.end,
+      count: max(past.count, threshold.count),
+    }
+
+    proof step_is_first(step, start, threshold.length, @given)
+    return step
+  }
+
+  step = Step { start: max(start, @began), end: Int.max_value(), count: threshold.count }
+  proof step_is_first(step, start, threshold.length, @given)
+  step
 }
 
 fn Schedule.past_step_from(self, length: Int, start: Int) -> Step? {
+  proved require start < @began < start + length
+  claim if result is some(step) {
+    0 <= step.start < step.end <= @began
+      and start < step.end
+      and count_at(@given, length, step.end - 1) == step.count
+      and (every tick in step.start..@began { 1 <= count_at(@given, length, tick) <= step.count })
+      and (step.start <= max(0, start) or count_at(@given, length, step.start - 1) < 1)
+  } else {
+    @began == 0 or count_at(@given, length, @began - 1) < 1
+  }
+
+  prove are_steps_of(steps_of(@past, length), @given, length, @began)
   steps = try @past.get(length)
   steps.get(steps.partition_point(step => step.end <= start))
+}
+
+// The claims above are written in these terms.
+
+// The threshold in force for a hit's length, if the hit ends under it and is held as it should be.
+// For any other hit, the count is 0.
+pub spec fn Schedule.rule_for(self, hit: Hit) -> Threshold {
+  opaque
+
+  claim result.length == hit.end - hit.start and result.count <= hit.threshold by {
+    last_set_has_the_counts(@given, @thresholds, @began)
+  }
+
+  length = hit.end - hit.start
+  count = if hit.end > @began and is_held(@given, hit) { count_for(@thresholds, length) } else { 0 }
+  Threshold { length, count }
+}
+
+pub proof fn Schedule.each_held_hit_has_one_rule(self) {
+  claim every hit: Hit {
+    @thresholds.count_of(@rule_for(hit)) == Int(hit.end > @began and is_held(@given, hit))
+  }
+
+  changes.a_set_has_one_count_for_each_length(@thresholds)
+  last_set_has_the_counts(@given, @thresholds, @began)
 }
