@@ -5,6 +5,7 @@
 
 pub module
 
+import ./core/changes { in_force, is_held }
 import ./core/episodes { OpenEpisodes }
 import ./core/hit
 import ./core/rows
@@ -39,7 +40,6 @@ pub NegativeCount is Shown {
 
 // It's unique so that `finish` uses it up, and can't return the same episode twice.
 pub unique type Detector { tree: Tree, open: OpenEpisodes }
-  claim every threshold: Threshold { @tree.thresholds.count_of(threshold) <= 1 }
   claim @tree.is_ready(@open)
   claim @open.end_after(@tree.horizon_at(@tree.counts().size))
 
@@ -47,7 +47,7 @@ pub unique type Detector { tree: Tree, open: OpenEpisodes }
 pub fn Detector.new(thresholds: [Threshold]) -> Detector fails BadThresholds {
   claim succeeds == (thresholds.size > 0 and are_usable(thresholds))
   claim if succeeds {
-    result.thresholds() == thresholds
+    result.given() == [Change { tick: 0, thresholds }]
       and result.counts().size == 0
       and result.hits().size == 0
       and result.closed().size == 0
@@ -84,9 +84,19 @@ pub fn Detector.change_thresholds(
   thresholds: [Threshold],
   on_hit: fn(Hit) = ignore_hit,
 ) -> List<Episode> fails BadThresholds {
+  claim succeeds == (thresholds.size > 0 and are_usable(thresholds))
+  claim if succeeds {
+    @given() == old @given() + [Change { tick: @counts().size, thresholds }]
+      and @counts() == old @counts()
+      and @closed() == old @closed() + result
+      and are_hits_of(@hits(), old @given(), @counts())
+  } else {
+    identical(self, old self)
+  }
+
   check_thresholds(thresholds)
   closed = @flush(on_hit)
-  @tree.change(thresholds)
+  @tree.change(thresholds, @open)
   closed
 }
 
@@ -103,7 +113,7 @@ pub fn Detector.ticks(self) -> Int {
 pub fn Detector.feed(edit self, counts: [Int], on_hit: fn(Hit) = ignore_hit) -> List<Episode>
     fails NegativeCount {
   claim fails == counts.any(count => count < 0)
-  claim @thresholds() == old @thresholds()
+  claim @given() == old @given()
   claim if succeeds {
     @counts() == old @counts() + counts and @closed() == old @closed() + result
   } else {
@@ -121,7 +131,7 @@ pub fn Detector.feed(edit self, counts: [Int], on_hit: fn(Hit) = ignore_hit) -> 
 // Like `feed`, for one tick.
 pub inline fn Detector.push(edit self, count: Int, on_hit: fn(Hit) = ignore_hit) -> List<Episode>
     fails NegativeCount {
-  claim fails == (count < 0) and @thresholds() == old @thresholds()
+  claim fails == (count < 0) and @given() == old @given()
   claim if succeeds {
     @counts() == old @counts() + [count] and @closed() == old @closed() + result
   } else {
@@ -141,12 +151,12 @@ fn Detector.push_slowly(edit self, count: Int, on_hit: fn(Hit)) -> List<Episode>
 // Finds every hit so far that hasn't been found yet, and returns the episodes that no later hit
 // could join. The stream can go on afterward.
 pub fn Detector.flush(edit self, on_hit: fn(Hit) = ignore_hit) -> List<Episode> {
-  claim are_hits_of(@hits(), @thresholds(), @counts())
-  claim @thresholds() == old @thresholds() and @counts() == old @counts()
+  claim are_hits_of(@hits(), @given(), @counts())
+  claim @given() == old @given() and @counts() == old @counts()
   claim @closed() == old @closed() + result
 
   @tree.flush(edit @open, on_hit)
-  proof flushing_leaves_no_hit_unreported(@open.hits, @tree.thresholds, @tree.counts())
+  proof flushing_leaves_no_hit_unreported(@open.hits, @tree.given(), @tree.counts())
   @open.close_before(@tree.horizon())
 }
 
@@ -155,18 +165,21 @@ pub fn Detector.open_episodes(self) -> List<Episode> {
   claim episodes.are_episodes_of(@closed() + result, @hits())
   claim episodes.are_apart(result)
 
-  // An episode is returned within the longest window and 256 ticks of its end.
-  claim any threshold in @thresholds() {
-    every episode in result { @counts().size < episode.end + threshold.length + 256 }
+  // An episode is returned within 256 ticks, plus the longest length at its last tick, of its end.
+  claim every episode in result {
+    any threshold in in_force(@given(), episode.end - 1) {
+      @counts().size < episode.end + threshold.length + 256
+    }
   }
 
+  proof @tree.the_horizon_keeps_up(@open)
   @open.list()
 }
 
 // Ends the stream. It flushes, and returns all the episodes that haven't been returned yet.
 pub fn Detector.finish(take self, on_hit: fn(Hit) = ignore_hit) -> List<Episode> {
   claim any found: Found {
-    found.explains(old @closed() + result, old @thresholds(), old @counts())
+    found.explains(old @closed() + result, old @given(), old @counts())
   }
 
   closed = @flush(on_hit)
@@ -178,7 +191,9 @@ pub fn ignore_hit(_hit: Hit) {}
 
 // The claims above are written in these terms.
 
-pub spec fn Detector.thresholds(self) -> [Threshold] { @tree.thresholds }
+// Each set of thresholds that has been accepted, and when.
+pub type Change = changes.Change
+pub spec fn Detector.given(self) -> [Change] { @tree.given() }
 
 // All the counts that have been taken, the hits that have been sent to `on_hit`, and the episodes
 // that have been returned.
@@ -186,11 +201,11 @@ pub spec fn Detector.counts(self) -> [Int] { @tree.counts() }
 pub spec fn Detector.hits(self) -> [Hit] { @open.hits }
 pub spec fn Detector.closed(self) -> [Episode] { @open.closed }
 
-// Whether `hits` has each window that reaches its length's threshold once, and nothing else. A
+// Whether `hits` has each window that reaches the threshold it's held to once, and nothing else. A
 // Hit's total is at least its threshold by its type.
-pub spec fn are_hits_of(hits: [Hit], thresholds: [Threshold], counts: [Int]) -> Bool {
+pub spec fn are_hits_of(hits: [Hit], given: [Change], counts: [Int]) -> Bool {
   every window: Hit {
-    hits.count_of(window) == Int(window.occurs_in(counts) and thresholds.has(window.rule()))
+    hits.count_of(window) == Int(window.occurs_in(counts) and is_held(given, window))
   }
 }
 
@@ -207,39 +222,49 @@ pub spec fn are_usable(thresholds: [Threshold]) -> Bool {
 pub spec data Found { hits: List<Hit> }
 
 // Whether these are exactly a stream's hits, and `gathered` are their episodes.
-pub spec fn Found.explains(
-  self,
-  gathered: [Episode],
-  thresholds: [Threshold],
-  counts: [Int],
-) -> Bool {
-  are_hits_of(@hits, thresholds, counts) and episodes.are_episodes_of(gathered, @hits)
+pub spec fn Found.explains(self, gathered: [Episode], given: [Change], counts: [Int]) -> Bool {
+  are_hits_of(@hits, given, counts) and episodes.are_episodes_of(gathered, @hits)
 }
 
 // Even without a flush, no hit is false or repeated, and each is heard less than its own length and
 // less than 256 ticks after it ends.
 pub proof fn Detector.hits_are_true_and_prompt(self, window: Hit) {
-  qualifies = window.occurs_in(@counts()) and @thresholds().has(window.rule())
+  qualifies = window.occurs_in(@counts()) and is_held(@given(), window)
   is_overdue = @counts().size - window.end >= min(window.end - window.start, 256) - 1
   claim @hits().count_of(window) <= Int(qualifies)
   claim if qualifies and is_overdue { @hits().count_of(window) == 1 }
 
-  stream.hits_are_counted_once(@thresholds(), @counts())
+  stream.totals_are_sums(@counts())
 }
 
 // No hit that's still to be heard can overlap an episode that has been returned, whatever counts
-// come next.
-pub proof fn Detector.returned_episodes_are_final(self, next: [Int], window: Hit) {
-  require window.occurs_in(@counts() + next), @thresholds().has(window.rule())
+// and changes come next.
+pub proof fn Detector.returned_episodes_are_final(self, next: [Int], later: [Change], window: Hit) {
+  require every change in later { change.tick >= @counts().size }
+  require window.occurs_in(@counts() + next), is_held(@given() + later, window)
   claim @hits().has(window) or every episode in @closed() { episode.end <= window.start }
 
-  stream.hits_are_counted_once(@thresholds(), @counts())
+  stream.totals_are_sums(@counts())
   prove if window.end <= @counts().size { window.occurs_in(@counts()) }
   count_of_positive(@hits(), window)
+  changes.later_changes_leave_the_past_alone(@given(), later, @counts().size)
+  changes.only_the_past_matters(@given(), @given() + later, @counts().size)
+  if window.end > @counts().size {
+    changes.no_later_hit_starts_before_the_horizon(@given() + later, @counts().size, window)
+  } else if window.end > @tree.checked_at(@counts().size) {
+    changes.no_later_hit_starts_before_the_horizon(
+      @given(),
+      @tree.checked_at(@counts().size),
+      window,
+    )
+  } else {
+    @tree.checked_hits_are_reported(@open, window)
+  }
 }
 
-proof fn flushing_leaves_no_hit_unreported(hits: [Hit], thresholds: [Threshold], counts: [Int]) {
-  require tree.are_reported(hits, thresholds, counts, counts.size, counts.size)
-  require every threshold: Threshold { thresholds.count_of(threshold) <= 1 }
-  claim are_hits_of(hits, thresholds, counts)
+proof fn flushing_leaves_no_hit_unreported(hits: [Hit], given: [Change], counts: [Int]) {
+  require tree.are_reported(hits, given, counts, counts.size, counts.size)
+  claim are_hits_of(hits, given, counts)
+
+  stream.totals_are_sums(counts)
 }

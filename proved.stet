@@ -2,55 +2,88 @@
 // about a whole stream. The package's users can't import it.
 
 import ./bursts { Detector, Episode, Found, Hit, Threshold }
+import ./core/changes { Change, agree_before, is_held }
 import ./core/episodes { are_apart, are_episodes_of, is_crossed }
 import ./core/reports { Reports }
 
-pub type Call = push(Int) | feed(List<Int>) | flush
+pub type Call = push(Int) | feed(List<Int>) | flush | change(List<Threshold>)
 
-// However a stream is batched and flushed, the episodes that come out are those of exactly its
-// hits.
+// However a stream is batched, flushed and changed, the episodes that come out are those of exactly
+// its hits.
 pub fn run(thresholds: [Threshold], calls: [Call]) -> List<Episode> {
   claim succeeds
     == (thresholds.size > 0
       and bursts.are_usable(thresholds)
-      and counts_of(calls).all(count => count >= 0))
+      and counts_of(calls).all(count => count >= 0)
+      and every call in calls { call.has_usable_set() })
   claim if succeeds {
-    any found: Found { found.explains(result, thresholds, counts_of(calls)) }
+    any found: Found {
+      found.explains(result, given_by(thresholds, calls), counts_of(calls))
+    }
   }
 
   var detector = Detector(thresholds), episodes = List<Episode>()
   for at, call in calls {
-    invariant detector.thresholds() == thresholds and detector.closed() == episodes
+    invariant detector.given() == given_by(thresholds, calls[..at])
+      and detector.closed() == episodes
     invariant detector.counts() == counts_of(calls[..at])
+    invariant every call_at in 0..at { calls[call_at].has_usable_set() }
 
     prove counts_of(calls) == counts_of(calls[..at]) + call.counts() + counts_of(calls[at + 1..])
     episodes += match call {
       :push(count) => detector.push(count)
       :feed(counts) => detector.feed(counts)
       :flush => detector.flush()
+      :change(set) => detector.change_thresholds(set)
     }
   }
 
   episodes + detector.finish()
 }
 
-// Two ways to batch and flush the same counts end with the very same episodes.
-pub fn batching_makes_no_difference(thresholds: [Threshold], one: [Call], other: [Call]) -> Bool {
-  claim if succeeds and counts_of(one) == counts_of(other) { result }
+// Two ways to batch and flush the same counts end with the very same episodes, if each length has
+// the same threshold at each tick. So it makes no difference to change to the set that's in force,
+// or to one that no tick sees.
+pub fn batching_makes_no_difference(
+  first: [Threshold],
+  one: [Call],
+  other_first: [Threshold],
+  other: [Call],
+) -> Bool {
+  spec counts = counts_of(one)
+  spec our_sets = given_by(first, one)
+  spec their_sets = given_by(other_first, other)
+  claim if succeeds
+      and counts == counts_of(other)
+      and agree_before(our_sets, their_sets, counts.size) {
+    result
+  }
 
-  (ours, theirs) = (run(thresholds, one), run(thresholds, other))
+  (ours, theirs) = (run(first, one), run(other_first, other))
   prove every found: Found {
     every also: Found {
-      if found.explains(ours, thresholds, counts_of(one))
-          and also.explains(theirs, thresholds, counts_of(one)) {
+      if agree_before(our_sets, their_sets, counts.size)
+          and found.explains(ours, our_sets, counts)
+          and also.explains(theirs, their_sets, counts) {
         ours == theirs
       }
     }
   } by {
-    a_stream_has_one_answer(thresholds, counts_of(one), found, ours, also, theirs)
+    changes.only_the_past_matters(our_sets, their_sets, counts.size)
+    a_stream_has_one_answer(our_sets, counts, found, ours, also, theirs)
   }
 
   ours == theirs
+}
+
+// Changing to the set that's in force leaves each length's threshold at each tick as it was.
+pub proof fn repeating_a_set_changes_nothing(given: [Change], again: Change, now: Int) {
+  require given.last() is some(latest)
+    and latest.tick <= again.tick
+    and latest.thresholds == again.thresholds
+  claim agree_before(given, given + [again], now)
+
+  changes.a_change_leaves_the_past_alone(given, again)
 }
 
 // The record that the Detector's claims call `hits()` is made of just what a closure hears.
@@ -81,26 +114,37 @@ pub spec fn Call.counts(self) -> [Int] {
   match self {
     :push(count) => [count]
     :feed(counts) => counts
-    :flush => []
+    :flush | :change(_) => []
   }
 }
 
+pub spec fn Call.has_usable_set(self) -> Bool {
+  if self is :change(set) { set.size > 0 and bursts.are_usable(set) } else { true }
+}
+
+// The first set, and then each one that the calls change to.
+pub spec fn given_by(first: [Threshold], calls: [Call]) -> [Change] {
+  last = calls.last() else return [Change { tick: 0, thresholds: first }]
+  earlier = calls[..calls.size - 1]
+  :change(thresholds) = last else return given_by(first, earlier)
+  given_by(first, earlier) + [Change { tick: counts_of(earlier).size, thresholds }]
+}
+
 proof fn a_stream_has_one_answer(
-  thresholds: [Threshold],
+  given: [Change],
   counts: [Int],
   found: Found,
   ours: [Episode],
   also: Found,
   theirs: [Episode],
 ) {
-  require bursts.are_usable(thresholds)
-  require found.explains(ours, thresholds, counts), also.explains(theirs, thresholds, counts)
+  require found.explains(ours, given, counts), also.explains(theirs, given, counts)
   claim ours == theirs
 
   hits = found.hits
   order_of_hits_is_ignored(theirs, also.hits, hits)
   prove every hit in hits {
-    hits.count_of(hit) > 0 and hit.occurs_in(counts) and thresholds.has(hit.rule())
+    hits.count_of(hit) > 0 and hit.occurs_in(counts) and is_held(given, hit)
   }
 
   prove has_one_for_each_window(hits)

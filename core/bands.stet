@@ -154,6 +154,21 @@ pub spec fn list_exactly(bands: [Band], thresholds: [Threshold]) -> Bool {
   }
 }
 
+// Whether each single threshold among the bands is one of these.
+pub spec fn are_from(bands: [Band], thresholds: [Threshold]) -> Bool {
+  every band in bands { band.extent > 1 or thresholds.has(band.threshold()) }
+}
+
+pub proof fn listed_bands_are_from(bands: [Band], thresholds: [Threshold]) {
+  require every threshold: Threshold {
+    times_listed(bands, threshold) <= thresholds.count_of(threshold)
+  }
+
+  claim are_from(bands, thresholds)
+
+  prove every band in bands { band.extent > 1 or times_listed(bands, band.threshold()) > 0 }
+}
+
 proof fn wrapping_keeps_nesting(band: Band, parts: [Band]) {
   require are_nested(parts), are_within(parts, band.longest, band.lowest_count)
   require band.is_valid(), band.extent == parts.size + 1

@@ -96,6 +96,19 @@ pub proof fn a_change_leaves_the_past_alone(changes: [Change], change: Change) {
   }
 }
 
+pub proof fn later_changes_leave_the_past_alone(changes: [Change], later: [Change], now: Int) {
+  require every change in later { change.tick >= now }
+  claim agree_before(changes, changes + later, now)
+  decreases later.size
+
+  if later.last() is some(last) {
+    rest = later[..later.size - 1]
+    later_changes_leave_the_past_alone(changes, rest, now)
+    a_change_leaves_the_past_alone(changes + rest, last)
+    prove changes + later == changes + rest + [last]
+  }
+}
+
 pub proof fn only_the_past_matters(ours: [Change], theirs: [Change], now: Int) {
   require agree_before(ours, theirs, now), now >= 0
   claim every hit: Hit {

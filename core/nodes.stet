@@ -2,7 +2,7 @@
 // skips a region only if the region's total is below the band's lowest threshold in force. No
 // window is held to less than that, since its last tick had it.
 
-import ./bands { Band, are_nested, band_holds_its_parts, sift, times_listed }
+import ./bands { Band, are_from, are_nested, band_holds_its_parts, sift, times_listed }
 import ./episodes { OpenEpisodes }
 import ./history { History, margin, step }
 import ./hit { Hit }
@@ -20,9 +20,9 @@ pub inline fn check(
   edit open: OpenEpisodes,
   on_hit: fn(Hit),
 ) {
-  proved require can_sift(history, open, bands, ends)
+  proved require can_sift(history, schedule, open, bands, ends)
   proved require every band in bands { band.longest <= bands[0].longest }
-  claim has_sifted(open, old open, history, bands, ends)
+  claim has_sifted(open, old open, history, schedule, bands, ends)
 
   size = ends.last + 1 - ends.first
   if ends.first < margin + bands[0].longest or history.is_wide() {
@@ -52,14 +52,15 @@ fn check_plainly(
   edit open: OpenEpisodes,
   on_hit: fn(Hit),
 ) {
-  proved require can_sift(history, open, bands, ends)
-  claim has_sifted(open, old open, history, bands, ends)
+  proved require can_sift(history, schedule, open, bands, ends)
+  claim has_sifted(open, old open, history, schedule, bands, ends)
 
   (first_end, last_end) = (history.oldest + ends.first, history.oldest + ends.last)
   sift(
     bands,
     at => {
-      invariant 0 <= at <= bands.size and has_sifted(open, old open, history, bands[..at], ends)
+      invariant 0 <= at <= bands.size
+        and has_sifted(open, old open, history, schedule, bands[..at], ends)
 
       band = bands[at]
       proof band_holds_its_parts(bands, at)
@@ -89,12 +90,12 @@ simd fn check_span(
 ) {
   decreases bands.size
   proved require can_use_vectors(history, bands, ends)
-  proved require can_sift(history, open, bands, ends)
-  claim has_sifted(open, old open, history, bands, ends)
+  proved require can_sift(history, schedule, open, bands, ends)
+  claim has_sifted(open, old open, history, schedule, bands, ends)
 
   var at: Size = 0
   while at < bands.size {
-    invariant at <= bands.size and has_sifted(open, old open, history, bands[..at], ends)
+    invariant at <= bands.size and has_sifted(open, old open, history, schedule, bands[..at], ends)
 
     band = bands[at]
     proof band_holds_its_parts(bands, at)
@@ -164,13 +165,14 @@ inline fn check_block<n>(
   on_hit: fn(Hit),
 ) {
   proved require can_use_vectors(history, bands, ends) and ends.last + 1 - ends.first == n * lanes
-  proved require can_sift(history, open, bands, ends)
-  claim has_sifted(open, old open, history, bands, ends)
+  proved require can_sift(history, schedule, open, bands, ends)
+  claim has_sifted(open, old open, history, schedule, bands, ends)
 
   sift(
     bands,
     at => {
-      invariant 0 <= at <= bands.size and has_sifted(open, old open, history, bands[..at], ends)
+      invariant 0 <= at <= bands.size
+        and has_sifted(open, old open, history, schedule, bands[..at], ends)
 
       proof band_holds_its_parts(bands, at)
       block_may_hit<n>(history, bands[at], ends.first)
@@ -200,30 +202,35 @@ inline fn block_may_hit<n>(history: History, band: Band, first: Size) -> Bool {
 
 // The claims above are written in these terms.
 
-pub spec fn can_sift(history: History, open: OpenEpisodes, bands: [Band], ends: Span) -> Bool {
+pub spec fn can_sift(
+  history: History,
+  schedule: Schedule,
+  open: OpenEpisodes,
+  bands: [Band],
+  ends: Span,
+) -> Bool {
   history.has_fresh_steps()
-    and open.waiting.size == 0
+    and search.can_look(
+      history,
+      schedule,
+      open,
+      history.oldest + ends.first,
+      history.oldest + ends.last,
+    )
     and are_nested(bands)
-    and every band in bands {
-      search.can_search(
-        history,
-        open,
-        band.longest,
-        history.oldest + ends.first,
-        history.oldest + ends.last,
-      )
-    }
+    and are_from(bands, schedule.thresholds)
 }
 
 spec fn can_use_vectors(history: History, bands: [Band], ends: Span) -> Bool {
   not history.is_wide() and every band in bands { band.longest <= ends.first }
 }
 
-// Like `search.has_found`, for each threshold that the bands list.
+// Like `search.has_found_held`, for each threshold that the bands list.
 pub spec fn has_sifted(
   open: OpenEpisodes,
   earlier: OpenEpisodes,
   history: History,
+  schedule: Schedule,
   bands: [Band],
   ends: Span,
 ) -> Bool {
@@ -231,7 +238,8 @@ pub spec fn has_sifted(
     is_due =
       stream.is_due(hit, history.counts, history.oldest + ends.first, history.oldest + ends.last)
     open.hits.count_of(hit)
-      == earlier.hits.count_of(hit) + if is_due { times_listed(bands, hit.rule()) } else { 0 }
+      == earlier.hits.count_of(hit)
+        + if is_due { times_listed(bands, schedule.rule_for(hit)) } else { 0 }
   }
 }
 

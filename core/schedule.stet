@@ -267,3 +267,25 @@ pub proof fn Schedule.each_held_hit_has_one_rule(self) {
   changes.a_set_has_one_count_for_each_length(@thresholds)
   last_set_has_the_counts(@given, @thresholds, @began)
 }
+
+pub proof fn Schedule.later_windows_have_one_threshold(self, threshold: Threshold, start: Int) {
+  require @thresholds.has(threshold), @began <= start, start + threshold.length <= Int.max_value()
+  claim changes.horizon(@given, start + threshold.length - 1) <= start
+  claim every hit: Hit {
+    if hit.start >= start { (@rule_for(hit) == threshold) == (hit.rule() == threshold) }
+  }
+
+  changes.a_set_has_one_count_for_each_length(@thresholds)
+  last_set_has_the_counts(@given, @thresholds, @began)
+  step_is_first(
+    Step { start, end: Int.max_value(), count: threshold.count },
+    start,
+    threshold.length,
+    @given,
+  )
+}
+
+pub proof fn Schedule.something_is_watched(self, tick: Int) {
+  require 0 <= tick <= Int.max_value()
+  claim any threshold in in_force(@given, tick) { threshold.length >= 1 }
+}

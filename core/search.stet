@@ -1,5 +1,6 @@
 // The close look, which finds the hits of one window length in a stretch of the stream.
 
+import ./changes
 import ./episodes { Episode, OpenEpisodes, are_linked }
 import ./history { History }
 import ./hit { Hit, Threshold, is_better_peak }
@@ -18,15 +19,55 @@ pub inline fn find_held_hits(
   edit open: OpenEpisodes,
   on_hit: fn(Hit),
 ) {
-  // A window's start is this much more than the position of its end.
-  offset = history.oldest - threshold.length
-  var start = ends.first + offset
-  while start <= ends.last + offset {
+  spec first_end = history.oldest + ends.first
+  spec last_end = history.oldest + ends.last
+  proved require schedule.thresholds.has(threshold)
+  proved require can_look(history, schedule, open, first_end, last_end)
+  claim has_found_held(open, old open, history.counts, schedule, threshold, first_end, last_end)
+
+  if history.oldest + ends.first - threshold.length >= schedule.began {
+    proof schedule.later_windows_have_one_threshold(threshold, first_end - threshold.length)
+    find_hits(history, threshold, ends, edit open, on_hit)
+  } else {
+    find_hits_by_step(history, schedule, threshold, ends, edit open, on_hit)
+  }
+}
+
+// This is apart from `find_held_hits`, so that its callers need only hold the usual case.
+fn find_hits_by_step(
+  history: History,
+  schedule: Schedule,
+  threshold: Threshold,
+  ends: Span,
+  edit open: OpenEpisodes,
+  on_hit: fn(Hit),
+) {
+  spec first_end = history.oldest + ends.first
+  spec last_end = history.oldest + ends.last
+  proved require schedule.thresholds.has(threshold)
+  proved require can_look(history, schedule, open, first_end, last_end)
+  claim has_found_held(open, old open, history.counts, schedule, threshold, first_end, last_end)
+
+  (length, oldest) = (threshold.length, history.oldest)
+  last_start = oldest + ends.last - length
+  var start = oldest + ends.first - length
+  while start <= last_start {
+    invariant start + length >= first_end
+    invariant has_found_held(
+      open,
+      old open,
+      history.counts,
+      schedule,
+      threshold,
+      first_end,
+      min(start + length - 1, last_end),
+    )
+
     step = schedule.step_from(threshold, start)
-    if step.start > ends.last + offset { return }
-    start = min(step.end, ends.last + offset + 1)
-    span = Span { first: step.start - offset, last: start - 1 - offset }
-    find_hits(history, Threshold { ..threshold, count: step.count }, span, edit open, on_hit)
+    start = min(step.end, last_start + 1)
+    if step.start >= start { continue }
+    span = Span { first: step.start + length - oldest, last: start - 1 + length - oldest }
+    find_hits(history, Threshold { length, count: step.count }, span, edit open, on_hit)
   }
 }
 
@@ -267,6 +308,40 @@ pub spec fn has_found(
     open.hits.count_of(hit)
       == earlier.hits.count_of(hit)
         + Int(is_due(hit, counts, first_end, last_end) and hit.rule() == threshold)
+  }
+}
+
+// Whether these ends come under the thresholds in force, and any hit that has one of them is in the
+// history, and clear of every closed episode.
+pub spec fn can_look(
+  history: History,
+  schedule: Schedule,
+  open: OpenEpisodes,
+  first_end: Int,
+  last_end: Int,
+) -> Bool {
+  horizon = changes.horizon(schedule.given, first_end - 1)
+  schedule.began < first_end
+    and history.oldest <= horizon
+    and last_end <= history.counts.size
+    and episodes.end_by(open.closed, horizon)
+    and open.waiting.size == 0
+}
+
+// Like `has_found`, for the hits of a threshold's length, whatever they're held to.
+pub spec fn has_found_held(
+  open: OpenEpisodes,
+  earlier: OpenEpisodes,
+  counts: [Int],
+  schedule: Schedule,
+  threshold: Threshold,
+  first_end: Int,
+  last_end: Int,
+) -> Bool {
+  open.closed == earlier.closed and open.waiting.size == 0 and every hit: Hit {
+    open.hits.count_of(hit)
+      == earlier.hits.count_of(hit)
+        + Int(is_due(hit, counts, first_end, last_end) and schedule.rule_for(hit) == threshold)
   }
 }
 

@@ -1,5 +1,6 @@
 // What the proofs know about a whole stream of counts. None of this is built.
 
+import ./changes { Change, is_held }
 import ./hit { Hit, Threshold }
 
 // The number of events before a tick. There are none outside the stream.
@@ -41,7 +42,11 @@ pub spec fn is_quiet(
   every end in first_end..=last_end { window(counts, length, end) < count }
 }
 
-// How many of the thresholds make this window a hit of the stream.
+pub spec fn is_hit(given: [Change], counts: [Int], hit: Hit) -> Bool {
+  has(counts, hit) and is_held(given, hit)
+}
+
+// How many of the thresholds would make this window a hit, if they had always been in force.
 pub spec fn times_hit(thresholds: [Threshold], counts: [Int], hit: Hit) -> Int {
   if has(counts, hit) { thresholds.count_of(hit.rule()) } else { 0 }
 }
@@ -62,11 +67,8 @@ pub spec fn has_no_hits(
   }
 }
 
-pub proof fn hits_are_counted_once(thresholds: [Threshold], counts: [Int]) {
-  require every threshold: Threshold { thresholds.count_of(threshold) <= 1 }
-  claim every hit: Hit {
-    times_hit(thresholds, counts, hit) == Int(hit.occurs_in(counts) and thresholds.has(hit.rule()))
-  }
+pub proof fn totals_are_sums(counts: [Int]) {
+  claim every hit: Hit { has(counts, hit) == hit.occurs_in(counts) }
 }
 
 pub proof fn totals_never_fall(counts: [Int], earlier: Int, later: Int) {

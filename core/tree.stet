@@ -14,6 +14,7 @@
 part tree_lemmas
 
 import ./bands { Band }
+import ./changes { Change, is_set }
 import ./episodes { OpenEpisodes }
 import ./history { History }
 import ./hit { Hit, Threshold }
@@ -52,7 +53,7 @@ type Level {
 
 pub type Tree {
   history: History,
-  schedule: Schedule,
+  pub readonly schedule: Schedule,
   levels: List<Level>,
   screen: Screen,
   // The tick of the last flush, from which all nodes are shifted.
@@ -65,23 +66,17 @@ pub type Tree {
   // Whether the last piece of a batch began many episodes. Each length's runs have to be put in
   // their places among a piece's episodes, so the next piece is then a small one.
   is_crowded: Bool = false,
-  pub readonly thresholds: ProofOnly<List<Threshold>>,
 }
-  claim are_levels_of(@levels, @thresholds)
-  claim @levels.size > 0
-    and any threshold in @thresholds { threshold.length == longest_below(@levels, @levels.size) }
-  claim every threshold in @thresholds {
+  claim are_levels_of(@levels, @schedule.thresholds)
+  claim @levels.size > 0 and @schedule.began <= @flushed
+  claim every threshold in @schedule.thresholds {
     threshold.length <= longest_below(@levels, @levels.size)
       and @screen.watches(threshold.length, threshold.count)
   }
 
 pub fn Tree.new(thresholds: [Threshold]) -> Tree {
-  require every threshold in thresholds {
-    1 <= threshold.length <= max_length and threshold.count >= 1
-  }
-
-  proved require thresholds.size > 0
-  claim result.thresholds == thresholds and result.counts().size == 0
+  proved require is_set(thresholds)
+  claim result.given() == [Change { tick: 0, thresholds }] and result.counts().size == 0
   claim result.is_ready(OpenEpisodes())
 
   Tree {
@@ -89,21 +84,37 @@ pub fn Tree.new(thresholds: [Threshold]) -> Tree {
     schedule: Schedule(thresholds),
     screen: Screen(thresholds),
     levels: levels_of(thresholds),
-    thresholds: proof_only(thresholds),
   }
 }
 
-// Replaces the thresholds from the next tick on. The tree has to have just been flushed.
-pub fn Tree.change(edit self, thresholds: [Threshold]) {
+// Replaces the thresholds from the next tick on. The tree has to have just been flushed. `_open` is
+// only for the claims.
+pub fn Tree.change(edit self, thresholds: [Threshold], _open: OpenEpisodes) {
+  proved require @is_ready(_open) and @flushed == @counts().size
+  proved require is_set(thresholds)
+  claim @is_ready(_open) and @counts() == old @counts() and @flushed == old @flushed
+  claim @given() == old @given() + [Change { tick: @counts().size, thresholds }]
+  claim @horizon_at(@counts().size) == (old self).horizon_at(@counts().size)
+
+  spec change = Change { tick: @counts().size, thresholds }
+  proof changes.a_change_leaves_the_past_alone(@given(), change)
+  proof changes.only_the_past_matters(@given(), @given() + [change], @counts().size)
   now = @now()
   @schedule.change(thresholds, now)
-  (@levels, @screen, @thresholds) =
-    (levels_of(thresholds), Screen(thresholds), proof_only(thresholds))
+  (@levels, @screen) = (levels_of(thresholds), Screen(thresholds))
   (@short_suspect, @medium_suspect, @next_check) = (now, now, now + 1)
   @allow_quiet_ticks()
 }
 
 fn levels_of(thresholds: [Threshold]) -> List<Level> {
+  require every threshold in thresholds {
+    1 <= threshold.length <= max_length and threshold.count >= 1
+  }
+
+  proved require thresholds.size > 0
+  claim are_levels_of(result, thresholds) and result.size > 0
+  claim every threshold in thresholds { threshold.length <= longest_below(result, result.size) }
+
   by_length = thresholds.sorted_by(threshold => threshold.length)
   var levels = List<Level>(), size = 1, placed: Size = 0
   while placed < by_length.size {
@@ -111,7 +122,6 @@ fn levels_of(thresholds: [Threshold]) -> List<Level> {
 
     invariant (is_shift(size) or size == 512 or size >= 1024) and 0 <= below * 2 <= size
     invariant placed <= by_length.size and are_levels_of(levels, thresholds)
-    invariant levels.size == 0 or any threshold in thresholds { threshold.length == below }
     invariant every at, threshold in by_length {
       (at < placed) == (threshold.length <= below)
         and (at < placed or shift_for(threshold.length) >= min(size / overlap, max_shift))
@@ -166,7 +176,7 @@ fn Tree.checked(self, shift: Shift, now: Int) -> Int {
 // count. `_open` is only for the claims.
 pub inline fn Tree.push_quietly(edit self, count: Int, _open: OpenEpisodes) -> Bool {
   proved require @is_ready(_open)
-  claim @is_ready(_open) and @thresholds == old @thresholds
+  claim @is_ready(_open) and @keeps_schedule(old self)
   claim @closes_nothing_since(old self, _open)
   claim if result {
     count >= 0 and @counts() == old @counts() + [count]
@@ -192,7 +202,7 @@ pub inline fn Tree.push_quietly(edit self, count: Int, _open: OpenEpisodes) -> B
 // no episode can have become final.
 pub inline fn Tree.push(edit self, count: Int, edit open: OpenEpisodes, on_hit: fn(Hit)) -> Bool {
   proved require @is_ready(open) and count >= 0
-  claim @is_ready(open) and @thresholds == old @thresholds and open.closed == old open.closed
+  claim @is_ready(open) and @keeps_schedule(old self) and open.closed == old open.closed
   claim @counts() == old @counts() + [count]
   claim result or (identical(open, old open) and @closes_nothing_since(old self, open))
 
@@ -236,12 +246,12 @@ inline fn Tree.may_see_medium_hit(self) -> Bool {
 // Appends some ticks, and reports the hits from each node that they complete.
 pub fn Tree.extend(edit self, counts: [Int], edit open: OpenEpisodes, on_hit: fn(Hit)) {
   proved require @is_ready(open) and stream.are_valid(counts)
-  claim @counts() == old @counts() + counts and @thresholds == old @thresholds
+  claim @counts() == old @counts() + counts and @keeps_schedule(old self)
   claim @is_ready(open) and open.closed == old open.closed
 
   if counts.size < min_batch {
     for at, count in counts {
-      invariant @counts() == old @counts() + counts[..at] and @thresholds == old @thresholds
+      invariant @counts() == old @counts() + counts[..at] and @keeps_schedule(old self)
       invariant @is_ready(open) and open.closed == old open.closed
 
       if not @push_quietly(count, open) { _ = @push(count, edit open, on_hit) }
@@ -269,7 +279,7 @@ pub fn Tree.extend(edit self, counts: [Int], edit open: OpenEpisodes, on_hit: fn
 // Reports the hits from the nodes that aren't complete yet. The next nodes are shifted from here.
 pub fn Tree.flush(edit self, edit open: OpenEpisodes, on_hit: fn(Hit)) {
   proved require @is_ready(open)
-  claim @is_ready(open) and @thresholds == old @thresholds and open.closed == old open.closed
+  claim @is_ready(open) and @keeps_schedule(old self) and open.closed == old open.closed
   claim @counts() == old @counts() and @flushed == @counts().size
 
   @medium_suspect = @now()  // The screen hasn't seen a row that's incomplete.
@@ -287,19 +297,21 @@ simd fn Tree.check_levels(
   proved require @has_reported(open, before)
   proved require @has_screened(@counts().size)
     and (not is_flush or @medium_suspect == @counts().size)
-  claim @is_ready(open) and @thresholds == old @thresholds and open.closed == old open.closed
+  claim @is_ready(open) and @keeps_schedule(old self) and open.closed == old open.closed
   claim @counts() == old @counts() and (not is_flush or @flushed == @counts().size)
 
   now = @now()
   @history.update_coarse()
+  proof @hits_are_suspected(now)
 
   // The longest windows go first, since their hits make an episode that covers most of the others.
   for at, level in reverse @levels {
     invariant open.closed == old open.closed and open.waiting.size == 0
     invariant @has_checked_above(longest_below(@levels, at), open.hits, before, is_flush)
 
-    prove level.has_lengths_above(longest_below(@levels, at), @thresholds)
+    prove level.has_lengths_above(longest_below(@levels, at), @schedule.thresholds)
     prove level.longest <= longest_below(@levels, @levels.size)
+    proof bands.listed_bands_are_from(level.bands, @schedule.thresholds)
     checked = @checked(level.shift, before)
     end = if is_flush { now } else { @checked(level.shift, now) }
     if end == checked or checked >= @last_suspect(level) {
@@ -314,6 +326,7 @@ simd fn Tree.check_levels(
     }
 
     ends = Span { first: checked + 1 - @history.oldest, last: end - @history.oldest }
+    proof @schedule.each_held_hit_has_one_rule()
     nodes.check(@history, @schedule, level.bands, ends, edit open, on_hit)
   }
 
@@ -361,6 +374,13 @@ inline fn Tree.allow_quiet_ticks(edit self) {
 // The whole stream so far.
 pub spec fn Tree.counts(self) -> [Int] { @history.counts }
 
+// Every set of thresholds that it has had.
+pub spec fn Tree.given(self) -> [Change] { @schedule.given }
+
+pub spec fn Tree.keeps_schedule(self, earlier: Tree) -> Bool {
+  identical(@schedule, earlier.schedule)
+}
+
 // What holds between calls.
 pub spec fn Tree.is_ready(self, open: OpenEpisodes) -> Bool {
   now = @counts().size
@@ -374,7 +394,7 @@ pub spec fn Tree.is_ready(self, open: OpenEpisodes) -> Bool {
 // Whether `hits` are just those of the nodes that end by `tick`.
 pub spec fn are_reported(
   hits: [Hit],
-  thresholds: [Threshold],
+  given: [Change],
   counts: [Int],
   flushed: Int,
   tick: Int,
@@ -383,13 +403,16 @@ pub spec fn are_reported(
 
   every hit: Hit {
     is_checked = hit.end <= node_end(shift_for(hit.end - hit.start), flushed, tick)
-    hits.count_of(hit) == if is_checked { stream.times_hit(thresholds, counts, hit) } else { 0 }
+    hits.count_of(hit) == Int(is_checked and stream.is_hit(given, counts, hit))
   }
 }
 
-pub spec fn Tree.horizon_at(self, tick: Int) -> Int {
-  max(0, node_end(shift_for(@longest()), @flushed, tick) - @longest() + 1)
+// Every window that ends by here has been checked, at the time `tick`.
+pub spec fn Tree.checked_at(self, tick: Int) -> Int {
+  node_end(shift_for(@longest()), @flushed, tick)
 }
+
+pub spec fn Tree.horizon_at(self, tick: Int) -> Int { changes.horizon(@given(), @checked_at(tick)) }
 
 pub spec fn Tree.longest(self) -> Int { max(1, longest_below(@levels, @levels.size)) }
 

@@ -90,7 +90,7 @@ test "a dropped length's ticks are forgotten, and so is the room that they took"
   var tree = Tree([short, long])
   while tree.now() < 2 * long.length { expect tree.hits_from(traffic).is_empty() }
   expect tree.hits_from_flush().is_empty()
-  tree.change([short])
+  tree.change([short], OpenEpisodes())
   while tree.now() < 6 * long.length {
     expect tree.hits_from(traffic).is_empty()
     if tree.now() > 4 * long.length {

@@ -55,7 +55,7 @@ proof fn stretch_has_its_lengths(
 spec fn Tree.has_reported(self, open: OpenEpisodes, tick: Int) -> Bool {
   0 <= @flushed <= tick <= @counts().size
     and open.waiting.size == 0
-    and are_reported(open.hits, @thresholds, @counts(), @flushed, tick)
+    and are_reported(open.hits, @given(), @counts(), @flushed, tick)
     and episodes.end_by(open.closed, @horizon_at(tick))
     and @history.oldest <= @horizon_at(tick)
 }
@@ -67,11 +67,18 @@ spec fn Tree.has_screened(self, tick: Int) -> Bool {
 }
 
 spec fn Tree.has_no_short_hits(self, first_end: Int, last_end: Int) -> Bool {
-  has_no_hits(@thresholds, @counts(), 1, longest_short, first_end, last_end)
+  has_no_hits(@schedule.thresholds, @counts(), 1, longest_short, first_end, last_end)
 }
 
 spec fn Tree.has_no_medium_hits(self, first_end: Int, last_end: Int) -> Bool {
-  has_no_hits(@thresholds, @counts(), longest_short + 1, longest_medium, first_end, last_end)
+  has_no_hits(
+    @schedule.thresholds,
+    @counts(),
+    longest_short + 1,
+    longest_medium,
+    first_end,
+    last_end,
+  )
 }
 
 // Whether a check comes by the end of each node that's open at `tick` and may hold a hit already.
@@ -99,10 +106,10 @@ proof fn Tree.appending_changes_no_hits(self, earlier: Tree, more: [Int], open: 
   tick = earlier.counts().size
 
   require earlier.is_ready(open), @counts() == earlier.counts() + more
-  require @thresholds == earlier.thresholds, @flushed == earlier.flushed
+  require @keeps_schedule(earlier), @flushed == earlier.flushed
   require @short_suspect == earlier.short_suspect, @medium_suspect == earlier.medium_suspect
 
-  claim are_reported(open.hits, @thresholds, @counts(), @flushed, tick) and @has_screened(tick)
+  claim are_reported(open.hits, @given(), @counts(), @flushed, tick) and @has_screened(tick)
 
   prove every hit: Hit {
     if hit.end <= tick {
@@ -119,7 +126,7 @@ proof fn Tree.quiet_tick_has_no_short_hit(self, count: Int) {
 
   require @screen.rules_out_short(earlier, rows.item(earlier, longest_short - 1) + count)
 
-  claim has_no_hits(@thresholds, @counts() + [count], 1, longest_short, now, now)
+  claim has_no_hits(@schedule.thresholds, @counts() + [count], 1, longest_short, now, now)
 
   @history.latest_are_exact(longest_short)
 }
@@ -132,6 +139,8 @@ proof fn Tree.unplanned_tick_needs_no_check(self, open: OpenEpisodes) {
   require @is_soon_enough(@next_check, now - 1), now < @next_check
 
   claim @has_reported(open, now) and @is_soon_enough(@next_check, now)
+
+  @hits_are_suspected(now)
 }
 
 // Partway through a check, the lengths above `below` are up to date, and the rest are as they were
@@ -142,7 +151,7 @@ spec fn Tree.has_checked_above(self, below: Int, hits: [Hit], before: Int, is_fl
     tick = if length > below { @counts().size } else { before }
     is_checked =
       (is_flush and length > below) or hit.end <= node_end(shift_for(length), @flushed, tick)
-    hits.count_of(hit) == if is_checked { stream.times_hit(@thresholds, @counts(), hit) } else { 0 }
+    hits.count_of(hit) == Int(is_checked and stream.is_hit(@given(), @counts(), hit))
   }
 }
 
@@ -159,12 +168,74 @@ proof fn Tree.skipped_level_has_no_hits(
   checked = node_end(level.shift, @flushed, before)
   end = if is_flush { now } else { node_end(level.shift, @flushed, now) }
 
-  require before <= now, @has_screened(now), not is_flush or @medium_suspect == now
-  require level.has_lengths_above(below, @thresholds)
+  require @flushed <= before <= now, @has_screened(now), not is_flush or @medium_suspect == now
+  require level.has_lengths_above(below, @schedule.thresholds)
   require @has_checked_above(level.longest, hits, before, is_flush)
   require checked >= end
     or (level.longest <= longest_short and checked >= @short_suspect)
     or (longest_short < level.longest <= longest_medium and checked >= @medium_suspect)
 
   claim @has_checked_above(below, hits, before, is_flush)
+
+  @hits_are_suspected(now)
+  prove every hit: Hit {
+    if below < hit.end - hit.start <= level.longest
+        and hit.end > @flushed
+        and stream.is_hit(@given(), @counts(), hit) {
+      shift_for(hit.end - hit.start) == level.shift
+    }
+  } by {
+    @schedule.each_held_hit_has_one_rule()
+    prove @schedule.thresholds.count_of(@schedule.rule_for(hit)) == 1
+  }
+}
+
+// A hit since the last flush also reaches the threshold in force, which the levels and the screen
+// have.
+proof fn Tree.hits_are_suspected(self, tick: Int) {
+  require @has_screened(tick)
+  claim every hit: Hit {
+    length = hit.end - hit.start
+    if hit.end > @flushed and stream.is_hit(@given(), @counts(), hit) {
+      length <= @longest()
+        and not (length <= longest_short and @short_suspect < hit.end <= tick)
+        and not (longest_short < length <= longest_medium
+          and @medium_suspect < hit.end <= node_end(lanes, @flushed, tick))
+    }
+  } by {
+    @schedule.each_held_hit_has_one_rule()
+    rule = @schedule.rule_for(hit)
+    if hit.end > @flushed and stream.is_hit(@given(), @counts(), hit) {
+      prove @schedule.thresholds.count_of(rule) == 1 and rule.count >= 1
+      prove stream.times_hit(@schedule.thresholds, @counts(), Hit { ..hit, threshold: rule.count })
+        == 1
+    }
+  }
+}
+
+pub proof fn Tree.checked_hits_are_reported(self, open: OpenEpisodes, hit: Hit) {
+  require @is_ready(open),
+    stream.is_hit(@given(), @counts(), hit),
+    hit.end <= @checked_at(@counts().size)
+  claim open.hits.count_of(hit) == 1
+
+  @hits_are_suspected(@counts().size)
+}
+
+pub proof fn Tree.the_horizon_keeps_up(self, open: OpenEpisodes) {
+  now = @counts().size
+
+  require @is_ready(open)
+
+  claim every end: Int {
+    if end > @horizon_at(now) {
+      any threshold in changes.in_force(@given(), end - 1) { now < end + threshold.length + 256 }
+    }
+  } by {
+    if end <= @checked_at(now) {
+      changes.a_watched_length_holds_back(@given(), end - 1, @checked_at(now))
+    } else {
+      @schedule.something_is_watched(end - 1)
+    }
+  }
 }
