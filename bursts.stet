@@ -145,7 +145,11 @@ pub inline fn Detector.push(edit self, count: Int, on_hit: fn(Hit) = ignore_hit)
 // This is apart from `push`, so that a caller's loop need only hold the usual case.
 fn Detector.push_slowly(edit self, count: Int, on_hit: fn(Hit)) -> List<Episode> {
   if count < 0 { fail NegativeCount { tick: @ticks(), count } }
-  if @tree.push(count, edit @open, on_hit) { @open.close_before(@tree.horizon()) } else { [] }
+  if @tree.push(count, edit @open, on_hit) and @open.size() > 0 {
+    @open.close_before(@tree.horizon())
+  } else {
+    []
+  }
 }
 
 // Finds every hit so far that hasn't been found yet, and returns the episodes that no later hit

@@ -153,7 +153,7 @@ fn levels_of(thresholds: [Threshold]) -> List<Level> {
 pub fn Tree.now(self) -> Int { @history.now() }
 
 // No hit that's still to be reported starts before this tick. The top level is checked least often.
-pub fn Tree.horizon(self) -> Int {
+pub inline fn Tree.horizon(self) -> Int {
   proved require @flushed <= @counts().size
   claim result == @horizon_at(@counts().size)
 
