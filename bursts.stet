@@ -1,7 +1,8 @@
 // Watches a stream of event counts for bursts, over many window lengths at once.
 //
 // Give a Detector a threshold for each window length, and feed it the count for each tick. A window
-// that reaches its threshold is a hit, and hits that overlap are gathered into episodes.
+// that reaches its threshold is a hit, and hits that overlap are gathered into episodes. The
+// thresholds can be changed while the stream runs.
 
 pub module
 
@@ -195,9 +196,13 @@ pub fn ignore_hit(_hit: Hit) {}
 
 // The claims above are written in these terms.
 
-// Each set of thresholds that has been accepted, and when.
 pub type Change = changes.Change
+
+// Each set of thresholds that has been accepted, and the one that the next tick will have.
 pub spec fn Detector.given(self) -> [Change] { @tree.given() }
+pub spec fn Detector.thresholds(self) -> [Threshold] {
+  if @given().last() is some(latest) { latest.thresholds } else { [] }
+}
 
 // All the counts that have been taken, the hits that have been sent to `on_hit`, and the episodes
 // that have been returned.
