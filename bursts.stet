@@ -200,6 +200,7 @@ pub type Change = changes.Change
 
 // Each set of thresholds that has been accepted, and the one that the next tick will have.
 pub spec fn Detector.given(self) -> [Change] { @tree.given() }
+
 pub spec fn Detector.thresholds(self) -> [Threshold] {
   if @given().last() is some(latest) { latest.thresholds } else { [] }
 }

@@ -28,8 +28,8 @@ pub type Schedule {
   past: Map<Int, List<Step>> = Map(),
   // The horizon at `began`. The new set has no say in it, since that may yet be replaced unseen.
   first_horizon: Int = 0,
-  // The lengths in force that may reach furthest back. Unless a longer one has just been added,
-  // that's only the longest.
+  // The lengths in force that may reach furthest back, longest first. Unless a longer one has just
+  // been added, there's only one.
   reaches: List<Reach>,
   // Every set that was ever given.
   pub readonly given: ProofOnly<List<Change>>,
@@ -151,12 +151,13 @@ fn reaches_of(
 
   proof changes.a_set_has_one_count_for_each_length(thresholds)
   proof last_set_has_the_counts(_given, thresholds, began)
+  by_length = thresholds.sorted_by(threshold => threshold.length)
   var reaches = List<Reach>()
-  for at, threshold in thresholds {
+  for at, threshold in reverse by_length {
     invariant every reach in reaches { reach.is_live(_given, began) }
     invariant every other: Reach {
       if other.is_live(_given, began)
-          and (any earlier in 0..at { thresholds[earlier].length == other.length }) {
+          and (any done in at..by_length.size { by_length[done].length == other.length }) {
         any reach in reaches { reach.covers(other) }
       }
     }
@@ -165,8 +166,7 @@ fn reaches_of(
     watched_since = past.get(length)?.first()?.start else began
     reach = Reach { length, since: max(watched_since, began + 1 - length) }
     proof steps_give_the_reach(steps_of(past, length), _given, began, reach)
-    if reaches.any(other => other.covers(reach)) { continue }
-    reaches.retain(other => not reach.covers(other))
+    if reaches.last() is some(longer) and longer.covers(reach) { continue }
     reaches.push(reach)
   }
 

@@ -63,7 +63,7 @@ test "the horizon only looks at the longest length, once that has been watched l
   thresholds = List.filled_by(50, at => limit(at + 1, 9))
   var schedule = Schedule(thresholds[..20])
   schedule.change(thresholds, 100)
-  expect schedule.reaches.map(reach => reach.length) == [20, 50]
+  expect schedule.reaches.map(reach => reach.length) == [50, 20]
   schedule.change(thresholds, 120)
   expect schedule.reaches.map(reach => reach.length) == [50]
 }
