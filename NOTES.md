@@ -16,9 +16,6 @@ None.
 - A total that equals its threshold is a hit.
 - A flush doesn't end the stream.
 - No window starts before tick 0.
-- A new set of thresholds applies from the next tick, and the call that gives it also flushes. It's refused just as a first set would be, and then doesn't flush.
-- A set that's replaced before any tick arrives has no effect on any window. So the episodes that a dropped length held back aren't final until a tick has arrived without it.
-- An episode is returned no later than 256 ticks, plus the longest length watched at its last tick, after its end.
 - Memory doesn't grow with changes that no window can span any more.
 - If several thresholds or counts are bad, the failure names the first.
 - Hits reach `on_hit` in no particular order, and the order depends on how the counts are batched.

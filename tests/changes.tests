@@ -163,3 +163,11 @@ test "an added length may be longer than all the history that's kept" {
   expect run.finish()
     == ("9000..12000 3000/3000, 9001..12001 3000/3000", "9000..12001 x2 (9000..12000 3000/3000)")
 }
+
+test "the README's day and night" {
+  var run = Run([(1, 50), (4, 80)])
+  run.feed([10, 12, 9, 11])
+  run.change([(1, 15), (4, 24)])
+  run.feed([2, 1, 2, 2, 8, 9, 8, 1])
+  expect run.finish() == ("7..11 27/24, 8..12 26/24", "7..12 x2 (7..11 27/24)")
+}
