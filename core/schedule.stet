@@ -199,7 +199,7 @@ pub fn Schedule.horizon(self, tick: Int) -> Int {
 // It starts later if the length wasn't watched yet.
 pub inline fn Schedule.step_from(self, threshold: Threshold, start: Int) -> Step {
   proved require @thresholds.has(threshold) and @began < start + threshold.length <= Int.max_value()
-  claim start <= result.start <= result.end and result.start >= 0 and result.count >= 1
+  claim max(0, start) <= result.start <= result.end and start < result.end and result.count >= 1
   claim changes.horizon(@given, start + threshold.length - 1) <= result.start
   claim every hit: Hit {
     if hit.end - hit.start == threshold.length and start <= hit.start < result.end {

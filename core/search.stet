@@ -52,6 +52,7 @@ fn find_hits_by_step(
   last_start = oldest + ends.last - length
   var start = oldest + ends.first - length
   while start <= last_start {
+    decreases last_start + 1 - start
     invariant start + length >= first_end
     invariant has_found_held(
       open,
