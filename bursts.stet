@@ -254,11 +254,10 @@ pub proof fn Detector.returned_episodes_are_final(self, next: [Int], later: [Cha
   require window.occurs_in(@counts() + next), is_held(@given() + later, window)
   claim @hits().has(window) or every episode in @closed() { episode.end <= window.start }
 
-  stream.totals_are_sums(@counts())
-  prove if window.end <= @counts().size { window.occurs_in(@counts()) }
-  count_of_positive(@hits(), window)
   changes.later_changes_leave_the_past_alone(@given(), later, @counts().size)
   changes.only_the_past_matters(@given(), @given() + later, @counts().size)
+
+  // A hit that hasn't been checked starts at the horizon or later, and any other has been heard.
   if window.end > @counts().size {
     changes.no_later_hit_starts_before_the_horizon(@given() + later, @counts().size, window)
   } else if window.end > @tree.checked_at(@counts().size) {
@@ -275,6 +274,4 @@ pub proof fn Detector.returned_episodes_are_final(self, next: [Int], later: [Cha
 proof fn flushing_leaves_no_hit_unreported(hits: [Hit], given: [Change], counts: [Int]) {
   require tree.are_reported(hits, given, counts, counts.size, counts.size)
   claim are_hits_of(hits, given, counts)
-
-  stream.totals_are_sums(counts)
 }

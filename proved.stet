@@ -27,7 +27,6 @@ pub fn run(thresholds: [Threshold], calls: [Call]) -> List<Episode> {
     invariant detector.given() == given_by(thresholds, calls[..at])
       and detector.closed() == episodes
     invariant detector.counts() == counts_of(calls[..at])
-    invariant every call_at in 0..at { calls[call_at].has_usable_set() }
 
     prove counts_of(calls) == counts_of(calls[..at]) + call.counts() + counts_of(calls[at + 1..])
     episodes += match call {
@@ -82,8 +81,6 @@ pub proof fn repeating_a_set_changes_nothing(given: [Change], again: Change, now
     and latest.tick <= again.tick
     and latest.thresholds == again.thresholds
   claim agree_before(given, given + [again], now)
-
-  changes.a_change_leaves_the_past_alone(given, again)
 }
 
 // The record that the Detector's claims call `hits()` is made of just what a closure hears.

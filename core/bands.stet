@@ -165,8 +165,6 @@ pub proof fn listed_bands_are_from(bands: [Band], thresholds: [Threshold]) {
   }
 
   claim are_from(bands, thresholds)
-
-  prove every band in bands { band.extent > 1 or times_listed(bands, band.threshold()) > 0 }
 }
 
 proof fn wrapping_keeps_nesting(band: Band, parts: [Band]) {

@@ -104,8 +104,6 @@ pub proof fn later_changes_leave_the_past_alone(changes: [Change], later: [Chang
   if later.last() is some(last) {
     rest = later[..later.size - 1]
     later_changes_leave_the_past_alone(changes, rest, now)
-    a_change_leaves_the_past_alone(changes + rest, last)
-    prove changes + later == changes + rest + [last]
   }
 }
 
@@ -116,8 +114,6 @@ pub proof fn only_the_past_matters(ours: [Change], theirs: [Change], now: Int) {
   }
 
   claim horizon(ours, now) == horizon(theirs, now)
-
-  prove every start in 0..now { is_open(ours, start, now) == is_open(theirs, start, now) }
 }
 
 pub proof fn the_horizon_never_goes_back(changes: [Change], earlier: Int, later: Int) {
@@ -128,16 +124,10 @@ pub proof fn the_horizon_never_goes_back(changes: [Change], earlier: Int, later:
 pub proof fn no_later_hit_starts_before_the_horizon(changes: [Change], tick: Int, hit: Hit) {
   require is_held(changes, hit), hit.end > tick
   claim horizon(changes, tick) <= hit.start
-
-  prove is_watched(changes, hit.end - hit.start, hit.start, tick)
 }
 
 // What holds a tick back is a window over it, whose length was watched there.
 pub proof fn a_watched_length_holds_back(changes: [Change], held: Int, tick: Int) {
   require horizon(changes, tick) <= held < tick
   claim any threshold in in_force(changes, held) { held + threshold.length > tick }
-
-  prove any length: Int {
-    held + length > tick and count_at(changes, length, held) >= 1
-  }
 }

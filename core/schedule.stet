@@ -183,11 +183,7 @@ pub fn Schedule.horizon(self, tick: Int) -> Int {
 
   if tick == @began { return @first_horizon }
   var earliest = tick
-  for at, reach in @reaches {
-    invariant earliest <= tick
-      and every done in 0..at { earliest <= @reaches[done].start_after(tick) }
-    invariant earliest == tick or any other in @reaches { earliest == other.start_after(tick) }
-
+  for reach in @reaches {
     earliest = min(earliest, max(reach.since, tick + 1 - reach.length))
   }
 
@@ -208,8 +204,6 @@ pub inline fn Schedule.step_from(self, threshold: Threshold, start: Int) -> Step
   }
 
   proof changes.a_set_has_one_count_for_each_length(@thresholds)
-  proof last_set_has_the_counts(@given, @thresholds, @began)
-  prove are_steps_of(steps_of(@past, threshold.length), @given, threshold.length, @began)
   if start < @began and @past_step_from(threshold.length, start) is some(past) {
     step = Step {
       start: max(start, past.start),
@@ -275,17 +269,10 @@ pub proof fn Schedule.later_windows_have_one_threshold(self, threshold: Threshol
     if hit.start >= start { (@rule_for(hit) == threshold) == (hit.rule() == threshold) }
   }
 
-  changes.a_set_has_one_count_for_each_length(@thresholds)
-  last_set_has_the_counts(@given, @thresholds, @began)
   step_is_first(
     Step { start, end: Int.max_value(), count: threshold.count },
     start,
     threshold.length,
     @given,
   )
-}
-
-pub proof fn Schedule.something_is_watched(self, tick: Int) {
-  require 0 <= tick <= Int.max_value()
-  claim any threshold in in_force(@given, tick) { threshold.length >= 1 }
 }

@@ -57,22 +57,6 @@ proof fn past_outlasts_a_change(
 ) {
   require is_past_of(past, before, now), changes.agree_before(before, after, now)
   claim is_past_of(past, after, now)
-
-  prove every length: Int { are_steps_of(steps_of(past, length), after, length, now) } by {
-    steps_outlast_a_change(steps_of(past, length), before, after, length, now)
-  }
-}
-
-proof fn steps_outlast_a_change(
-  steps: [Step],
-  before: [Change],
-  after: [Change],
-  length: Int,
-  now: Int,
-) {
-  require Int.min_value() <= length <= Int.max_value()
-  require are_steps_of(steps, before, length, now), changes.agree_before(before, after, now)
-  claim are_steps_of(steps, after, length, now)
 }
 
 // Whether a window of this length that starts at `since` has the tick `began`, and was watched up
@@ -157,14 +141,9 @@ proof fn step_is_first(step: Step, start: Int, length: Int, given: [Change]) {
     or (step.start < start + length and count_at(given, length, step.start - 1) < 1)
   claim step.is_first_from(start, length, given)
 
-  prove is_watched(given, length, step.start, start + length - 1)
-  prove changes.is_open(given, step.start, start + length - 1)
   prove every hit: Hit {
     if hit.end - hit.start == length and start <= hit.start < step.end {
       is_held(given, hit) == (hit.start >= step.start and hit.threshold == step.count)
     }
-  } by {
-    unfold is_held(given, hit)
-    prove hit.start < step.start or count_at(given, length, hit.end - 1) >= 1
   }
 }

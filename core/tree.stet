@@ -97,7 +97,6 @@ pub fn Tree.change(edit self, thresholds: [Threshold], _open: OpenEpisodes) {
   claim @horizon_at(@counts().size) == (old self).horizon_at(@counts().size)
 
   spec change = Change { tick: @counts().size, thresholds }
-  proof changes.a_change_leaves_the_past_alone(@given(), change)
   proof changes.only_the_past_matters(@given(), @given() + [change], @counts().size)
   now = @now()
   @schedule.change(thresholds, now)

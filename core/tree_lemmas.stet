@@ -186,7 +186,6 @@ proof fn Tree.skipped_level_has_no_hits(
     }
   } by {
     @schedule.each_held_hit_has_one_rule()
-    prove @schedule.thresholds.count_of(@schedule.rule_for(hit)) == 1
   }
 }
 
@@ -206,7 +205,6 @@ proof fn Tree.hits_are_suspected(self, tick: Int) {
     @schedule.each_held_hit_has_one_rule()
     rule = @schedule.rule_for(hit)
     if hit.end > @flushed and stream.is_hit(@given(), @counts(), hit) {
-      prove @schedule.thresholds.count_of(rule) == 1 and rule.count >= 1
       prove stream.times_hit(@schedule.thresholds, @counts(), Hit { ..hit, threshold: rule.count })
         == 1
     }
@@ -234,8 +232,6 @@ pub proof fn Tree.the_horizon_keeps_up(self, open: OpenEpisodes) {
   } by {
     if end <= @checked_at(now) {
       changes.a_watched_length_holds_back(@given(), end - 1, @checked_at(now))
-    } else {
-      @schedule.something_is_watched(end - 1)
     }
   }
 }
