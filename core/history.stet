@@ -158,6 +158,23 @@ pub inline fn History.push(edit self, count: Int) {
   @counts = proof_only(@counts + [count])
 }
 
+// Appends any number of zeros, and forgets all but the last `kept` ticks and their margin. The
+// stream has to end in that many zeros already. It leaves room for one tick.
+pub fn History.skip(edit self, ticks: Size, kept: Size) {
+  proved require stream.window(@counts, kept + margin, @counts.size) == 0
+  claim @counts == old @counts + stream.zeros(ticks) and @oldest == @counts.size - kept - margin
+
+  newest = kept + margin
+  self = History {
+    oldest: @now() + ticks - newest,
+    newest,
+    narrow: List.filled(newest + 1, 0),
+    counts: proof_only(@counts + stream.zeros(ticks)),
+  }
+
+  @grow_for(1)
+}
+
 // Lets `push_if` take this many more ticks, if the totals are narrow. Room has to have been made
 // for them, and any other change to the history needs a new allowance.
 pub fn History.allow(edit self, ticks: Size) {

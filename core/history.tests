@@ -37,6 +37,17 @@ test "totals are exact as they outgrow 32 bits, and go back to 32 once they can"
   expect not history.is_wide()
 }
 
+test "skipped zeros take no room, and the totals carry on after them" {
+  (earlier, ticks) = (each(1, Int.max_value()), each(0, 1, 1 << 47))
+  var history = History()
+  history.extend([earlier] + List.filled(10 + margin, 0), 0)
+  history.skip(ticks, 10)
+  history.push(7)
+  now = 12 + margin + ticks
+  expect history.now() == now and history.total(now - 11, now) == 7
+  expect history.narrow.size <= 10 + margin + lanes + 2 and not history.is_wide()
+}
+
 test "a stream can begin with an empty batch" {
   var history = History()
   history.extend([], 0)

@@ -21,6 +21,15 @@ pub spec fn are_valid(counts: [Int]) -> Bool {
   every count in counts { count >= 0 }
 }
 
+// The counts of a quiet stretch.
+pub spec fn zeros(ticks: Int) -> [Int] {
+  opaque
+
+  claim result.size == max(0, ticks) and every count in result { count == 0 }
+
+  range_list(0, max(0, ticks)).map(_ => 0)
+}
+
 // This is `Hit.occurs_in`, in terms of running totals.
 pub spec fn has(counts: [Int], hit: Hit) -> Bool {
   hit.end <= counts.size and hit.total == window(counts, hit.end - hit.start, hit.end)
