@@ -39,6 +39,19 @@ pub NegativeCount is Shown {
   fn text(self) -> Text { "the count for tick {@tick} is negative: {@count}" }
 }
 
+// A quiet stretch can't take a stream past this many ticks.
+const max_quiet_end = 1 << 47
+
+// `ticks` is the number of quiet ticks that was refused.
+pub data BadStretch { ticks: Int }
+
+pub BadStretch is Shown {
+  fn text(self) -> Text {
+    if @ticks < 0 { return "the number of quiet ticks is negative: {@ticks}" }
+    "{@ticks} more quiet ticks would leave the stream with over {max_quiet_end}"
+  }
+}
+
 // It's unique so that `finish` uses it up, and can't return the same episode twice.
 pub unique type Detector { tree: Tree, open: OpenEpisodes }
   claim @tree.is_ready(@open)
@@ -151,6 +164,28 @@ fn Detector.push_slowly(edit self, count: Int, on_hit: fn(Hit)) -> List<Episode>
   } else {
     []
   }
+}
+
+// Takes this many ticks with a count of 0, and flushes. However many there are, it costs about as
+// much as feeding the longest length. It returns every episode that no later hit could join, which
+// is all of them if the stretch is at least twice the longest length. If the number is negative, or
+// the stream would have over 2^47 ticks, nothing is taken or flushed.
+pub fn Detector.feed_quiet(edit self, ticks: Int, on_hit: fn(Hit) = ignore_hit) -> List<Episode>
+    fails BadStretch {
+  claim succeeds == (ticks >= 0 and old @counts().size + ticks <= 1 << 47)
+  claim @given() == old @given()
+  claim if succeeds {
+    @counts() == old @counts() + stream.zeros(ticks)
+      and @closed() == old @closed() + result
+      and are_hits_of(@hits(), @given(), @counts())
+  } else {
+    identical(self, old self)
+  }
+
+  if ticks < 0 or ticks > max_quiet_end - @ticks() { fail BadStretch { ticks } }
+  @tree.extend_quiet(ticks, edit @open, on_hit)
+  proof flushing_leaves_no_hit_unreported(@open.hits, @tree.given(), @tree.counts())
+  @open.close_before(@tree.horizon())
 }
 
 // Finds every hit so far that hasn't been found yet, and returns the episodes that no later hit

@@ -16,7 +16,7 @@ part tree_lemmas
 import ./bands { Band }
 import ./changes { Change, is_set }
 import ./episodes { OpenEpisodes }
-import ./history { History }
+import ./history { History, margin }
 import ./hit { Hit, Threshold }
 import ./nodes
 import ./rows { Span, lanes }
@@ -283,6 +283,33 @@ pub fn Tree.flush(edit self, edit open: OpenEpisodes, on_hit: fn(Hit)) {
 
   @medium_suspect = @now()  // The screen hasn't seen a row that's incomplete.
   @check_levels(@now(), true, edit open, on_hit)
+}
+
+// Appends some zeros, and flushes. Only the first of them can share a window with an event, so the
+// rest are skipped.
+pub fn Tree.extend_quiet(edit self, ticks: Size, edit open: OpenEpisodes, on_hit: fn(Hit)) {
+  proved require @is_ready(open)
+  claim @is_ready(open) and @keeps_schedule(old self) and open.closed == old open.closed
+  claim @counts() == old @counts() + stream.zeros(ticks) and @flushed == @counts().size
+
+  longest = @levels[@levels.size - 1].longest
+  fed = min(ticks, longest + margin)
+  zeros = List.filled(min(fed, max_piece), 0)
+  var done: Size = 0
+  while done < fed {
+    decreases fed - done
+
+    piece = zeros.first_items(fed - done)
+    @extend(piece, edit open, on_hit)
+    done += piece.size
+  }
+
+  @flush(edit open, on_hit)
+  if fed == ticks { return }
+  @history.skip(ticks - fed, longest)
+  now = @now()
+  (@flushed, @short_suspect, @medium_suspect, @next_check) = (now, now, now, now + 1)
+  @allow_quiet_ticks()
 }
 
 // Checks each node that has ended since the tick `before`, and in a flush those that haven't ended.

@@ -1,40 +1,7 @@
 // Worked examples of changing the thresholds while a stream runs.
 
-import bursts { BadThresholds, Detector, Episode, Hit, Threshold }
-import ./model
-
-// A detector, and all that it has told its caller.
-type Run { detector: Detector, hits: List<Hit> = [], episodes: List<Episode> = [] }
-
-fn set_of(pairs: [(Int, Int)]) -> List<Threshold> {
-  pairs.map(((length, count)) => Threshold { length, count })
-}
-
-fn Run.new(pairs: [(Int, Int)]) -> Run { Run { detector: Detector(set_of(pairs)) } }
-
-fn Run.feed(edit self, counts: [Int]) {
-  @episodes += @detector.feed(counts, hit => @hits.push(hit))
-}
-
-fn Run.change(edit self, pairs: [(Int, Int)]) {
-  @episodes += @detector.change_thresholds(set_of(pairs), hit => @hits.push(hit))
-}
-
-// Returns all the stream's hits and episodes.
-fn Run.finish(take self) -> (Text, Text) {
-  Run { detector, hits, episodes } = take self
-  var heard = hits
-  all = episodes + detector.finish(hit => heard.push(hit))
-  (show_hits(heard), show_episodes(all))
-}
-
-fn show(hit: Hit) -> Text { "{hit.start}..{hit.end} {hit.total}/{hit.threshold}" }
-
-fn show_hits(hits: [Hit]) -> Text { model.in_order(hits).map(show).join(", ") }
-
-fn show_episodes(episodes: [Episode]) -> Text {
-  episodes.map(each => "{each.start}..{each.end} x{each.hit_count} ({show(each.peak)})").join(", ")
-}
+import bursts { BadThresholds, Threshold }
+import ./runs { Run, show_episodes, show_hits }
 
 test "a lowered threshold applies once the whole window lies after the change" {
   var run = Run([(3, 30)])

@@ -1,0 +1,113 @@
+// Worked examples of quiet stretches.
+
+import bursts { BadStretch }
+import ./runs { Run, show_episodes, show_hits }
+
+const limit = 1 << 47
+
+test "a burst is reported by the sleep after it" {
+  var run = Run([(3, 10)])
+  run.feed([0, 0, 10])
+  episode = "0..5 x3 (0..3 10/10)"
+  expect run.feed_quiet(1000) == episode
+  expect run.detector.open_episodes().is_empty() and run.detector.ticks() == 1003
+  expect run.finish() == ("0..3 10/10, 1..4 10/10, 2..5 10/10", episode)
+}
+
+test "tick numbers can be clock times" {
+  var run = Run([(2, 10)])
+  expect run.feed_quiet(1_800_000_000_000) == ""
+  run.feed([6, 6])
+  expect run.finish().0 == "1800000000000..1800000000002 12/10"
+}
+
+test "a window can reach back into a stretch" {
+  var run = Run([(1, 5), (4, 8)])
+  run.feed([4, 4])
+  expect run.feed_quiet(100) == "0..4 x1 (0..4 8/8)"
+  run.feed([9])
+  expect run.episodes.size == 1
+  expect run.finish()
+    == ("0..4 8/8, 99..103 9/8, 102..103 9/5", "0..4 x1 (0..4 8/8), 99..103 x2 (102..103 9/5)")
+}
+
+test "a window that spans a change into a stretch is held to the highest threshold" {
+  var run = Run([(3, 30)])
+  run.feed([9, 9, 9])
+  run.change([(3, 9)])
+  expect run.feed_quiet(50) == ""
+  run.feed([9])
+  expect run.finish().0 == "51..54 9/9"
+}
+
+test "a stretch can bring the stream to 2^47 ticks, and no further" {
+  var run = Run([(2, 10)])
+  run.feed([6, 6])
+  heard = run.hits.size
+  for ticks in [-1, Int.min_value(), limit - 1, Int.max_value()] {
+    expect run.feed_quiet(ticks) fails BadStretch { ticks }
+    expect run.hits.size == heard and run.detector.ticks() == 2
+  }
+
+  episode = "0..2 x1 (0..2 12/10)"
+  expect run.feed_quiet(limit - 2) == episode
+  expect run.detector.ticks() == limit
+  expect run.finish() == ("0..2 12/10", episode)
+}
+
+test "the other calls go on past 2^47 ticks" {
+  var run = Run([(2, 10)])
+  expect run.feed_quiet(limit) == "" and run.feed_quiet(0) == ""
+  expect run.feed_quiet(1) fails BadStretch { ticks: 1 }
+  expect run.detector.push(6).is_empty()
+  run.change([(2, 11)])
+  run.feed([6] + [0; 40])
+  expect run.feed_quiet(0) fails BadStretch { ticks: 0 }
+  expect run.finish().0 == "{limit}..{limit + 2} 12/11"
+}
+
+expect "{BadStretch { ticks: -1 }}" == "the number of quiet ticks is negative: -1"
+
+expect "{BadStretch { ticks: 9 }}"
+  == "9 more quiet ticks would leave the stream with over 140737488355328"
+
+test "a hit that's waiting for its node is told of by an empty stretch, but not by a refused one" {
+  var run = Run([(10, 10)])
+  run.feed([1; 10])
+  expect run.feed_quiet(each(-1, limit)) fails BadStretch { .. }
+  expect run.hits.is_empty()
+  expect run.feed_quiet(0) == ""
+  expect show_hits(run.hits) == "0..10 10/10"
+}
+
+test "a short stretch leaves an episode open while a later hit could overlap it" {
+  var run = Run([(3, 10)])
+  run.feed([0, 0, 10])
+  expect run.feed_quiet(3) == ""
+  expect show_episodes(run.detector.open_episodes()) == "0..5 x3 (0..3 10/10)"
+  run.feed([10])
+  expect run.finish() == ("0..3 10/10, 1..4 10/10, 2..5 10/10, 4..7 10/10", "0..7 x4 (0..3 10/10)")
+}
+
+test "a stretch returns an episode as soon as no later hit could overlap it" {
+  var run = Run([(3, 10)])
+  run.feed([0, 0, 10])
+  expect run.feed_quiet(4) == "0..5 x3 (0..3 10/10)"
+  run.feed([10])
+  expect run.finish().1 == "0..5 x3 (0..3 10/10), 5..8 x1 (5..8 10/10)"
+}
+
+test "a dropped length neither holds an episode back nor slows a stretch" {
+  var run = Run([(1, 5), (limit, 99)])
+  run.feed([9])
+  run.change([(1, 5)])
+  expect run.feed_quiet(each(1, limit - 1)) == "0..1 x1 (0..1 9/5)"
+}
+
+test "a length that's added after a stretch doesn't reach back into it" {
+  var run = Run([(1, 99)])
+  expect run.feed_quiet(1_000_000) == ""
+  run.change([(3000, 9)])
+  run.feed([9])
+  expect run.feed_quiet(1 << 40) == "1000000..1003000 x1 (1000000..1003000 9/9)"
+}

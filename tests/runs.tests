@@ -1,0 +1,44 @@
+// Helpers for worked examples.
+
+import bursts { Detector, Episode, Hit, Threshold }
+import ./model
+
+// A detector, and all that it has told its caller.
+pub data Run { detector: Detector, hits: List<Hit> = [], episodes: List<Episode> = [] }
+
+fn set_of(pairs: [(Int, Int)]) -> List<Threshold> {
+  pairs.map(((length, count)) => Threshold { length, count })
+}
+
+pub fn Run.new(pairs: [(Int, Int)]) -> Run { Run { detector: Detector(set_of(pairs)) } }
+
+pub fn Run.feed(edit self, counts: [Int]) {
+  @episodes += @detector.feed(counts, hit => @hits.push(hit))
+}
+
+pub fn Run.change(edit self, pairs: [(Int, Int)]) {
+  @episodes += @detector.change_thresholds(set_of(pairs), hit => @hits.push(hit))
+}
+
+// Returns the episodes that the call did.
+pub fn Run.feed_quiet(edit self, ticks: Int) -> Text {
+  returned = @detector.feed_quiet(ticks, hit => @hits.push(hit))
+  @episodes += returned
+  show_episodes(returned)
+}
+
+// Returns all the stream's hits and episodes.
+pub fn Run.finish(take self) -> (Text, Text) {
+  Run { detector, hits, episodes } = take self
+  var heard = hits
+  all = episodes + detector.finish(hit => heard.push(hit))
+  (show_hits(heard), show_episodes(all))
+}
+
+fn show(hit: Hit) -> Text { "{hit.start}..{hit.end} {hit.total}/{hit.threshold}" }
+
+pub fn show_hits(hits: [Hit]) -> Text { model.in_order(hits).map(show).join(", ") }
+
+pub fn show_episodes(episodes: [Episode]) -> Text {
+  episodes.map(each => "{each.start}..{each.end} x{each.hit_count} ({show(each.peak)})").join(", ")
+}
