@@ -98,3 +98,12 @@ test "a dropped length's ticks are forgotten, and so is the room that they took"
     }
   }
 }
+
+test "a quiet stretch leaves no more history than one window needs" {
+  (length, ticks) = (each(1, streams.hour), each(10_000, 1_000_000_000_000))
+  var tree = Tree([Threshold { length, count: 1 << 40 }]), open = OpenEpisodes()
+  expect tree.hits_from([1 << 31]).is_empty()
+  tree.extend_quiet(ticks, edit open, _ => {})
+  expect tree.now() == ticks + 1
+  expect tree.history.narrow.size <= length + 500 and not tree.history.is_wide()
+}

@@ -6,7 +6,8 @@ import random
 import ./model { Change, Progress }
 import ./streams { Stream, hour }
 
-type Call = push | feed(Size) | flush
+// `quiet` takes the zeros that come next, up to some number of them.
+type Call = push | feed(Size) | quiet(Size) | flush
 
 fn any_call(edit rng: random.Rng) -> Call {
   match rng.below(60) {
@@ -35,6 +36,16 @@ fn expect_like_model(stream: Stream, next_call: fn() -> Call) {
         batch = counts[progress.now..until].first_items(size)
         closed += detector.feed(batch, hit => heard.push(hit))
         progress.now += batch.size
+      }
+      :quiet(most) => {
+        ahead = counts[progress.now..until].first_items(most)
+        ticks = ahead.find_where(count => count != 0) else ahead.size
+        closed += detector.feed_quiet(ticks, hit => heard.push(hit))
+        progress.now += ticks
+        progress.flushed = progress.now
+        if model.in_force(thresholds, made, progress.now).all(each => ticks >= 2 * each.length) {
+          expect detector.open_episodes().is_empty()
+        }
       }
       :flush => {
         if change is some(due) and due.tick == progress.now {
@@ -197,5 +208,37 @@ test "an added length's first window is found on time, however little history th
       Stream { thresholds: [Threshold { length: 1, count }], counts, changes },
       () => call,
     )
+  }
+}
+
+test "each call does what the model does, on a stream that sleeps" (seed: u64) {
+  set_time_limit(120s)
+  var rng = random.new(seed)
+  plain = match rng.below(10) {
+    0 => streams.draw_near_overflow(edit rng)
+    1..=3 => streams.draw_surges(edit rng)
+    else => streams.draw(edit rng)
+  }
+
+  var stream = streams.with_sleeps(plain, edit rng)
+  if rng.chance(0.5) { stream = streams.with_changes(stream, edit rng) }
+  expect_like_model(stream, () => {
+    if rng.chance(0.1) { Call.quiet(rng.below(2 << rng.below(20))) } else { any_call(edit rng) }
+  })
+}
+
+test "the windows on either side of a stretch are found, however much of it is skipped" {
+  set_time_limit(120s)
+  length = each(1, 2, 25, 26, 385, 386)
+  count = each(1, wide)
+  call = each(Call.push, Call.feed(1000))
+  thresholds = [Threshold { length, count }]
+
+  // The skipping starts 400 ticks after the longest length.
+  for ticks in [length - 1, length, 2 * length - 2, length + 400, length + 401, length + 1000] {
+    burst = List.filled(length - 1, 0) + [count]
+    counts = burst + List.filled(ticks, 0) + [count] + List.filled(20, 0)
+    var opening = Deque.of([Call.feed(length), Call.quiet(ticks)])
+    expect_like_model(Stream { thresholds, counts }, () => opening.pop_front() else call)
   }
 }

@@ -111,3 +111,11 @@ test "a length that's added after a stretch doesn't reach back into it" {
   run.feed([9])
   expect run.feed_quiet(1 << 40) == "1000000..1003000 x1 (1000000..1003000 9/9)"
 }
+
+test "a window that's longer than a batch's pieces is followed to its end" {
+  var run = Run([(10_000, 9)])
+  expect run.feed_quiet(9_999) == ""
+  run.feed([9])
+  expect run.feed_quiet(1 << 40) == "0..19999 x10000 (0..10000 9/9)"
+  expect run.detector.ticks() == 10_000 + (1 << 40)
+}

@@ -110,6 +110,21 @@ pub fn draw_near_overflow(edit rng: random.Rng) -> Stream {
 
 fn near_overflow(edit rng: random.Rng) -> Int { ((1 + rng.below(3)) << 30) + rng.below(5) - 2 }
 
+// Puts in some runs of zeros, both shorter and longer than the windows, often between two spikes.
+// The stream mustn't have changes yet.
+pub fn with_sleeps(stream: Stream, edit rng: random.Rng) -> Stream {
+  var counts = copy stream.counts
+  for _ in 0..=rng.below(3) {
+    watched = stream.thresholds[rng.below(stream.thresholds.size)]
+    var sleep = List.filled(rng.below(3 * watched.length) + rng.below(2) * rng.below(1000), 0)
+    if rng.chance(0.5) { sleep = [watched.count] + sleep + [watched.count] }
+    at = rng.below(counts.size + 1)
+    counts = counts[..at] + sleep + counts[at..]
+  }
+
+  Stream { thresholds: stream.thresholds, counts }
+}
+
 // Adds changes, a few of them at the same tick. Each set has some of the stream's lengths, with
 // thresholds close to the first ones, and may be the set before it again.
 pub fn with_changes(stream: Stream, edit rng: random.Rng) -> Stream {
