@@ -11,6 +11,10 @@ stet build bench/main.stet -o "$built/main"
 stet build bench/daily.stet -o "$built/daily"
 "$built/daily"
 
+# This panics if quiet stretches don't give the hits of feeding zeros.
+stet build bench/sleep.stet -o "$built/sleep"
+"$built/sleep"
+
 # These are the answers that the package gave before it was tuned, when they were proved.
 stet build bench/year.stet -o "$built/year"
 "$built/year" | grep episodes > "$built/answers"
