@@ -6,7 +6,7 @@
 
 pub module
 
-import ./core/changes { in_force, is_held }
+import ./core/changes { in_force, is_held, is_open }
 import ./core/episodes { OpenEpisodes }
 import ./core/hit
 import ./core/rows
@@ -172,6 +172,10 @@ fn Detector.push_slowly(edit self, count: Int, on_hit: fn(Hit)) -> List<Episode>
 // the stream would have over 2^47 ticks, nothing is taken or flushed.
 pub fn Detector.feed_quiet(edit self, ticks: Int, on_hit: fn(Hit) = ignore_hit) -> List<Episode>
     fails BadStretch {
+  spec is_long = every threshold in in_force(old @given(), old @counts().size) {
+    ticks >= 2 * threshold.length
+  }
+
   claim succeeds == (ticks >= 0 and old @counts().size + ticks <= 1 << 47)
   claim @given() == old @given()
   claim if succeeds {
@@ -182,10 +186,24 @@ pub fn Detector.feed_quiet(edit self, ticks: Int, on_hit: fn(Hit) = ignore_hit) 
     identical(self, old self)
   }
 
+  // An episode only stays open if a window over its last tick could still be a hit.
+  claim if succeeds {
+    every episode in @open_episodes() { is_open(@given(), episode.end - 1, @counts().size) }
+  }
+
+  claim if succeeds and is_long { @open_episodes().is_empty() }
+
   if ticks < 0 or ticks > max_quiet_end - @ticks() { fail BadStretch { ticks } }
   @tree.extend_quiet(ticks, edit @open, on_hit)
   proof flushing_leaves_no_hit_unreported(@open.hits, @tree.given(), @tree.counts())
-  @open.close_before(@tree.horizon())
+  proof if is_long {
+    @tree.a_long_stretch_outlasts_the_hits(@open, old @counts(), ticks)
+  }
+
+  closed = @open.close_before(@tree.horizon())
+  proof if is_long { @open.none_outlast_the_hits(@tree.horizon()) }
+  proof @flushing_leaves_only_joinable_episodes()
+  closed
 }
 
 // Finds every hit so far that hasn't been found yet, and returns the episodes that no later hit
@@ -309,4 +327,16 @@ pub proof fn Detector.returned_episodes_are_final(self, next: [Int], later: [Cha
 proof fn flushing_leaves_no_hit_unreported(hits: [Hit], given: [Change], counts: [Int]) {
   require tree.are_reported(hits, given, counts, counts.size, counts.size)
   claim are_hits_of(hits, given, counts)
+}
+
+proof fn Detector.flushing_leaves_only_joinable_episodes(self) {
+  now = @counts().size
+
+  require @tree.flushed == now, are_hits_of(@hits(), @given(), @counts())
+
+  claim every episode in @open_episodes() { is_open(@given(), episode.end - 1, now) }
+
+  prove every hit in @hits() { @hits().count_of(hit) > 0 and hit.end <= now }
+  @open.none_outlast_the_hits(now)
+  changes.starts_from_the_horizon_on_are_open(@given(), now)
 }

@@ -5,8 +5,9 @@ import ./bursts { Detector, Episode, Found, Hit, Threshold }
 import ./core/changes { Change, agree_before, is_held }
 import ./core/episodes { are_apart, are_episodes_of, is_crossed }
 import ./core/reports { Reports }
+import ./core/stream
 
-pub type Call = push(Int) | feed(List<Int>) | flush | change(List<Threshold>)
+pub type Call = push(Int) | feed(List<Int>) | quiet(Int) | flush | change(List<Threshold>)
 
 // However a stream is batched, flushed and changed, the episodes that come out are those of exactly
 // its hits.
@@ -15,7 +16,7 @@ pub fn run(thresholds: [Threshold], calls: [Call]) -> List<Episode> {
     == (thresholds.size > 0
       and bursts.are_usable(thresholds)
       and counts_of(calls).all(count => count >= 0)
-      and every call in calls { call.has_usable_set() })
+      and every at, call in calls { call.is_usable(counts_of(calls[..at]).size) })
   claim if succeeds {
     any found: Found {
       found.explains(result, given_by(thresholds, calls), counts_of(calls))
@@ -32,6 +33,7 @@ pub fn run(thresholds: [Threshold], calls: [Call]) -> List<Episode> {
     episodes += match call {
       :push(count) => detector.push(count)
       :feed(counts) => detector.feed(counts)
+      :quiet(ticks) => detector.feed_quiet(ticks)
       :flush => detector.flush()
       :change(set) => detector.change_thresholds(set)
     }
@@ -111,12 +113,18 @@ pub spec fn Call.counts(self) -> [Int] {
   match self {
     :push(count) => [count]
     :feed(counts) => counts
+    :quiet(ticks) => stream.zeros(ticks)
     :flush | :change(_) => []
   }
 }
 
-pub spec fn Call.has_usable_set(self) -> Bool {
-  if self is :change(set) { set.size > 0 and bursts.are_usable(set) } else { true }
+// Whether a call's set or stretch is one that a stream of `now` ticks accepts.
+pub spec fn Call.is_usable(self, now: Int) -> Bool {
+  match self {
+    :change(set) => set.size > 0 and bursts.are_usable(set)
+    :quiet(ticks) => ticks >= 0 and now + ticks <= 1 << 47
+    else => true
+  }
 }
 
 // The first set, and then each one that the calls change to.

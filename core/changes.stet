@@ -126,6 +126,10 @@ pub proof fn no_later_hit_starts_before_the_horizon(changes: [Change], tick: Int
   claim horizon(changes, tick) <= hit.start
 }
 
+pub proof fn starts_from_the_horizon_on_are_open(changes: [Change], tick: Int) {
+  claim every start in horizon(changes, tick)..tick { is_open(changes, start, tick) }
+}
+
 // What holds a tick back is a window over it, whose length was watched there.
 pub proof fn a_watched_length_holds_back(changes: [Change], held: Int, tick: Int) {
   require horizon(changes, tick) <= held < tick

@@ -105,3 +105,17 @@ proof fn hit_counts_add_up(episodes: [Episode], from: Int, to: Int, hits: [Hit])
 
   if from < to { hit_counts_add_up(episodes, from, to - 1, hits) }
 }
+
+// An episode ends where one of its hits does.
+pub proof fn OpenEpisodes.none_outlast_the_hits(self, tick: Int) {
+  require every hit in @hits { hit.end <= tick }
+  claim every episode in @episodes { episode.end <= tick }
+
+  prove every at, episode in @episodes.items() {
+    (@closed + @episodes.items())[@closed.size + at] == episode and episode.describes(@hits)
+  }
+
+  prove every episode in @episodes {
+    episode.start + 1 == episode.end or is_crossed(episode.end - 1, @hits)
+  }
+}

@@ -276,3 +276,19 @@ pub proof fn Schedule.later_windows_have_one_threshold(self, threshold: Threshol
     @given,
   )
 }
+
+// Once a tick has seen the set in force, only its lengths can reach back.
+pub proof fn Schedule.open_windows_have_a_length_in_force(self, tick: Int) {
+  require tick > @began
+  claim any threshold in @thresholds { changes.horizon(@given, tick) + threshold.length > tick }
+
+  last_set_has_the_counts(@given, @thresholds, @began)
+  start = changes.horizon(@given, tick)
+  prove every length: Int {
+    if start < tick and is_watched(@given, length, start, tick) {
+      any threshold in @thresholds { threshold.length == length }
+    }
+  } by {
+    prove count_at(@given, length, tick - 1) >= 1
+  }
+}

@@ -100,6 +100,19 @@ pub proof fn appending_adds_to_totals(counts: [Int], more: [Int]) {
   }
 }
 
+pub proof fn zeros_add_no_events(counts: [Int], ticks: Int) {
+  claim every tick: Int {
+    events_before(counts + zeros(ticks), tick) == events_before(counts, min(tick, counts.size))
+  } by {
+    appending_adds_to_totals(counts, zeros(ticks))
+  }
+}
+
+pub proof fn zeros_add_up(first: Int, second: Int) {
+  require first >= 0, second >= 0
+  claim zeros(first) + zeros(second) == zeros(first + second)
+}
+
 // Why a region may be skipped: no count is negative, so no window inside it holds more than it
 // does.
 pub proof fn quiet_regions_hide_no_hits(

@@ -298,16 +298,36 @@ pub fn Tree.extend_quiet(edit self, ticks: Size, edit open: OpenEpisodes, on_hit
   var done: Size = 0
   while done < fed {
     decreases fed - done
+    invariant done <= fed and @counts() == old @counts() + stream.zeros(done)
+    invariant @is_ready(open) and @keeps_schedule(old self) and open.closed == old open.closed
+    invariant @longest() == longest
 
     piece = zeros.first_items(fed - done)
+    prove piece == stream.zeros(piece.size)
+    proof stream.zeros_add_up(done, piece.size)
     @extend(piece, edit open, on_hit)
     done += piece.size
   }
 
   @flush(edit open, on_hit)
   if fed == ticks { return }
-  @history.skip(ticks - fed, longest)
+  proof stream.zeros_add_no_events(old @counts(), fed)
+  proof stream.zeros_add_up(fed, ticks - fed)
+  @skip(ticks - fed, open)
+}
+
+// Appends some zeros without looking at them. The tree has to have just been flushed, and to have
+// no event in its longest window or the margin before it. `_open` is only for the claims.
+fn Tree.skip(edit self, ticks: Size, _open: OpenEpisodes) {
+  proved require @is_ready(_open) and @flushed == @counts().size and ticks > 0
+  proved require stream.window(@counts(), @longest() + margin, @counts().size) == 0
+  claim @is_ready(_open) and @keeps_schedule(old self)
+  claim @counts() == old @counts() + stream.zeros(ticks) and @flushed == @counts().size
+
+  proof @skipped_zeros_have_no_hits(ticks, _open)
+  @history.skip(ticks, @levels[@levels.size - 1].longest)
   now = @now()
+  proof @schedule.open_windows_have_a_length_in_force(now)
   (@flushed, @short_suspect, @medium_suspect, @next_check) = (now, now, now, now + 1)
   @allow_quiet_ticks()
 }

@@ -143,6 +143,23 @@ proof fn Tree.unplanned_tick_needs_no_check(self, open: OpenEpisodes) {
   @hits_are_suspected(now)
 }
 
+// A window that ends among the skipped zeros has no event, and every threshold is at least 1.
+proof fn Tree.skipped_zeros_have_no_hits(self, ticks: Int, open: OpenEpisodes) {
+  now = @counts().size
+  all = @counts() + stream.zeros(ticks)
+
+  require @is_ready(open), @flushed == now, ticks >= 0
+  require stream.window(@counts(), @longest() + margin, now) == 0
+
+  claim are_reported(open.hits, @given(), all, now + ticks, now + ticks)
+
+  stream.zeros_add_no_events(@counts(), ticks)
+  @schedule.each_held_hit_has_one_rule()
+  prove every hit: Hit {
+    stream.is_hit(@given(), all, hit) == stream.is_hit(@given(), @counts(), hit)
+  }
+}
+
 // Partway through a check, the lengths above `below` are up to date, and the rest are as they were
 // at the tick `before`.
 spec fn Tree.has_checked_above(self, below: Int, hits: [Hit], before: Int, is_flush: Bool) -> Bool {
@@ -234,4 +251,29 @@ pub proof fn Tree.the_horizon_keeps_up(self, open: OpenEpisodes) {
       changes.a_watched_length_holds_back(@given(), end - 1, @checked_at(now))
     }
   }
+}
+
+// The hits end in the first half of the stretch, and the horizon is in the second.
+pub proof fn Tree.a_long_stretch_outlasts_the_hits(
+  self,
+  open: OpenEpisodes,
+  earlier: [Int],
+  ticks: Int,
+) {
+  now = @counts().size
+
+  require @is_ready(open), @flushed == now, @schedule.began <= earlier.size
+  require @counts() == earlier + stream.zeros(ticks)
+  require every threshold in @schedule.thresholds { ticks >= 2 * threshold.length }
+
+  claim every hit in open.hits { hit.end <= @horizon_at(now) }
+
+  stream.zeros_add_no_events(earlier, ticks)
+  @schedule.each_held_hit_has_one_rule()
+  @schedule.open_windows_have_a_length_in_force(now)
+  prove every hit in open.hits {
+    open.hits.count_of(hit) > 0 and stream.is_hit(@given(), @counts(), hit)
+  }
+
+  prove every hit in open.hits { 2 * (hit.end - earlier.size) <= ticks }
 }
