@@ -336,7 +336,6 @@ proof fn Detector.flushing_leaves_only_joinable_episodes(self) {
 
   claim every episode in @open_episodes() { is_open(@given(), episode.end - 1, now) }
 
-  prove every hit in @hits() { @hits().count_of(hit) > 0 and hit.end <= now }
   @open.none_outlast_the_hits(now)
   changes.starts_from_the_horizon_on_are_open(@given(), now)
 }

@@ -114,8 +114,4 @@ pub proof fn OpenEpisodes.none_outlast_the_hits(self, tick: Int) {
   prove every at, episode in @episodes.items() {
     (@closed + @episodes.items())[@closed.size + at] == episode and episode.describes(@hits)
   }
-
-  prove every episode in @episodes {
-    episode.start + 1 == episode.end or is_crossed(episode.end - 1, @hits)
-  }
 }

@@ -164,7 +164,6 @@ pub fn History.skip(edit self, ticks: Size, kept: Size) {
   proved require stream.window(@counts, kept + margin, @counts.size) == 0
   claim @counts == old @counts + stream.zeros(ticks) and @oldest == @counts.size - kept - margin
 
-  proof stream.zeros_add_no_events(@counts, ticks)
   newest = kept + margin
   self = History {
     oldest: @now() + ticks - newest,

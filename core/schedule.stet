@@ -284,6 +284,8 @@ pub proof fn Schedule.open_windows_have_a_length_in_force(self, tick: Int) {
 
   last_set_has_the_counts(@given, @thresholds, @began)
   start = changes.horizon(@given, tick)
+
+  // A window that's still open was watched at the last tick.
   prove every length: Int {
     if start < tick and is_watched(@given, length, start, tick) {
       any threshold in @thresholds { threshold.length == length }

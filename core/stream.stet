@@ -103,8 +103,6 @@ pub proof fn appending_adds_to_totals(counts: [Int], more: [Int]) {
 pub proof fn zeros_add_no_events(counts: [Int], ticks: Int) {
   claim every tick: Int {
     events_before(counts + zeros(ticks), tick) == events_before(counts, min(tick, counts.size))
-  } by {
-    appending_adds_to_totals(counts, zeros(ticks))
   }
 }
 

@@ -275,5 +275,6 @@ pub proof fn Tree.a_long_stretch_outlasts_the_hits(
     open.hits.count_of(hit) > 0 and stream.is_hit(@given(), @counts(), hit)
   }
 
+  // A hit holds an event, so it starts before the stretch does.
   prove every hit in open.hits { 2 * (hit.end - earlier.size) <= ticks }
 }
