@@ -34,6 +34,7 @@ demo/main.stet watches a day of traffic over 300 lengths. Build it with `stet bu
 |-|-|
 | `Detector(thresholds)` | Starts a stream. It fails with `BadThresholds` if there are none, a count is below 1, or a length is repeated or isn't from 1 to 2^47. Their order doesn't matter. |
 | `push(count)`, `feed(counts)` | Takes one tick or many, and returns the episodes that are now final, in order. If a count is negative, it fails with `NegativeCount` and takes none of them. |
+| `feed_quiet(ticks)` | Takes that many ticks with a count of 0, and does what `flush` does. A stretch of at least twice the longest length returns all the remaining episodes. It fails with `BadStretch` if the number is negative or the stream would have over 2^47 ticks, and then takes and flushes nothing. |
 | `flush()` | Finds every hit so far, and returns the episodes that are now final. The stream can go on. |
 | `change_thresholds(thresholds)` | Does what `flush` does, and replaces all the thresholds from the next tick on. It fails as `Detector(thresholds)` does, and then changes and flushes nothing. |
 | `finish()` | Flushes, returns all the remaining episodes, and uses the detector up. |
@@ -47,7 +48,7 @@ An `Episode` has `start`, `end`, `hit_count` and `peak`. A `Hit` has `start`, `e
 - Of hits with the same ratio, the peak is the one that starts first, and then the shorter one.
 
 ### Alerting at once
-An episode is only final once no window can reach back to it. If you watch hour-long windows, that's an hour after it ends. To hear sooner, give `push`, `feed`, `flush`, `change_thresholds` and `finish` a closure, which is called with each hit that the call finds:
+An episode is only final once no window can reach back to it. If you watch hour-long windows, that's an hour after it ends. To hear sooner, give `push`, `feed`, `feed_quiet`, `flush`, `change_thresholds` and `finish` a closure, which is called with each hit that the call finds:
 
 ```stet
 episodes = detector.push(count, hit => Console.print("{hit.total} in {hit.length()} ticks"))
@@ -79,10 +80,27 @@ The night's surge is far below the day's thresholds. Ticks 1..5 hold 34 events, 
 - A change neither ends nor splits an episode. An episode is returned no later than 256 ticks, plus the longest length watched at its last tick, after its end.
 - A set that's replaced before any tick arrives has no effect. So the call that drops a length doesn't return the episodes that the length held back, since you could still put it back. They come within 256 ticks, or with the first flush after a tick.
 
+### Quiet stretches
+When a source sleeps, give the whole gap in one call. That also lets tick numbers be clock times:
+
+```stet
+var detector = Detector([Threshold { length: 2, count: 10 }])
+for episode in detector.feed_quiet(1_800_000_000_000) { show(episode) }
+for episode in detector.feed([6, 6]) { show(episode) }
+for episode in detector.feed_quiet(86_400_000) { show(episode) }
+```
+```text
+ticks 1800000000000..1800000000002: 12 in 1800000000000..1800000000002
+```
+
+Quiet ticks are ordinary ones, so a window can reach into a stretch from either side. **After a short stretch, an episode stays open if a later hit could still overlap it**, since an episode that has been returned is final. A stretch of twice the longest length in force always leaves none open. To see the open ones, call `open_episodes()`.
+
 ## How it works
 A shifted aggregation tree has overlapping totals at doubling sizes, placed so that every window lies inside one of them. No count is negative, so a total that's below a threshold rules out every window of that length inside it. Only the other regions get a closer look, which rules out whole bands of lengths in the same way, sixteen windows at a time. The totals come from running sums, and memory grows with the longest window and the number of lengths, but not with the stream.
 
 A change builds a new tree over the same running sums. No window is held to less than the threshold in force, so regions are ruled out by that, and only the closest look asks what a length had before. For that, each length remembers the times that its threshold fell, and forgets them some time after no window can span them.
+
+A quiet stretch is fed as zeros for the longest length in force and 400 ticks more. No later window in it holds an event, so the running sums then start afresh at its end.
 
 ## Speed
 bench/year.stet runs a year of per-second counts over 500 lengths, with about four surges a day and 166 million hits. On one machine with AVX-512, the whole program peaked at 1.3 MB, and the detector's calls took:
@@ -106,21 +124,24 @@ bench/main.stet runs a million ticks over 500 lengths, and hears every hit. It t
 
 bench/daily.stet runs a month of the year's traffic over 500 lengths up to 65 minutes, and changes every threshold each 900 ticks to follow the day. Hearing every hit, and counting the changes, it took **60 ns a tick with `feed` and 70 with `push`, against 730 for checking everything**. About half of that is the changes, at some 30 µs each. That was on a slower machine, where checking everything with fixed thresholds takes about 360.
 
+bench/sleep.stet gives a trillion quiet ticks after each burst, over the year's 500 lengths. On that slower machine, the call took 10 µs when there were no hits, against 14 for feeding 8,000 zeros and flushing. Its time and memory grow with the longest length in force, up to the stretch's own size: with one length of 86,400,000 ticks, it took 130 ms and 370 MB.
+
 Vectors are used while the ticks that are kept hold fewer than 2^31 - 1 events. Those are up to twice the longest window, and a few thousand more. After a long length is dropped, it can take twice that length to get down to about four times the new longest, and 20,000 more. Larger counts get the same exact answers, but slowly: 50 to 90 ns a tick on the year's stream, 300 to 500 on steady traffic that's close to the thresholds, and 4,000 if every window only just misses.
 
 A flush checks every level, so one after each tick can cost several thousand nanoseconds a tick over 500 lengths.
 
 ## What's proved
-These hold for any counts and any sets of thresholds, however they're pushed, fed, flushed and changed. They cover the vector code and the path for large totals, and are stated in bursts.stet and proved.stet, with the terms for changes in core/changes.stet.
+These hold for any counts and any sets of thresholds, however they're pushed, fed, flushed and changed. A quiet stretch counts as that many zeros. They cover the vector code and the path for large totals, and are stated in bursts.stet and proved.stet, with the terms for changes in core/changes.stet.
 
 **Hits**
-- After `flush` or `change_thresholds`, the hits that have been reported are exactly the windows whose length was watched at each of their ticks, and that reach the highest threshold it had at any of them. Each is there once, with that threshold and its true total. So no skipped region hid one.
+- After `flush`, `feed_quiet` or `change_thresholds`, the hits that have been reported are exactly the windows whose length was watched at each of their ticks, and that reach the highest threshold it had at any of them. Each is there once, with that threshold and its true total. So no skipped region hid one.
 - Without a flush, no hit is false or repeated, and each is reported less than its own length and less than 256 ticks after it ends.
 
 **Episodes**
 - Each hit that has been reported lies in exactly one episode, either returned or still open. The episodes are in order and never overlap. Each is one unbroken chain of overlapping hits, and its `hit_count` is right.
 - An episode's peak is one of its hits, and none of them has a greater ratio, or wins a tie with it.
 - No later hit can overlap an episode that has been returned, whatever changes come next. None is still open once 256 ticks, and the longest length watched at its last tick, have passed since its end.
+- After `feed_quiet`, an episode is only open if a window over its last tick could still be a hit. None is open if the stretch was at least twice the longest length in force.
 
 **A whole stream**
 - After `finish`, the episodes that have been returned are those of exactly the stream's hits. Two ways to batch and flush the same counts give the very same episodes, if each length has the same threshold at each tick. Changing to the set that's in force leaves those as they were.
@@ -128,13 +149,14 @@ These hold for any counts and any sets of thresholds, however they're pushed, fe
 - Large counts only keep the detector on its slow path while the ticks that are kept hold 2^31 - 1 events or more. How many ticks are kept is only tested.
 
 ### Where the proofs stop
-- **Your closure.** A proof can't see what a closure does, so "reported" means sent through `Reports.send`, in core/reports.stet. Only that can add a hit to the record that the claims call `hits()`, and it's proved to give a closure just what it records. It's only tested that `push`, `feed`, `flush`, `change_thresholds` and `finish` pass your closure down to it, and that nothing else calls the closure.
+- **Your closure.** A proof can't see what a closure does, so "reported" means sent through `Reports.send`, in core/reports.stet. Only that can add a hit to the record that the claims call `hits()`, and it's proved to give a closure just what it records. It's only tested that `push`, `feed`, `feed_quiet`, `flush`, `change_thresholds` and `finish` pass your closure down to it, and that nothing else calls the closure.
 - **Panics.** The proofs are about calls that return. Indexes and arithmetic that the compiler hasn't proved safe are checked at run time, and it's only tested that no call panics or runs forever.
 
 Some of the proofs depend on which closure is passed, so `stet prove` and `stet release` make those again for each closure in your program. The first time, that took about 20 seconds in a small program, and over 3 minutes in one with six different closures. On a slower machine, the day and night example took 100 seconds.
 
 ## What's only tested
 - Which failure a refusal gives and what it says, what `length()` and `ratio()` return, and that old ticks, old changes and dropped lengths stop taking up memory.
-- Exactly which call returns each episode. tests/calls.tests compares each call with a plain version that checks every length at every tick. Its streams have totals on either side of 2^31, windows of up to two hours, batches of many thousand ticks, and changes that raise, lower, add and drop lengths.
+- That a quiet stretch's time and memory stop growing with its size.
+- Exactly which call returns each episode. tests/calls.tests compares each call with a plain version that checks every length at every tick. Its streams have totals on either side of 2^31, windows of up to two hours, batches of many thousand ticks, quiet stretches, and changes that raise, lower, add and drop lengths.
 
 test/year.sh checks the benchmarks' answers in optimized builds. How much work the tree saves is only measured.

@@ -119,3 +119,11 @@ test "a window that's longer than a batch's pieces is followed to its end" {
   expect run.feed_quiet(1 << 40) == "0..19999 x10000 (0..10000 9/9)"
   expect run.detector.ticks() == 10_000 + (1 << 40)
 }
+
+test "the README's clock times" {
+  var run = Run([(2, 10)])
+  expect run.feed_quiet(1_800_000_000_000) == ""
+  run.feed([6, 6])
+  ticks = "1800000000000..1800000000002"
+  expect run.feed_quiet(86_400_000) == "{ticks} x1 ({ticks} 12/10)"
+}
