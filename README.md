@@ -131,21 +131,23 @@ Vectors are used while the ticks that are kept hold fewer than 2^31 - 1 events. 
 A flush checks every level, so one after each tick can cost several thousand nanoseconds a tick over 500 lengths.
 
 ## What's proved
-These hold for any counts and any sets of thresholds, however they're pushed, fed, flushed and changed. A quiet stretch counts as that many zeros. They cover the vector code and the path for large totals, and are stated in bursts.stet and proved.stet, with the terms for changes in core/changes.stet.
+These hold for any counts and any sets of thresholds, however they're pushed, fed, flushed and changed. A quiet stretch counts as that many zeros. The proofs cover the vector code and the path for large totals. The claims are in bursts.stet and proved.stet, but for the last, which is in core/history.stet.
 
 **Hits**
-- After `flush`, `feed_quiet` or `change_thresholds`, the hits that have been reported are exactly the windows whose length was watched at each of their ticks, and that reach the highest threshold it had at any of them. Each is there once, with that threshold and its true total. So no skipped region hid one.
-- Without a flush, no hit is false or repeated, and each is reported less than its own length and less than 256 ticks after it ends.
+- Only true hits are reported: the window's length was watched at each of its ticks, and its total reaches the highest threshold that the length had at any of them. Each comes with that threshold and its true total, and none comes twice.
+- After `flush`, `feed_quiet` or `change_thresholds`, every such window so far has been reported. So no skipped region hid one.
+- Without a flush, a hit is reported less than its own length after it ends, and less than 256 ticks after.
 
 **Episodes**
 - Each hit that has been reported lies in exactly one episode, either returned or still open. The episodes are in order and never overlap. Each is one unbroken chain of overlapping hits, and its `hit_count` is right.
 - An episode's peak is one of its hits, and none of them has a greater ratio, or wins a tie with it.
-- No later hit can overlap an episode that has been returned, whatever changes come next. None is still open once 256 ticks, and the longest length watched at its last tick, have passed since its end.
+- No later hit can overlap an episode that has been returned, whatever changes come next. An episode is returned no later than 256 ticks, plus the longest length watched at its last tick, after its end.
 - After `feed_quiet`, an episode is only open if a window over its last tick could still be a hit. None is open if the stretch was at least twice the longest length in force.
 
 **A whole stream**
-- After `finish`, the episodes that have been returned are those of exactly the stream's hits. Two ways to batch and flush the same counts give the very same episodes, if each length has the same threshold at each tick. Changing to the set that's in force leaves those as they were.
-- Input is refused in just the cases above, and a refused call changes nothing. `ticks()` is the number of counts taken.
+- After `finish`, the episodes that have been returned are made of all the stream's hits, and nothing else. It's only tested that `finish` tells your closure of the last hits.
+- The same counts give the same episodes however you batch and flush them, if each length has the same threshold at each tick. So changing to the set that's already in force alters no episode.
+- Input is refused in just the cases that the table of calls gives, and a refused call changes nothing. `ticks()` is the number of counts taken.
 - Large counts only keep the detector on its slow path while the ticks that are kept hold 2^31 - 1 events or more. How many ticks are kept is only tested.
 
 ### Where the proofs stop
@@ -153,6 +155,8 @@ These hold for any counts and any sets of thresholds, however they're pushed, fe
 - **Panics.** The proofs are about calls that return. Indexes and arithmetic that the compiler hasn't proved safe are checked at run time, and it's only tested that no call panics or runs forever.
 
 Some of the proofs depend on which closure is passed, so `stet prove` and `stet release` make those again for each closure in your program. The first time, that took about 20 seconds in a small program, and over 3 minutes in one with six different closures. On a slower machine, the day and night example took 100 seconds.
+
+**For now, `stet prove` and `stet release` fail in a program that calls `feed_quiet`.** One of its proofs passes in this package, but not when it's made again in yours. `stet build` and `stet run` work. See REVIEWS.md.
 
 ## What's only tested
 - Which failure a refusal gives and what it says, what `length()` and `ratio()` return, and that old ticks, old changes and dropped lengths stop taking up memory.
