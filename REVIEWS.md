@@ -40,3 +40,57 @@ release: FAILED: the claim at deps/local.bursts/core/bands.stet:32 isn't proved.
 - 11,425 random streams, with 79 million hits, through an optimized build, against a model that I wrote in Python. They mixed every call, refused input, changes, lengths at the levels' edges, totals around 2^31 and beyond 2^63, and stretches up to and past the limit. The hits, how soon they came, the episodes and the refusals all agreed.
 - Times as one argument grew: 5 million open episodes joined by one hit, 500 million tied hits, a million falling thresholds, long lengths added late, totals that keep crossing 2^31, and crowded batches. Each took about a second or less. 100,000 lengths that all just miss took 11 seconds for 200,000 ticks.
 - Stretches next to adding and dropping a length of 2^47, and pushing on past 2^47 ticks. These were right. A closure that fails partway through a call doesn't compile.
+
+## 2027-01-08, second review, at 9ae3fc7
+One new bug, of speed, and no wrong hit, wrong episode or panic. The code hasn't changed since the review above, so its bug and its three questions are still open.
+
+### Bug: after one noisy spell, `open_episodes()` is slow for the rest of the stream
+**Input.** Set up a program as above, put this in src/main.stet, run `stet build`, and then `tmp/main 5000`:
+
+```stet
+import local/bursts { Detector, Threshold }
+
+const day = 86_400
+
+fn main() {
+  [arg] = Env.args() else panic("give the number of spikes")
+  spikes = arg.to_int() else panic("not a number")
+  var detector =
+    Detector([Threshold { length: 1, count: 50 }, Threshold { length: day, count: 100_000_000 }])
+
+  // One noisy day, and two quiet ones.
+  for tick in 0..3 * day { _ = detector.push(if tick < spikes { 60 } else { 0 }) }
+  Console.print("open after the noise: {detector.open_episodes().size}")
+
+  // A month with one spike a day, looking at the open episodes after each tick.
+  var most = 0
+  for tick in 0..30 * day {
+    _ = detector.push(if tick % day == 0 { 60 } else { 0 })
+    most = max(most, detector.open_episodes().size)
+  }
+  Console.print("most open in the month: {most}")
+}
+```
+
+**Right answer.** The month takes about a tenth of a second, however noisy the first day was. All of that day's episodes have been returned before the month begins, and no call in it has more than two to list. README.md sends users to `open_episodes()` to see a burst that hasn't been returned, and gives no warning of its cost. A source that's over its one-second threshold for a few hours is an ordinary incident.
+
+**What happened.** It printed the right 0 and 2, but the same month took longer the more episodes had once been open together:
+
+| Spikes on the first day | Time |
+|-:|-:|
+| 0 | 0.09 s |
+| 1,000 | 8.6 s |
+| 5,000 | 53 s |
+| 20,000 | stopped after 400 s |
+
+Without the month's calls of `open_episodes()`, 20,000 spikes take 0.02 s. Dropping the long length doesn't help: after a million episodes had been open, and their length dropped, 100,000 calls were stopped after 60 s.
+
+### For the owner to decide
+1. **Episodes that have been returned go on taking up memory.** README.md says that dropped lengths stop taking up memory. With `{1: 50, 1000000: 2^40}`, push 60 a million times, change to `{1: 50}`, push 100 million zeros, and give a billion quiet ticks. No episode is open, but the program still holds 82 MB. With pushes of 1 in place of 60, it holds under 1 MB. It stays at about its peak, so this matters most to a long-running program with many detectors.
+
+### What I tried
+- Other builds: 2,400 random streams with 172 million hits, against a model that I wrote in C. They had lengths up to 70,000, batches of up to 150,000 ticks, counts up to 2^63 - 1, changes and stretches. Development, AVX-512, AVX2, JavaScript and Wasm builds all gave the model's episodes, and its count and checksum of hits. An aarch64 build compiles, but I couldn't run it. Node's own WASI crashed on many of these inputs, and none did once I supplied its reads and writes myself.
+- Other importers: a closure that sleeps and saves a file, a Map of detectors, and a program that says `must only panic explicitly`. None calls `feed_quiet`, and all three were released. A closure that feeds a second detector gives the right answer. The package's own `stet release` passes, and the demo finds its spike and its swell.
+- The guards that `stet review --guards` lists, read against their callers. I found no input that fails one. I also checked each refusal's message, and `ratio()` on a total beyond 2^63.
+- Memory as the stream grows: 100 million ticks, 50 million episodes, large totals, and a million changes. Each stayed under 2 MB. 10,000 detectors of 300 lengths took 90 KB each.
+- Times: episodes closing one by one behind a long window, lengths that are multiples of 2^20 or 2^32, lengths added one at a time, changes with no tick between, one huge count among small ones, and a million short stretches. None took more than a few seconds. The worst was one hit that joins 5 million episodes while about 255 later ones are open: 7 s, against 1 s with none.
