@@ -12,6 +12,7 @@
 6. The same counts, with the same changes at the same ticks, give the same hits and episodes however I batch and flush. Changing to the set that's already in force alters none of them.
 7. Input that is refused changes nothing, and doesn't flush.
 8. After a quiet stretch, I have been told of the same hits as if I had fed that many zeros and flushed.
+9. A program that imports the package can be released, whichever calls it uses.
 
 ## Other rules
 - A total that equals its threshold is a hit.

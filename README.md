@@ -156,11 +156,10 @@ These hold for any counts and any sets of thresholds, however they're pushed, fe
 
 Some of the proofs depend on which closure is passed, so `stet prove` and `stet release` make those again for each closure in your program. The first time, that took about 20 seconds in a small program, and over 3 minutes in one with six different closures. On a slower machine, the day and night example took 100 seconds.
 
-**For now, `stet prove` and `stet release` fail in a program that calls `feed_quiet`.** One of its proofs passes in this package, but not when it's made again in yours. `stet build` and `stet run` work. See REVIEWS.md.
-
 ## What's only tested
 - Which failure a refusal gives and what it says, what `length()` and `ratio()` return, and that old ticks, old changes and dropped lengths stop taking up memory.
 - That a quiet stretch's time and memory stop growing with its size.
 - Exactly which call returns each episode. tests/calls.tests compares each call with a plain version that checks every length at every tick. Its streams have totals on either side of 2^31, windows of up to two hours, batches of many thousand ticks, quiet stretches, and changes that raise, lower, add and drop lengths.
+- That a program that imports the package can be proved and released. slow/release.sh tries each call by itself, with and without a closure, and all of them together. It takes about half an hour, so `stet test` doesn't run it.
 
 test/year.sh checks the benchmarks' answers in optimized builds. How much work the tree saves is only measured.

@@ -279,7 +279,7 @@ pub proof fn Schedule.later_windows_have_one_threshold(self, threshold: Threshol
 
 // Once a tick has seen the set in force, only its lengths can reach back.
 pub proof fn Schedule.open_windows_have_a_length_in_force(self, tick: Int) {
-  require tick > @began
+  require @began < tick <= Int.max_value()
   claim any threshold in @thresholds { changes.horizon(@given, tick) + threshold.length > tick }
 
   last_set_has_the_counts(@given, @thresholds, @began)
