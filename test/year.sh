@@ -15,6 +15,10 @@ stet build bench/daily.stet -o "$built/daily"
 stet build bench/sleep.stet -o "$built/sleep"
 "$built/sleep"
 
+# This panics if any call is slowed by episodes that have been returned.
+stet build bench/noise.stet -o "$built/noise"
+"$built/noise"
+
 # These are the answers that the package gave before it was tuned, when they were proved.
 stet build bench/year.stet -o "$built/year"
 "$built/year" | grep episodes > "$built/answers"
