@@ -38,7 +38,7 @@ demo/main.stet watches a day of traffic over 300 lengths. Build it with `stet bu
 | `flush()` | Finds every hit so far, and returns the episodes that are now final. The stream can go on. |
 | `change_thresholds(thresholds)` | Does what `flush` does, and replaces all the thresholds from the next tick on. It fails as `Detector(thresholds)` does, and then changes and flushes nothing. |
 | `finish()` | Flushes, returns all the remaining episodes, and uses the detector up. |
-| `open_episodes()` | The episodes that haven't been returned yet, which may still grow or merge. |
+| `open_episodes()` | The episodes that haven't been returned yet, which may still grow or merge. Its time follows how many there are. |
 | `ticks()` | How many ticks have been taken. |
 
 An `Episode` has `start`, `end`, `hit_count` and `peak`. A `Hit` has `start`, `end`, `total` (an i128, so that no counts can overflow it), `threshold`, `length()` and `ratio()`.
@@ -143,6 +143,7 @@ These hold for any counts and any sets of thresholds, however they're pushed, fe
 - An episode's peak is one of its hits, and none of them has a greater ratio, or wins a tie with it.
 - No later hit can overlap an episode that has been returned, whatever changes come next. An episode is returned no later than 256 ticks, plus the longest length watched at its last tick, after its end.
 - After `feed_quiet`, an episode is only open if a window over its last tick could still be a hit. None is open if the stretch was at least twice the longest length in force.
+- `open_episodes()` takes at most 10 steps for each episode that it lists, and 10 more. A step is about one pass of a loop, or 16 bytes copied.
 
 **A whole stream**
 - After `finish`, the episodes that have been returned are made of all the stream's hits, and nothing else. It's only tested that `finish` tells your closure of the last hits.
@@ -162,4 +163,4 @@ Some of the proofs depend on which closure is passed, so `stet prove` and `stet 
 - Exactly which call returns each episode. tests/calls.tests compares each call with a plain version that checks every length at every tick. Its streams have totals on either side of 2^31, windows of up to two hours, batches of many thousand ticks, quiet stretches, and changes that raise, lower, add and drop lengths.
 - That a program that imports the package can be proved and released. slow/release.sh tries each call by itself, with and without a closure, and all of them together. It takes about half an hour, so `stet test` doesn't run it.
 
-test/year.sh checks the benchmarks' answers in optimized builds. How much work the tree saves is only measured.
+test/year.sh checks the benchmarks' answers in optimized builds, and by bench/noise.stet that no call is much slower after a noisy day. How much work the tree saves is only measured.

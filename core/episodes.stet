@@ -37,7 +37,8 @@ pub fn OpenEpisodes.list(self) -> List<Episode> {
     }
   }
 
-  (copy @episodes).into_list()
+  // A copy of the Deque would take as long as all of its room, however little is in use.
+  @episodes.map(episode => episode)
 }
 
 // Notes the hits that the caller has been told of. A loop keeps its own Reports until it's done,
