@@ -1,6 +1,7 @@
 // Episodes that have been returned mustn't go on costing time or memory.
 
 import bursts { Detector, Episode, Threshold }
+import random
 import sim
 import tasks
 import ./runs { show_episodes }
@@ -72,4 +73,49 @@ test "the memory of a million episodes comes back, and the stream can be noisy a
   })
 
   expect show_episodes(finished) == again
+}
+
+// Takes this many ticks with the same count, by a drawn mix of calls.
+fn give(edit detector: Detector, count: Int, ticks: Size, edit rng: random.Rng) {
+  (until, largest) = (detector.ticks() + ticks, 2 << rng.below(17))
+  while detector.ticks() < until {
+    size = min(rng.below(largest), until - detector.ticks())
+    match rng.below(4) {
+      0 => for _ in 0..size { _ = detector.push(count) }
+      1 if count == 0 => _ = detector.feed_quiet(size)
+      2 => _ = detector.flush()
+      else => _ = detector.feed(List.filled(size, count))
+    }
+  }
+}
+
+// What becomes of the long length that holds a spell's episodes open. If it's `absent`, only a
+// batch can hold them.
+type Holder = stays | is_dropped | joins_them | absent
+
+test "a noisy spell's memory comes back, however its episodes come and go" (
+  holder: Holder,
+  leaves_some_open: Bool,
+  seed: u64,
+) {
+  set_time_limit(120s)
+
+  // These episodes take over 2 MB, and the long length's history under half of that.
+  spell = 30_000
+  both = [spike, Threshold { length: spell, count: 100 * spell }]
+  open = holding_under(million, () => {
+    var rng = random.new(seed), detector = Detector(both)
+    if holder == :absent { _ = detector.change_thresholds([spike]) }
+    give(edit detector, 60, spell, edit rng)
+    if holder == :is_dropped { _ = detector.change_thresholds([spike]) }
+    if holder == :joins_them { give(edit detector, 100 * spell, 1, edit rng) }
+    for _ in 0..5 {
+      give(edit detector, 0, spell / 2, edit rng)
+      if leaves_some_open { give(edit detector, 60, 1, edit rng) }
+    }
+
+    detector
+  })
+
+  expect open.size <= 3
 }
