@@ -13,6 +13,7 @@
 7. Input that is refused changes nothing, and doesn't flush.
 8. After a quiet stretch, I have been told of the same hits as if I had fed that many zeros and flushed.
 9. A program that imports the package can be released, whichever calls it uses.
+10. Episodes that have been returned don't go on costing me time or memory.
 
 ## Other rules
 - A total that equals its threshold is a hit.

@@ -96,7 +96,9 @@ ticks 1800000000000..1800000000002: 12 in 1800000000000..1800000000002
 Quiet ticks are ordinary ones, so a window can reach into a stretch from either side. **After a short stretch, an episode stays open if a later hit could still overlap it**, since an episode that has been returned is final. A stretch of twice the longest length in force always leaves none open. To see the open ones, call `open_episodes()`.
 
 ## How it works
-A shifted aggregation tree has overlapping totals at doubling sizes, placed so that every window lies inside one of them. No count is negative, so a total that's below a threshold rules out every window of that length inside it. Only the other regions get a closer look, which rules out whole bands of lengths in the same way, sixteen windows at a time. The totals come from running sums, and memory grows with the longest window and the number of lengths, but not with the stream.
+A shifted aggregation tree has overlapping totals at doubling sizes, placed so that every window lies inside one of them. No count is negative, so a total that's below a threshold rules out every window of that length inside it. Only the other regions get a closer look, which rules out whole bands of lengths in the same way, sixteen windows at a time. The totals come from running sums, and memory grows with the longest window, the number of lengths and the open episodes, but not with the stream.
+
+Each open episode takes about 70 bytes, and a long window can hold many open: with lengths of 1 and a million, a noisy spell can leave a million, in some 80 MB. That memory comes back as they're returned or merge. Once a call leaves under a quarter as many as there were, it gives back the spare room, unless that's only a few KB.
 
 A change builds a new tree over the same running sums. No window is held to less than the threshold in force, so regions are ruled out by that, and only the closest look asks what a length had before. For that, each length remembers the times that its threshold fell, and forgets them some time after no window can span them.
 
@@ -158,7 +160,7 @@ These hold for any counts and any sets of thresholds, however they're pushed, fe
 Some of the proofs depend on which closure is passed, so `stet prove` and `stet release` make those again for each closure in your program. The first time, that took about 20 seconds in a small program, and over 3 minutes in one with six different closures. On a slower machine, the day and night example took 100 seconds.
 
 ## What's only tested
-- Which failure a refusal gives and what it says, what `length()` and `ratio()` return, and that old ticks, old changes and dropped lengths stop taking up memory.
+- Which failure a refusal gives and what it says, what `length()` and `ratio()` return, and that old ticks, old changes, dropped lengths and returned episodes stop taking up memory.
 - That a quiet stretch's time and memory stop growing with its size.
 - Exactly which call returns each episode. tests/calls.tests compares each call with a plain version that checks every length at every tick. Its streams have totals on either side of 2^31, windows of up to two hours, batches of many thousand ticks, quiet stretches, and changes that raise, lower, add and drop lengths.
 - That a program that imports the package can be proved and released. slow/release.sh tries each call by itself, with and without a closure, and all of them together. It takes about half an hour, so `stet test` doesn't run it.

@@ -6,6 +6,9 @@ part episodes_lemmas
 import ./hit { Hit, is_better_peak, outranks }
 import ./reports { Reports }
 
+// Room for this many episodes is too little to be worth giving back.
+const usual_room = 64
+
 // Hits that share a tick, directly or through other hits. Together they cover the ticks from
 // `start` up to but not including `end`. `peak` is the one with the greatest ratio.
 pub data Episode { start: Int, end: Int, hit_count: Int, peak: Hit }
@@ -13,6 +16,8 @@ pub data Episode { start: Int, end: Int, hit_count: Int, peak: Hit }
 // The episodes that a later hit could still join, in order.
 pub type OpenEpisodes {
   episodes: Deque<Episode>,
+  // The most episodes that there have been since the Deque last shrank. It has room for that many.
+  room: Size = 0,
   // The hits that have been reported, and are waiting for their run to be added.
   pub readonly waiting: ProofOnly<List<Hit>> = proof_only([]),
   // All the other hits that were ever reported, and all the episodes that were ever closed.
@@ -57,6 +62,7 @@ pub fn OpenEpisodes.add(edit self, run: Episode) {
 
   spec before = @episodes.items()
   (_from, _to) = merge(edit @episodes, run)
+  @room = max(@room, @episodes.size)
   proof merging_keeps_episodes(
     @closed + before,
     @closed.size + _from,
@@ -164,11 +170,27 @@ pub fn OpenEpisodes.close_before(edit self, tick: Int) -> List<Episode> {
   claim end_by(result, tick)
   claim @end_after(tick) and @size() <= old @size()
 
+  var ended: Size = 0
+  while ended < @episodes.size and @episodes[ended].end <= tick {
+    invariant ended <= @episodes.size and end_by(@episodes.items()[..ended], tick)
+
+    ended += 1
+  }
+
+  // If a large list grew by steps, the allocator would keep some MB of the blocks that it outgrew.
   var closed = List<Episode>()
-  while not @episodes.is_empty() and @episodes[0].end <= tick {
-    invariant closed + @episodes.items() == old @episodes.items()
+  closed.reserve(ended)
+  while closed.size < ended {
+    invariant closed.size <= ended and closed + @episodes.items() == old @episodes.items()
 
     closed.push(@episodes.remove(0))
+  }
+
+  // Room is only given back once most of it is spare, so that moving the rest costs a constant
+  // amount for each episode.
+  if @room > 4 * @episodes.size + usual_room {
+    @episodes.shrink_to_fit()
+    @room = @episodes.size
   }
 
   @closed = proof_only(@closed + closed)

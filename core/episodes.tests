@@ -1,3 +1,4 @@
+import sim
 import ../tests/model
 
 fn window(start: Int, end: Int, total: i128 = 10) -> Hit {
@@ -31,6 +32,20 @@ test "an episode is closed only if it ends by the given tick" {
   expect open.close_before(5).map(episode => episode.end) == [2]
   expect open.close_before(6).map(episode => episode.end) == [6]
   expect open.list().is_empty()
+}
+
+test "giving room back costs little for each episode, as they dwindle" {
+  most = 5000
+  var open = gather(List.filled_by(most, at => window(at, at + 1)))
+  bytes = sim.bytes_allocated(() => {
+    for at in 0..most {
+      peak = window(most + at, most + at + 1)
+      open.add(Episode { start: peak.start, end: peak.end, hit_count: 1, peak })
+      expect open.close_before(2 * at + 2).map(episode => episode.start) == [2 * at, 2 * at + 1]
+    }
+  })
+
+  expect bytes <= 500 * most
 }
 
 type Start = Int where 0 <= it <= 40

@@ -263,6 +263,13 @@ pub fn Tree.extend(edit self, counts: [Int], edit open: OpenEpisodes, on_hit: fn
   while done < counts.size {
     decreases counts.size - done
 
+    // The prover can find this, but only by a long search, which each importer would repeat.
+    invariant done <= counts.size
+      and @counts() == old @counts() + counts[..done]
+      and @is_ready(open)
+      and @keeps_schedule(old self)
+      and open.closed == old open.closed
+
     piece = counts[done..].first_items(if @is_crowded { max_shift } else { max_piece })
     done += piece.size
     (before, episodes_before) = (@now(), open.size())
