@@ -1,7 +1,7 @@
 # Notes
 
 ## Open questions about the spec
-1. Should a short quiet stretch end an episode that a later hit could still overlap? The ticket says that the call leaves none open, but also that the stream goes on. With `{3: 10}`, feed 0, 0, 10, give 3 quiet ticks, and feed 10: the hit 4..7 overlaps the episode 0..5. Returning that episode at the stretch would break rules 3, 4 and 6, and leaving out the hit would break rule 1. So for now the rules win, and just those episodes stay open. A stretch of twice the longest length in force always leaves none open.
+None.
 
 ## Rules that always hold
 1. After a flush, I have been told of exactly the windows that reach the highest threshold in force for their length during their ticks, with that length watched throughout, each of them once.
@@ -14,12 +14,13 @@
 8. After a quiet stretch, I have been told of the same hits as if I had fed that many zeros and flushed.
 9. A program that imports the package can be released, whichever calls it uses.
 10. Episodes that have been returned don't go on costing me time or memory.
+11. After a short quiet stretch, an episode stays open while a later hit could overlap it.
 
 ## Other rules
 - A total that equals its threshold is a hit.
 - A flush doesn't end the stream.
 - A quiet stretch of 0 ticks is a flush. Once `push` or `feed` has taken the stream past 2^47 ticks, even that one is refused.
-- No window starts before tick 0.
+- No window starts before tick 0, but one may reach back into an opening quiet stretch.
 - Memory doesn't grow with changes that no window can span any more.
 - If several thresholds or counts are bad, the failure names the first.
 - Hits reach `on_hit` in no particular order, and the order depends on how the counts are batched.

@@ -85,7 +85,7 @@ test "a short stretch leaves an episode open while a later hit could overlap it"
   run.feed([0, 0, 10])
   expect run.feed_quiet(3) == ""
   expect show_episodes(run.detector.open_episodes()) == "0..5 x3 (0..3 10/10)"
-  run.feed([10])
+  if each(false, true) { run.push(10) } else { run.feed([10]) }
   expect run.finish() == ("0..3 10/10, 1..4 10/10, 2..5 10/10, 4..7 10/10", "0..7 x4 (0..3 10/10)")
 }
 

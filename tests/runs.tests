@@ -12,6 +12,10 @@ fn set_of(pairs: [(Int, Int)]) -> List<Threshold> {
 
 pub fn Run.new(pairs: [(Int, Int)]) -> Run { Run { detector: Detector(set_of(pairs)) } }
 
+pub fn Run.push(edit self, count: Int) {
+  @episodes += @detector.push(count, hit => @hits.push(hit))
+}
+
 pub fn Run.feed(edit self, counts: [Int]) {
   @episodes += @detector.feed(counts, hit => @hits.push(hit))
 }
