@@ -77,6 +77,7 @@ proof fn merging_keeps_episodes(
       if episodes[at].holds(each) { not is_better_peak(each, merged.peak) }
     }
   } by {
+    // The part's own peak ranks between the two.
     ranking_is_transitive(each, episodes[at].peak, merged.peak)
   }
 

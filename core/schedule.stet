@@ -282,6 +282,7 @@ pub proof fn Schedule.open_windows_have_a_length_in_force(self, tick: Int) {
   require @began < tick <= Int.max_value()
   claim any threshold in @thresholds { changes.horizon(@given, tick) + threshold.length > tick }
 
+  // This only covers the ticks that fit in 64 bits.
   last_set_has_the_counts(@given, @thresholds, @began)
   start = changes.horizon(@given, tick)
 

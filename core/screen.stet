@@ -125,6 +125,7 @@ pub simd fn Screen.may_have_medium_hit(self, totals: [Total]) -> Bool {
     }
   }
 
+  // Each length was ruled out with its group or its band, whose windows are no shorter.
   prove every threshold: Threshold {
     if @watches_medium(threshold.length, threshold.count) {
       last_row_is_below(totals, threshold.length, threshold.count)

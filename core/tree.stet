@@ -120,6 +120,8 @@ fn levels_of(thresholds: [Threshold]) -> List<Level> {
     spec below = longest_below(levels, levels.size)
 
     invariant (is_shift(size) or size == 512 or size >= 1024) and 0 <= below * 2 <= size
+
+    // The levels so far have just the lengths that have been placed.
     invariant placed <= by_length.size and are_levels_of(levels, thresholds)
     invariant every at, threshold in by_length {
       (at < placed) == (threshold.length <= below)
@@ -238,6 +240,7 @@ inline fn Tree.may_see_medium_hit(self) -> Bool {
   proved require not @history.is_wide()
   claim result or @has_no_medium_hits(now + 1 - lanes, now)
 
+  // What the screen says of these totals holds of the stream.
   proof @history.latest_are_exact(longest_medium + lanes)
   @screen.may_have_medium_hit(@history.latest(longest_medium + lanes))
 }
@@ -250,6 +253,7 @@ pub fn Tree.extend(edit self, counts: [Int], edit open: OpenEpisodes, on_hit: fn
 
   if counts.size < min_batch {
     for at, count in counts {
+      // The claims hold of the counts that have been taken so far.
       invariant @counts() == old @counts() + counts[..at] and @keeps_schedule(old self)
       invariant @is_ready(open) and open.closed == old open.closed
 
