@@ -157,7 +157,7 @@ These hold for any counts and any sets of thresholds, however they're pushed, fe
 - **Your closure.** A proof can't see what a closure does, so "reported" means sent through `Reports.send`, in core/reports.stet. Only that can add a hit to the record that the claims call `hits()`, and it's proved to give a closure just what it records. It's only tested that `push`, `feed`, `feed_quiet`, `flush`, `change_thresholds` and `finish` pass your closure down to it, and that nothing else calls the closure.
 - **Panics.** The proofs are about calls that return. Indexes and arithmetic that the compiler hasn't proved safe are checked at run time, and it's only tested that no call panics or runs forever.
 
-Some of the proofs depend on which closure is passed, so `stet prove` and `stet release` make those again for each closure in your program. The first time, that took about 20 seconds in a small program, and over 3 minutes in one with six different closures. On a slower machine, the day and night example took 100 seconds.
+Some of the proofs depend on which closure is passed, so `stet prove` and `stet release` make those again for each closure in your program. On four cores, a first release took about a minute and a half for a small program, and 4 minutes for one with six different closures.
 
 ## What's only tested
 - Which failure a refusal gives and what it says, what `length()` and `ratio()` return, and that old ticks, old changes, dropped lengths and returned episodes stop taking up memory.
