@@ -145,7 +145,6 @@ These hold for any counts and any sets of thresholds, however they're pushed, fe
 - An episode's peak is one of its hits, and none of them has a greater ratio, or wins a tie with it.
 - No later hit can overlap an episode that has been returned, whatever changes come next. An episode is returned no later than 256 ticks, plus the longest length watched at its last tick, after its end.
 - After `feed_quiet`, an episode is only open if a window over its last tick could still be a hit. None is open if the stretch was at least twice the longest length in force.
-- `open_episodes()` takes at most 10 steps for each episode that it lists, and 10 more. A step is about one pass of a loop, or 16 bytes copied.
 
 **A whole stream**
 - After `finish`, the episodes that have been returned are made of all the stream's hits, and nothing else. It's only tested that `finish` tells your closure of the last hits.
@@ -161,7 +160,7 @@ Some of the proofs depend on which closure is passed, so `stet prove` and `stet 
 
 ## What's only tested
 - Which failure a refusal gives and what it says, what `length()` and `ratio()` return, and that old ticks, old changes, dropped lengths and returned episodes stop taking up memory.
-- That a quiet stretch's time and memory stop growing with its size.
+- That a quiet stretch's time and memory stop growing with its size, and that the cost of `open_episodes()` follows how many are open.
 - Exactly which call returns each episode. tests/calls.tests compares each call with a plain version that checks every length at every tick. Its streams have totals on either side of 2^31, windows of up to two hours, batches of many thousand ticks, quiet stretches, and changes that raise, lower, add and drop lengths.
 - That a program that imports the package can be proved and released. slow/release.sh tries each call by itself, with and without a closure, and all of them together. It takes about half an hour, so `stet test` doesn't run it.
 

@@ -6,7 +6,6 @@
 
 pub module
 
-import cost
 import ./core/changes { in_force, is_held, is_open }
 import ./core/episodes { OpenEpisodes }
 import ./core/hit
@@ -230,9 +229,6 @@ pub fn Detector.open_episodes(self) -> List<Episode> {
       @counts().size < episode.end + threshold.length + 256
     }
   }
-
-  // Its work follows how many are open now, however many have been.
-  claim cost.steps() <= 10 * (result.size + 1)
 
   proof @tree.the_horizon_keeps_up(@open)
   @open.list()

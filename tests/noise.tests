@@ -75,7 +75,8 @@ test "the memory of a million episodes comes back, and the stream can be noisy a
   expect show_episodes(finished) == again
 }
 
-// Takes this many ticks with the same count, by a drawn mix of calls.
+// Takes this many ticks with the same count, by a drawn mix of calls. After that, listing the open
+// episodes should only cost as much as the list itself.
 fn give(edit detector: Detector, count: Int, ticks: Size, edit rng: random.Rng) {
   (until, largest) = (detector.ticks() + ticks, 2 << rng.below(17))
   while detector.ticks() < until {
@@ -87,13 +88,17 @@ fn give(edit detector: Detector, count: Int, ticks: Size, edit rng: random.Rng) 
       else => _ = detector.feed(List.filled(size, count))
     }
   }
+
+  var listed = 0
+  bytes = sim.bytes_allocated(() => { listed = detector.open_episodes().size })
+  expect bytes <= 100 * listed + 500
 }
 
 // What becomes of the long length that holds a spell's episodes open. If it's `absent`, only a
 // batch can hold them.
 type Holder = stays | is_dropped | joins_them | absent
 
-test "a noisy spell's memory comes back, however its episodes come and go" (
+test "a noisy spell leaves no cost behind, however its episodes come and go" (
   holder: Holder,
   leaves_some_open: Bool,
   seed: u64,
