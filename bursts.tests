@@ -1,38 +1,34 @@
 import random
 import ./tests/model
+import ./tests/sets { set_of }
 import ./tests/streams
 
-fn limit(length: Int, count: Int) -> Threshold { Threshold { length, count } }
-
 expect Detector([]) fails :empty
-expect Detector([limit(0, 1)]) fails :bad_length(_)
-expect Detector([limit(Int.max_value(), 1)]) fails :bad_length(_)
-expect Detector([limit(1, 0)]) fails :bad_count(_)
-expect Detector([limit(3, 5), limit(1, 5), limit(3, 6)]) fails :repeated_length(3)
+expect Detector(set_of([(0, 1)])) fails :bad_length(_)
+expect Detector(set_of([(Int.max_value(), 1)])) fails :bad_length(_)
+expect Detector(set_of([(1, 0)])) fails :bad_count(_)
+expect Detector(set_of([(3, 5), (1, 5), (3, 6)])) fails :repeated_length(3)
 
 test "the longest window that's allowed is 2^47 ticks" {
-  expect Detector([limit(1 << 47, 1)]).finish().is_empty()
-  expect Detector([limit((1 << 47) + 1, 1)]) fails :bad_length(_)
+  expect Detector(set_of([(1 << 47, 1)])).finish().is_empty()
+  expect Detector(set_of([((1 << 47) + 1, 1)])) fails :bad_length(_)
 }
 
 test "of several bad thresholds or counts, the failure names the first" {
-  expect Detector([limit(9, 0), limit(0, 1), limit(2, -1)]) fails :bad_count(Threshold {
-    length: 9,
-    ..,
-  })
+  expect Detector(set_of([(9, 0), (0, 1), (2, -1)])) fails :bad_count(Threshold { length: 9, .. })
 
-  expect Detector([limit(9, 1), limit(9, 2), limit(0, 1)]) fails :repeated_length(9)
-  var detector = Detector([limit(1, 5)])
+  expect Detector(set_of([(9, 1), (9, 2), (0, 1)])) fails :repeated_length(9)
+  var detector = Detector(set_of([(1, 5)]))
   expect detector.feed([0, -1, 0, -7]) fails NegativeCount { tick: 1, count: -1 }
 }
 
-expect "{BadThresholds.bad_count(limit(7, 0))}"
+expect "{BadThresholds.bad_count(Threshold { length: 7, count: 0 })}"
   == "the threshold for length 7 must be at least 1, not 0"
 
 expect "{NegativeCount { tick: 2, count: -9 }}" == "the count for tick 2 is negative: -9"
 
 test "a batch with a negative count changes nothing" {
-  var detector = Detector([limit(1, 5)])
+  var detector = Detector(set_of([(1, 5)]))
   expect detector.push(0).is_empty()
   expect detector.feed([9, -2]) fails NegativeCount { tick: 2, count: -2 }
   expect detector.ticks() == 1
@@ -41,7 +37,7 @@ test "a batch with a negative count changes nothing" {
 
 test "a negative count is refused at any tick, and changes nothing" {
   count = each(-1, -(1 << 32), Int.min_value())
-  var detector = Detector([limit(2, 3)])
+  var detector = Detector(set_of([(2, 3)]))
   for tick in 0..40 {
     expect detector.push(count) fails NegativeCount { tick, count }
     expect detector.push(1).is_empty()
@@ -52,7 +48,7 @@ test "a negative count is refused at any tick, and changes nothing" {
 
 test "an episode keeps a huge peak after the totals are small again" {
   huge = Int.max_value()
-  var detector = Detector([limit(2, 1)])
+  var detector = Detector(set_of([(2, 1)]))
   expect detector.feed([huge, huge]).is_empty()
   for _ in 0..2000 { expect detector.push(1).is_empty() }
   peak = Hit { start: 0, end: 2, total: i128(huge) * 2, threshold: 1 }
@@ -60,13 +56,13 @@ test "an episode keeps a huge peak after the totals are small again" {
 }
 
 test "a window has to fit inside the stream" {
-  var detector = Detector([limit(3, 1), limit(tree.max_length, 1)])
+  var detector = Detector(set_of([(3, 1), (tree.max_length, 1)]))
   expect detector.feed([9, 9]).is_empty()
   expect detector.finish().is_empty()
 }
 
 test "a flush leaves an episode open while a longer window could join it" {
-  var detector = Detector([limit(1, 5), limit(4, 11)])
+  var detector = Detector(set_of([(1, 5), (4, 11)]))
   expect detector.feed([5, 0, 0]).is_empty() and detector.flush().is_empty()
   expect detector.open_episodes().map(episode => (episode.start, episode.end)) == [(0, 1)]
 
@@ -78,7 +74,7 @@ test "a flush leaves an episode open while a longer window could join it" {
 
 test "the largest counts and thresholds don't overflow" {
   huge = Int.max_value()
-  var detector = Detector([limit(2, huge), limit(3, huge)])
+  var detector = Detector(set_of([(2, huge), (3, huge)]))
   expect detector.feed([huge; 4]).is_empty()
   peak = Hit { start: 0, end: 3, total: i128(huge) * 3, threshold: huge }
   expect detector.finish() == [Episode { start: 0, end: 4, hit_count: 5, peak }]
@@ -107,7 +103,7 @@ test "it agrees with the model, however the counts are batched and flushed" (see
 test "without a flush, hits and episodes still come promptly" {
   length = each(1, 4, 5, 8, 14, 100, 386, 3000)
   delay = min(length, 256)
-  var detector = Detector([limit(length, 1)]), ends = List<Int>(), closed = List<Episode>()
+  var detector = Detector(set_of([(length, 1)])), ends = List<Int>(), closed = List<Episode>()
   for tick in 0..length * 4 {
     closed += detector.push(Int(tick == length - 1), found => {
       expect tick + 1 - found.end < delay
@@ -124,7 +120,7 @@ test "without a flush, hits and episodes still come promptly" {
 test "it agrees with the model on hundreds of lengths, and on long ones, in one large batch" {
   set_time_limit(120s)
   lengths = each(List.filled_by(200, at => at + 1), [385, 386, 769, 770, 1793, 1794])
-  thresholds = lengths.map(length => limit(length, length + length.isqrt() + 3))
+  thresholds = set_of(lengths.map(length => (length, length + length.isqrt() + 3)))
   var rng = random.new(7)
   counts = List.filled_by(2500, tick => rng.below(3) + if tick % 900 == 500 { 20 } else { 0 })
 

@@ -1,17 +1,17 @@
 import ../tests/model
+import ../tests/sets { set_of }
 
 type Length = Int where 1 <= it <= 6
 type Count = Int where 1 <= it <= 4
 type Ticks = Int where 0 <= it <= 3
-
-fn limit(length: Int, count: Int) -> Threshold { Threshold { length, count } }
 
 // Each set comes some ticks after the one before, and watches most of the lengths.
 fn changes_of(drawn: [(Ticks, List<(Length, Count)>)]) -> List<model.Change> {
   var changes = List<model.Change>(), tick = 0
   for (ticks, pairs) in drawn {
     tick += ticks
-    thresholds = Map.of(pairs, ((length, count)) => (Int(length), limit(length, count))).values()
+    thresholds =
+      set_of(Map.of(pairs, ((length, count)) => (length, (Int(length), Int(count)))).values())
     changes.push(model.Change { tick, thresholds })
   }
 
@@ -21,7 +21,7 @@ fn changes_of(drawn: [(Ticks, List<(Length, Count)>)]) -> List<model.Change> {
 test "a window is held to what the model says, whatever changes it spans" (
   drawn: List<(Ticks, List<(Length, Count)>)>,
 ) {
-  (first, changes) = ([limit(2, 2), limit(6, 3)], changes_of(drawn))
+  (first, changes) = (set_of([(2, 2), (6, 3)]), changes_of(drawn))
   var schedule = Schedule(first)
   for at, change in changes {
     schedule.change(change.thresholds, change.tick)
@@ -47,7 +47,7 @@ test "a window is held to what the model says, whatever changes it spans" (
 test "the horizon is the earliest start that could still be a hit's" (
   drawn: List<(Ticks, List<(Length, Count)>)>,
 ) {
-  (first, changes) = ([limit(2, 2), limit(6, 3)], changes_of(drawn))
+  (first, changes) = (set_of([(2, 2), (6, 3)]), changes_of(drawn))
   var schedule = Schedule(first)
   for at, change in changes {
     schedule.change(change.thresholds, change.tick)
@@ -60,7 +60,7 @@ test "the horizon is the earliest start that could still be a hit's" (
 }
 
 test "the horizon only looks at the longest length, once that has been watched long enough" {
-  thresholds = List.filled_by(50, at => limit(at + 1, 9))
+  thresholds = set_of(List.filled_by(50, at => (at + 1, 9)))
   var schedule = Schedule(thresholds[..20])
   schedule.change(thresholds, 100)
   expect schedule.reaches.map(reach => reach.length) == [50, 20]
@@ -69,19 +69,19 @@ test "the horizon only looks at the longest length, once that has been watched l
 }
 
 test "changes that no window can span stop taking up memory" {
-  var schedule = Schedule([limit(10, 9999)])
+  var schedule = Schedule(set_of([(10, 9999)]))
   for now in 1..2000 {
     // The threshold that falls keeps making steps, and the other length is new each time.
-    schedule.change([limit(10, 9999 - now), limit(1000 + now, 1)], now)
+    schedule.change(set_of([(10, 9999 - now), (1000 + now, 1)]), now)
     expect schedule.past.size <= 2 and schedule.past[10].size <= 20
   }
 }
 
 test "a threshold that stays, rises or lasts for no tick adds no step" {
-  var schedule = Schedule([limit(1 << 40, 1)])
+  var schedule = Schedule(set_of([(1 << 40, 1)]))
   for now in 1..100 {
-    schedule.change([limit(1 << 40, 1000)], now)
-    schedule.change([limit(1 << 40, 1 + now / 2)], now)
+    schedule.change(set_of([(1 << 40, 1000)]), now)
+    schedule.change(set_of([(1 << 40, 1 + now / 2)]), now)
     expect schedule.past[1 << 40] == [Step { start: 0, end: now, count: 1 + (now - 1) / 2 }]
   }
 }

@@ -3,7 +3,8 @@
 import bursts { BadStretch }
 import ./runs { Run, show_episodes, show_hits }
 
-const limit = 1 << 47
+// A quiet stretch can't take a stream past this many ticks.
+const max_ticks = 1 << 47
 
 test "a burst is reported by the sleep after it" {
   var run = Run([(3, 10)])
@@ -44,26 +45,26 @@ test "a stretch can bring the stream to 2^47 ticks, and no further" {
   var run = Run([(2, 10)])
   run.feed([6, 6])
   heard = run.hits.size
-  for ticks in [-1, Int.min_value(), limit - 1, Int.max_value()] {
+  for ticks in [-1, Int.min_value(), max_ticks - 1, Int.max_value()] {
     expect run.feed_quiet(ticks) fails BadStretch { ticks }
     expect run.hits.size == heard and run.detector.ticks() == 2
   }
 
   episode = "0..2 x1 (0..2 12/10)"
-  expect run.feed_quiet(limit - 2) == episode
-  expect run.detector.ticks() == limit
+  expect run.feed_quiet(max_ticks - 2) == episode
+  expect run.detector.ticks() == max_ticks
   expect run.finish() == ("0..2 12/10", episode)
 }
 
 test "the other calls go on past 2^47 ticks" {
   var run = Run([(2, 10)])
-  expect run.feed_quiet(limit) == "" and run.feed_quiet(0) == ""
+  expect run.feed_quiet(max_ticks) == "" and run.feed_quiet(0) == ""
   expect run.feed_quiet(1) fails BadStretch { ticks: 1 }
   expect run.detector.push(6).is_empty()
   run.change([(2, 11)])
   run.feed([6] + [0; 40])
   expect run.feed_quiet(0) fails BadStretch { ticks: 0 }
-  expect run.finish().0 == "{limit}..{limit + 2} 12/11"
+  expect run.finish().0 == "{max_ticks}..{max_ticks + 2} 12/11"
 }
 
 expect "{BadStretch { ticks: -1 }}" == "the number of quiet ticks is negative: -1"
@@ -74,7 +75,7 @@ expect "{BadStretch { ticks: 9 }}"
 test "a hit that's waiting for its node is told of by an empty stretch, but not by a refused one" {
   var run = Run([(10, 10)])
   run.feed([1; 10])
-  expect run.feed_quiet(each(-1, limit)) fails BadStretch { .. }
+  expect run.feed_quiet(each(-1, max_ticks)) fails BadStretch { .. }
   expect run.hits.is_empty()
   expect run.feed_quiet(0) == ""
   expect show_hits(run.hits) == "0..10 10/10"
@@ -98,10 +99,10 @@ test "a stretch returns an episode as soon as no later hit could overlap it" {
 }
 
 test "a dropped length neither holds an episode back nor slows a stretch" {
-  var run = Run([(1, 5), (limit, 99)])
+  var run = Run([(1, 5), (1 << 47, 99)])
   run.feed([9])
   run.change([(1, 5)])
-  expect run.feed_quiet(each(1, limit - 1)) == "0..1 x1 (0..1 9/5)"
+  expect run.feed_quiet(each(1, max_ticks - 1)) == "0..1 x1 (0..1 9/5)"
 }
 
 test "a length that's added after a stretch doesn't reach back into it" {

@@ -1,14 +1,11 @@
 // Helpers for worked examples.
 
-import bursts { Detector, Episode, Hit, Threshold }
+import bursts { Detector, Episode, Hit }
 import ./model
+import ./sets { set_of }
 
 // A detector, and all that it has told its caller.
 pub data Run { detector: Detector, hits: List<Hit> = [], episodes: List<Episode> = [] }
-
-fn set_of(pairs: [(Int, Int)]) -> List<Threshold> {
-  pairs.map(((length, count)) => Threshold { length, count })
-}
 
 pub fn Run.new(pairs: [(Int, Int)]) -> Run { Run { detector: Detector(set_of(pairs)) } }
 
