@@ -10,14 +10,16 @@ test "a burst is reported by the sleep after it" {
   var run = Run([(3, 10)])
   run.feed([0, 0, 10])
   episode = "0..5 x3 (0..3 10/10)"
-  expect run.feed_quiet(1000) == episode
+  run.feed_quiet(1000)
+  expect run.returned == episode
   expect run.detector.open_episodes().is_empty() and run.detector.ticks() == 1003
   expect run.finish() == ("0..3 10/10, 1..4 10/10, 2..5 10/10", episode)
 }
 
 test "tick numbers can be clock times" {
   var run = Run([(2, 10)])
-  expect run.feed_quiet(1_800_000_000_000) == ""
+  run.feed_quiet(1_800_000_000_000)
+  expect run.returned == ""
   run.feed([6, 6])
   expect run.finish().0 == "1800000000000..1800000000002 12/10"
 }
@@ -25,7 +27,8 @@ test "tick numbers can be clock times" {
 test "a window can reach back into a stretch" {
   var run = Run([(1, 5), (4, 8)])
   run.feed([4, 4])
-  expect run.feed_quiet(100) == "0..4 x1 (0..4 8/8)"
+  run.feed_quiet(100)
+  expect run.returned == "0..4 x1 (0..4 8/8)"
   run.feed([9])
   expect run.episodes.size == 1
   expect run.finish()
@@ -36,7 +39,8 @@ test "a window that spans a change into a stretch is held to the highest thresho
   var run = Run([(3, 30)])
   run.feed([9, 9, 9])
   run.change([(3, 9)])
-  expect run.feed_quiet(50) == ""
+  run.feed_quiet(50)
+  expect run.returned == ""
   run.feed([9])
   expect run.finish().0 == "51..54 9/9"
 }
@@ -51,14 +55,18 @@ test "a stretch can bring the stream to 2^47 ticks, and no further" {
   }
 
   episode = "0..2 x1 (0..2 12/10)"
-  expect run.feed_quiet(max_ticks - 2) == episode
+  run.feed_quiet(max_ticks - 2)
+  expect run.returned == episode
   expect run.detector.ticks() == max_ticks
   expect run.finish() == ("0..2 12/10", episode)
 }
 
 test "the other calls go on past 2^47 ticks" {
   var run = Run([(2, 10)])
-  expect run.feed_quiet(max_ticks) == "" and run.feed_quiet(0) == ""
+  run.feed_quiet(max_ticks)
+  expect run.returned == ""
+  run.feed_quiet(0)
+  expect run.returned == ""
   expect run.feed_quiet(1) fails BadStretch { ticks: 1 }
   expect run.detector.push(6).is_empty()
   run.change([(2, 11)])
@@ -77,14 +85,16 @@ test "a hit that's waiting for its node is told of by an empty stretch, but not 
   run.feed([1; 10])
   expect run.feed_quiet(each(-1, max_ticks)) fails BadStretch { .. }
   expect run.hits.is_empty()
-  expect run.feed_quiet(0) == ""
+  run.feed_quiet(0)
+  expect run.returned == ""
   expect show_hits(run.hits) == "0..10 10/10"
 }
 
 test "a short stretch leaves an episode open while a later hit could overlap it" {
   var run = Run([(3, 10)])
   run.feed([0, 0, 10])
-  expect run.feed_quiet(3) == ""
+  run.feed_quiet(3)
+  expect run.returned == ""
   expect show_episodes(run.detector.open_episodes()) == "0..5 x3 (0..3 10/10)"
   if each(false, true) { run.push(10) } else { run.feed([10]) }
   expect run.finish() == ("0..3 10/10, 1..4 10/10, 2..5 10/10, 4..7 10/10", "0..7 x4 (0..3 10/10)")
@@ -93,7 +103,8 @@ test "a short stretch leaves an episode open while a later hit could overlap it"
 test "a stretch returns an episode as soon as no later hit could overlap it" {
   var run = Run([(3, 10)])
   run.feed([0, 0, 10])
-  expect run.feed_quiet(4) == "0..5 x3 (0..3 10/10)"
+  run.feed_quiet(4)
+  expect run.returned == "0..5 x3 (0..3 10/10)"
   run.feed([10])
   expect run.finish().1 == "0..5 x3 (0..3 10/10), 5..8 x1 (5..8 10/10)"
 }
@@ -102,29 +113,36 @@ test "a dropped length neither holds an episode back nor slows a stretch" {
   var run = Run([(1, 5), (1 << 47, 99)])
   run.feed([9])
   run.change([(1, 5)])
-  expect run.feed_quiet(each(1, max_ticks - 1)) == "0..1 x1 (0..1 9/5)"
+  run.feed_quiet(each(1, max_ticks - 1))
+  expect run.returned == "0..1 x1 (0..1 9/5)"
 }
 
 test "a length that's added after a stretch doesn't reach back into it" {
   var run = Run([(1, 99)])
-  expect run.feed_quiet(1_000_000) == ""
+  run.feed_quiet(1_000_000)
+  expect run.returned == ""
   run.change([(3000, 9)])
   run.feed([9])
-  expect run.feed_quiet(1 << 40) == "1000000..1003000 x1 (1000000..1003000 9/9)"
+  run.feed_quiet(1 << 40)
+  expect run.returned == "1000000..1003000 x1 (1000000..1003000 9/9)"
 }
 
 test "a window that's longer than a batch's pieces is followed to its end" {
   var run = Run([(10_000, 9)])
-  expect run.feed_quiet(9_999) == ""
+  run.feed_quiet(9_999)
+  expect run.returned == ""
   run.feed([9])
-  expect run.feed_quiet(1 << 40) == "0..19999 x10000 (0..10000 9/9)"
+  run.feed_quiet(1 << 40)
+  expect run.returned == "0..19999 x10000 (0..10000 9/9)"
   expect run.detector.ticks() == 10_000 + (1 << 40)
 }
 
 test "the README's clock times" {
   var run = Run([(2, 10)])
-  expect run.feed_quiet(1_800_000_000_000) == ""
+  run.feed_quiet(1_800_000_000_000)
+  expect run.returned == ""
   run.feed([6, 6])
   ticks = "1800000000000..1800000000002"
-  expect run.feed_quiet(86_400_000) == "{ticks} x1 ({ticks} 12/10)"
+  run.feed_quiet(86_400_000)
+  expect run.returned == "{ticks} x1 ({ticks} 12/10)"
 }

@@ -5,32 +5,36 @@ import ./model
 import ./sets { set_of }
 
 // A detector, and all that it has told its caller.
-pub data Run { detector: Detector, hits: List<Hit> = [], episodes: List<Episode> = [] }
+pub data Run {
+  detector: Detector,
+  hits: List<Hit> = [],
+  episodes: List<Episode> = [],
+  // The episodes that the latest call returned, as text.
+  returned: Text = "",
+}
 
 pub fn Run.new(pairs: [(Int, Int)]) -> Run { Run { detector: Detector(set_of(pairs)) } }
 
-pub fn Run.push(edit self, count: Int) {
-  @episodes += @detector.push(count, hit => @hits.push(hit))
-}
+pub fn Run.push(edit self, count: Int) { @keep(@detector.push(count, hit => @hits.push(hit))) }
 
-pub fn Run.feed(edit self, counts: [Int]) {
-  @episodes += @detector.feed(counts, hit => @hits.push(hit))
+pub fn Run.feed(edit self, counts: [Int]) { @keep(@detector.feed(counts, hit => @hits.push(hit))) }
+
+pub fn Run.feed_quiet(edit self, ticks: Int) {
+  @keep(@detector.feed_quiet(ticks, hit => @hits.push(hit)))
 }
 
 pub fn Run.change(edit self, pairs: [(Int, Int)]) {
-  @episodes += @detector.change_thresholds(set_of(pairs), hit => @hits.push(hit))
+  @keep(@detector.change_thresholds(set_of(pairs), hit => @hits.push(hit)))
 }
 
-// Returns the episodes that the call did.
-pub fn Run.feed_quiet(edit self, ticks: Int) -> Text {
-  returned = @detector.feed_quiet(ticks, hit => @hits.push(hit))
-  @episodes += returned
-  show_episodes(returned)
+fn Run.keep(edit self, returned: [Episode]) {
+  @episodes.extend(returned)
+  @returned = show_episodes(returned)
 }
 
 // Returns all the stream's hits and episodes.
 pub fn Run.finish(take self) -> (Text, Text) {
-  Run { detector, hits, episodes } = take self
+  Run { detector, hits, episodes, .. } = take self
   var heard = hits
   all = episodes + detector.finish(hit => heard.push(hit))
   (show_hits(heard), show_episodes(all))
