@@ -1,7 +1,15 @@
 import random
 import ./tests/model
+import ./tests/runs { Run, show_episodes, show_hits }
 import ./tests/sets { set_of }
 import ./tests/streams
+
+test "the README's first example" {
+  var run = Run([(1, 50), (4, 80)])
+  for count in [2, 60, 1, 0, 3, 1, 20, 25, 30, 25, 10, 0] { run.push(count) }
+  expect run.finish()
+    == ("1..2 60/50, 6..10 100/80, 7..11 90/80", "1..2 x1 (1..2 60/50), 6..11 x2 (6..10 100/80)")
+}
 
 expect Detector([]) fails :empty
 expect Detector(set_of([(0, 1)])) fails :bad_length(_)
@@ -20,6 +28,18 @@ test "of several bad thresholds or counts, the failure names the first" {
   expect Detector(set_of([(9, 1), (9, 2), (0, 1)])) fails :repeated_length(9)
   var detector = Detector(set_of([(1, 5)]))
   expect detector.feed([0, -1, 0, -7]) fails NegativeCount { tick: 1, count: -1 }
+}
+
+fn refusal_of(pairs: [(Int, Int)]) -> Text? {
+  _ = Detector(set_of(pairs)) catch e { return "{e}" }
+  none
+}
+
+test "a refused set says why, even if it's bad in two ways" {
+  expect refusal_of([]) == "there are no thresholds to watch"
+  expect refusal_of([(0, 0)]) == "a window's length must be from 1 to 140737488355328, not 0"
+  expect refusal_of([(3, 5), (3, 0)]) == "the threshold for length 3 must be at least 1, not 0"
+  expect refusal_of([(3, 5), (3, 6)]) == "length 3 has more than one threshold"
 }
 
 expect "{BadThresholds.bad_count(Threshold { length: 7, count: 0 })}"
@@ -70,6 +90,20 @@ test "a flush leaves an episode open while a longer window could join it" {
   expect detector.feed([6, 0, 0]).is_empty()
   expect detector.push(0) == [Episode { start: 0, end: 4, hit_count: 3, peak }]
   expect detector.finish().is_empty()
+}
+
+test "listing the open episodes neither flushes nor takes them" {
+  var run = Run([(10, 10)])
+  run.feed([1; 10])
+  expect run.detector.open_episodes().is_empty() and run.hits.is_empty()
+  run.flush()
+  (window, episode) = ("0..10 10/10", "0..10 x1 (0..10 10/10)")
+  expect show_hits(run.hits) == window and run.episodes.is_empty()
+  for _ in 0..2 {
+    expect show_episodes(run.detector.open_episodes()) == episode
+  }
+
+  expect run.finish() == (window, episode)
 }
 
 test "the largest counts and thresholds don't overflow" {

@@ -29,6 +29,15 @@ test "an episode carries on across a change" {
   expect run.finish() == ("1..3 18/10, 2..4 24/20, 3..5 30/20", "1..5 x3 (1..3 18/10)")
 }
 
+test "a tie across a change goes to the hit that starts first" {
+  (count, peak) = each((30, "0..2 20/10"), (31, "1..3 41/20"))
+  var run = Run([(2, 10)])
+  run.feed([10, 10])
+  run.change([(2, 20)])
+  run.push(count)
+  expect run.finish() == ("0..2 20/10, 1..3 {10 + count}/20", "0..3 x2 ({peak})")
+}
+
 test "a window that spans several changes is held to the highest" {
   var run = Run([(4, 8)])
   run.feed([3, 3])

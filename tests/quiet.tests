@@ -1,6 +1,6 @@
 // Worked examples of quiet stretches.
 
-import bursts { BadStretch }
+import bursts { BadStretch, NegativeCount }
 import ./runs { Run, show_episodes, show_hits }
 
 // A quiet stretch can't take a stream past this many ticks.
@@ -43,6 +43,44 @@ test "a window that spans a change into a stretch is held to the highest thresho
   expect run.returned == ""
   run.feed([9])
   expect run.finish().0 == "51..54 9/9"
+}
+
+test "a set counts if a quiet tick saw it, and not if the stretch was empty" {
+  (ticks, hits, episodes) = each(
+    (1, "2..5 10/10", "2..5 x1 (2..5 10/10)"),
+    (0, "0..3 19/10, 1..4 10/10", "0..4 x2 (0..3 19/10)"),
+  )
+  var run = Run([(3, 10)])
+  run.push(9)
+  run.change([(3, 50)])
+  run.feed_quiet(ticks)
+  run.change([(3, 10)])
+  run.feed([10, 0, 0])
+  expect run.finish() == (hits, episodes)
+}
+
+test "a negative count after a stretch is named by its tick, and changes nothing" {
+  var run = Run([(2, 10)])
+  run.feed_quiet(1_000_000)
+  expect run.feed([6, 6, -1]) fails NegativeCount { tick: 1_000_002, count: -1 }
+  expect run.hits.is_empty() and run.detector.ticks() == 1_000_000
+  run.feed([6, 6])
+  expect run.finish().0 == "1000000..1000002 12/10"
+}
+
+test "the largest counts are exact on both sides of a stretch" {
+  huge = Int.max_value()
+  var run = Run([(2, huge)])
+  run.feed([huge, huge])
+  run.feed_quiet(1_000_000_000_000)
+  peak = "0..2 18446744073709551614/{huge}"
+  expect run.returned == "0..3 x2 ({peak})"
+  run.push(huge)
+  expect run.returned == ""
+  ticks = "1000000000001..1000000000003"
+  last = "{ticks} {huge}/{huge}"
+  expect run.finish()
+    == ("{peak}, 1..3 {huge}/{huge}, {last}", "0..3 x2 ({peak}), {ticks} x1 ({last})")
 }
 
 test "a stretch can bring the stream to 2^47 ticks, and no further" {

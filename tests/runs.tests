@@ -23,6 +23,8 @@ pub fn Run.feed_quiet(edit self, ticks: Int) {
   @keep(@detector.feed_quiet(ticks, hit => @hits.push(hit)))
 }
 
+pub fn Run.flush(edit self) { @keep(@detector.flush(hit => @hits.push(hit))) }
+
 pub fn Run.change(edit self, pairs: [(Int, Int)]) {
   @keep(@detector.change_thresholds(set_of(pairs), hit => @hits.push(hit)))
 }
