@@ -19,10 +19,11 @@ test "it finds what checking every window finds" (length: Length, limit: Limit, 
   expect search_all(threshold, counts) == model.hits([threshold], counts)
 }
 
-test "halving doesn't lose a lone spike, wherever it is" {
-  at = each(0..70)
-  counts = List.filled_by(70, tick => if tick == at { 5 } else { 0 })
-  expect search_all(Threshold { length: 1, count: 5 }, counts)
-    == [Hit { start: at, end: at + 1, total: 5, threshold: 5 }]
-  expect search_all(Threshold { length: 1, count: 6 }, counts).is_empty()
+// Totals that fit in 32 bits are searched a row at a time, and larger ones by halving.
+test "a lone spike is found wherever it is, by rows or by halving" {
+  (at, spike) = (each(0..70), each(5, 1 << 40))
+  counts = List.filled_by(70, tick => if tick == at { spike } else { 0 })
+  expect search_all(Threshold { length: 1, count: spike }, counts)
+    == [Hit { start: at, end: at + 1, total: spike, threshold: spike }]
+  expect search_all(Threshold { length: 1, count: spike + 1 }, counts).is_empty()
 }
