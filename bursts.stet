@@ -152,7 +152,7 @@ pub inline fn Detector.push(edit self, count: Int, on_hit: fn(Hit) = ignore_hit)
     identical(self, old self)
   }
 
-  if @tree.push_quietly(count, @open) { return [] }
+  if @tree.push_routine(count, @open) { return [] }
   @push_slowly(count, on_hit)
 }
 

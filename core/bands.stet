@@ -9,7 +9,7 @@ import ./rows { Total }
 
 const parts_of_a_band = 3
 
-// Rounding a window out to whole steps of the history loses little if it's this long, or if its
+// Rounding a window out to whole grains of the history loses little if it's this long, or if its
 // band is this wide.
 const coarse_length = 150
 const coarse_width = 10

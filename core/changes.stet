@@ -131,7 +131,7 @@ pub proof fn starts_from_the_horizon_on_are_open(changes: [Change], tick: Int) {
 }
 
 // What holds a tick back is a window over it, whose length was watched there.
-pub proof fn a_watched_length_holds_back(changes: [Change], held: Int, tick: Int) {
-  require horizon(changes, tick) <= held < tick
-  claim any threshold in in_force(changes, held) { held + threshold.length > tick }
+pub proof fn a_watched_length_holds_back(changes: [Change], start: Int, tick: Int) {
+  require horizon(changes, tick) <= start < tick
+  claim any threshold in in_force(changes, start) { start + threshold.length > tick }
 }

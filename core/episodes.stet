@@ -177,7 +177,8 @@ pub fn OpenEpisodes.close_before(edit self, tick: Int) -> List<Episode> {
     ended += 1
   }
 
-  // If a large list grew by steps, the allocator would keep some MB of the blocks that it outgrew.
+  // If a large list grew bit by bit, the allocator would keep some MB of the blocks that it
+  // outgrew.
   var closed = List<Episode>()
   closed.reserve(ended)
   while closed.size < ended {

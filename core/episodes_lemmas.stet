@@ -68,7 +68,7 @@ proof fn merging_keeps_episodes(
   // The merged one holds the run's hits and the hits of its parts, and no others.
   prove merged.hit_count == more.count(each => merged.holds(each)) by {
     hit_counts_add_up(episodes, from, to, hits)
-    count_same(hits, each => merged.holds(each), each => is_held(each, episodes, from, to))
+    count_same(hits, each => merged.holds(each), each => lies_in_one_of(each, episodes, from, to))
   }
 
   // Its peak is as good as each part's peak, and so as good as each part's hits.
@@ -94,14 +94,15 @@ proof fn other_hits_change_nothing(episode: Episode, hits: [Hit], added: [Hit]) 
   claim episode.describes(hits + added)
 }
 
-spec fn is_held(hit: Hit, episodes: [Episode], from: Int, to: Int) -> Bool {
+// Whether a hit lies in one of `episodes[from..to]`.
+spec fn lies_in_one_of(hit: Hit, episodes: [Episode], from: Int, to: Int) -> Bool {
   any at, episode in episodes { from <= at < to and episode.holds(hit) }
 }
 
 proof fn hit_counts_add_up(episodes: [Episode], from: Int, to: Int, hits: [Hit]) {
   require are_episodes_of(episodes, hits), 0 <= from <= to <= episodes.size
   claim episodes[from..to].sum(episode => episode.hit_count)
-    == hits.count(each => is_held(each, episodes, from, to))
+    == hits.count(each => lies_in_one_of(each, episodes, from, to))
   decreases to - from
 
   if from < to { hit_counts_add_up(episodes, from, to - 1, hits) }

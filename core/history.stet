@@ -5,11 +5,11 @@
 import ./rows { Total, item, lanes, max_total }
 import ./stream { events_before }
 
-// Long windows are first looked at in steps of this many ticks.
-pub const step = 8
+// Long windows are first looked at coarsely, in grains of this many ticks.
+pub const grain = 8
 
 // How many totals are kept before the oldest window. The screen reads this far back whatever
-// lengths are watched, and a row of steps that runs past its windows reads less.
+// lengths are watched, and a row of grains that runs past its windows reads less.
 pub const margin = 400
 
 // The lists may always have room for this many totals, which is more than large batches call for.
@@ -24,11 +24,11 @@ pub type History {
   pub readonly newest: Size = margin,
   // The items after `newest` are room to grow, and may hold anything.
   pub readonly narrow: List<Total>,
-  // Every `step`th total of `narrow`, as of the last `update_coarse`. A step that's incomplete has
-  // the latest total.
+  // Every `grain`th total of `narrow`, as of the last `update_coarse`. A grain that's incomplete
+  // has the latest total.
   pub readonly coarse: List<Total> = [],
   // How many items of `coarse` are complete.
-  stepped: Size = 0,
+  whole_grains: Size = 0,
   // This takes the place of the other totals whenever it isn't empty.
   wide: List<i128> = [],
   // `push_if` may fill the positions up to this one.
@@ -49,9 +49,9 @@ pub type History {
   claim if @is_wide() {
     stream.window(@counts, @newest, @counts.size) >= (1 << 31) - 1
   }
-  claim (@stepped - 1) * step <= @newest and @stepped <= @coarse.size
+  claim (@whole_grains - 1) * grain <= @newest and @whole_grains <= @coarse.size
   claim if @wide.size == 0 {
-    every at in 0..@stepped { item(@coarse, at) == item(@narrow, at * step) }
+    every at in 0..@whole_grains { item(@coarse, at) == item(@narrow, at * grain) }
   }
 
 // It has room for its first tick.
@@ -86,9 +86,9 @@ pub inline fn History.find(self, length: Int, count: Int, first_end: Int, last_e
   claim if result is some(found) {
     first_end <= found <= last_end
       and stream.window(@counts, length, found) >= count
-      and stream.is_quiet(@counts, length, count, first_end, found - 1)
+      and stream.stays_below(@counts, length, count, first_end, found - 1)
   } else {
-    stream.is_quiet(@counts, length, count, first_end, last_end)
+    stream.stays_below(@counts, length, count, first_end, last_end)
   }
 
   var end = first_end, stride = last_end - first_end + 1
@@ -96,7 +96,7 @@ pub inline fn History.find(self, length: Int, count: Int, first_end: Int, last_e
     invariant end >= first_end and (stride >= 1 or end > last_end)
 
     // Every window that has been passed over is below the count.
-    invariant stream.is_quiet(@counts, length, count, first_end, end - 1)
+    invariant stream.stays_below(@counts, length, count, first_end, end - 1)
 
     start = max(0, end - length)
     if @total(start, end) >= count { return end }
@@ -160,7 +160,7 @@ pub inline fn History.push(edit self, count: Int) {
 
 // Appends any number of zeros, and forgets all but the last `kept` ticks and their margin. The
 // stream has to end in that many zeros already. It leaves room for one tick.
-pub fn History.skip(edit self, ticks: Size, kept: Size) {
+pub fn History.skip_zeros(edit self, ticks: Size, kept: Size) {
   proved require stream.window(@counts, kept + margin, @counts.size) == 0
   claim @counts == old @counts + stream.zeros(ticks) and @oldest == @counts.size - kept - margin
 
@@ -236,7 +236,7 @@ pub fn History.make_room(edit self, ticks: Size, needed_from: Int) {
 fn History.shrink(edit self) {
   @allowed = 0
   @narrow = copy @narrow[..=@newest]
-  @coarse = copy @coarse[..@stepped]
+  @coarse = copy @coarse[..@whole_grains]
   @wide.shrink_to_fit()
 }
 
@@ -244,18 +244,18 @@ fn History.grow_for(edit self, ticks: Size) {
   claim @newest + ticks + lanes < @narrow.size
 
   @narrow.grow_to(@newest + ticks + lanes + 1, 0)
-  @coarse.grow_to(@narrow.size / step + lanes, 0)
+  @coarse.grow_to(@narrow.size / grain + lanes, 0)
 }
 
 pub fn History.update_coarse(edit self) {
-  claim @has_fresh_steps() and @counts == old @counts and @oldest == old @oldest
+  claim @has_fresh_grains() and @counts == old @counts and @oldest == old @oldest
 
   if @is_wide() { return }
-  whole = @newest / step + 1
-  from = @narrow[@stepped * step..][..(whole - @stepped) * step]
-  for at, edit total in @coarse[@stepped..whole] { total = from[at * step] }
+  whole = @newest / grain + 1
+  from = @narrow[@whole_grains * grain..][..(whole - @whole_grains) * grain]
+  for at, edit total in @coarse[@whole_grains..whole] { total = from[at * grain] }
   @coarse[whole] = @narrow[@newest]
-  @stepped = whole
+  @whole_grains = whole
 }
 
 // Ticks are only dropped once they're over half of the list, so that moving the rest costs a
@@ -263,19 +263,19 @@ pub fn History.update_coarse(edit self) {
 fn History.release_before(edit self, tick: Int) {
   claim @counts == old @counts and @oldest <= max(old @oldest, tick)
 
-  stale_steps = (tick - margin - @oldest) / step
-  stale = stale_steps * step
+  stale_grains = (tick - margin - @oldest) / grain
+  stale = stale_grains * grain
   if stale * 2 <= @newest { return }
   @oldest += stale
   @newest -= stale
   if @wide.is_empty() {
-    @stepped = max(0, @stepped - stale_steps)
+    @whole_grains = max(0, @whole_grains - stale_grains)
     rows.move_to_front(edit @narrow, stale, @newest + 1)
-    rows.move_to_front(edit @coarse, stale_steps, @stepped)
+    rows.move_to_front(edit @coarse, stale_grains, @whole_grains)
     return
   }
 
-  @stepped = 0
+  @whole_grains = 0
   @wide.remove_range(0, stale)
   if @wide[@newest] - @wide[0] <= max_total {
     for at, total in @wide { @narrow[at] = i32(total - @wide[0]) }
@@ -307,9 +307,9 @@ pub spec fn History.has_fresh_allowance(self) -> Bool {
 }
 
 // Whether `update_coarse` has seen every tick.
-pub spec fn History.has_fresh_steps(self) -> Bool {
-  @wide.size > 0 or every at in 0..=@newest / step + 1 {
-    item(@coarse, at) == item(@narrow, min(at * step, @newest))
+pub spec fn History.has_fresh_grains(self) -> Bool {
+  @wide.size > 0 or every at in 0..=@newest / grain + 1 {
+    item(@coarse, at) == item(@narrow, min(at * grain, @newest))
   }
 }
 
@@ -325,12 +325,13 @@ pub proof fn History.narrow_windows_are_exact(self, length: Int) {
   }
 }
 
-// A window holds no more than any whole steps that cover it.
-pub proof fn History.steps_hold_window(self, length: Int, end: Int, steps: Int, last_step: Int) {
-  require not @is_wide(), @has_fresh_steps(), @oldest <= end - length <= end <= @counts.size
-  require (last_step - steps) * step <= end - length - @oldest, end - @oldest <= last_step * step
-  require last_step <= @newest / step + 1
-  claim stream.window(@counts, length, end) <= rows.window_total(@coarse, steps, last_step)
+// A window holds no more than any whole grains that cover it.
+pub proof fn History.grains_hold_window(self, length: Int, end: Int, grains: Int, last_grain: Int) {
+  require not @is_wide(), @has_fresh_grains(), @oldest <= end - length <= end <= @counts.size
+  require (last_grain - grains) * grain <= end - length - @oldest,
+    end - @oldest <= last_grain * grain
+  require last_grain <= @newest / grain + 1
+  claim stream.window(@counts, length, end) <= rows.window_total(@coarse, grains, last_grain)
 }
 
 pub proof fn History.latest_are_exact(self, size: Size) {

@@ -14,7 +14,7 @@ test "released ticks stop taking up memory" {
   var history = History()
   for _ in 0..5000 {
     history.extend([1], history.now() - 10)
-    expect history.narrow.size <= (10 + margin + step) * 2 + lanes + 2
+    expect history.narrow.size <= (10 + margin + grain) * 2 + lanes + 2
   }
 }
 
@@ -41,7 +41,7 @@ test "skipped zeros take no room, and the totals carry on after them" {
   (earlier, ticks) = (each(1, Int.max_value()), each(0, 1, 1 << 47))
   var history = History()
   history.extend([earlier] + List.filled(10 + margin, 0), 0)
-  history.skip(ticks, 10)
+  history.skip_zeros(ticks, 10)
   history.push(7)
   now = 12 + margin + ticks
   expect history.now() == now and history.total(now - 11, now) == 7

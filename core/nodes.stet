@@ -4,7 +4,7 @@
 
 import ./bands { Band, are_from, are_nested, band_holds_its_parts, sift, times_listed }
 import ./episodes { OpenEpisodes }
-import ./history { History, margin, step }
+import ./history { History, margin, grain }
 import ./hit { Hit }
 import ./rows { Span, Windows, lanes }
 import ./schedule { Schedule }
@@ -66,8 +66,8 @@ fn check_plainly(
       proof band_holds_its_parts(bands, at)
 
       // If this finds nothing, none of the band's parts has a hit.
-      proof if is_quiet(history, band, ends.first, ends.last) {
-        stream.quiet_regions_hide_no_hits(
+      proof if is_ruled_out(history, band, ends.first, ends.last) {
+        stream.low_regions_hide_no_hits(
           history.counts, band.longest, band.lowest_count, first_end, last_end,
         )
       }
@@ -114,44 +114,44 @@ simd fn check_span(
 
 // Narrows some ends to the stretch in which a band can't be ruled out.
 inline fn suspects(history: History, band: Band, ends: Span) -> Span? {
-  proved require not history.is_wide() and history.has_fresh_steps()
+  proved require not history.is_wide() and history.has_fresh_grains()
   proved require 1 <= band.longest <= ends.first and ends.last <= history.newest and band.is_valid()
   claim if result is some(left) {
     ends.first <= left.first
       and left.last <= ends.last
-      and is_quiet(history, band, ends.first, left.first - 1)
-      and is_quiet(history, band, left.last + 1, ends.last)
+      and is_ruled_out(history, band, ends.first, left.first - 1)
+      and is_ruled_out(history, band, left.last + 1, ends.last)
   } else {
-    is_quiet(history, band, ends.first, ends.last)
+    is_ruled_out(history, band, ends.first, ends.last)
   }
 
   if not band.is_coarse {
     return Windows { totals: history.narrow, length: band.longest }.trim(band.limit, ends)
   }
 
-  // Each region holds all the windows that end in its last step.
-  regions = Windows { totals: history.coarse, length: (band.longest - 1).ceil_div(step) + 1 }
+  // Each region holds all the windows that end in its last grain.
+  regions = Windows { totals: history.coarse, length: (band.longest - 1).ceil_div(grain) + 1 }
   prove every end in history.oldest + ends.first..=history.oldest + ends.last {
     stream.window(history.counts, band.longest, end)
-      <= regions.total((end - history.oldest).ceil_div(step))
+      <= regions.total((end - history.oldest).ceil_div(grain))
   } by {
     // The region starts no later than the window, and ends no sooner.
-    history.steps_hold_window(
+    history.grains_hold_window(
       band.longest,
       end,
       regions.length,
-      (end - history.oldest).ceil_div(step),
+      (end - history.oldest).ceil_div(grain),
     )
   }
 
-  steps = try regions.trim(band.limit, Span {
-    first: ends.first.ceil_div(step),
-    last: ends.last.ceil_div(step),
+  grains = try regions.trim(band.limit, Span {
+    first: ends.first.ceil_div(grain),
+    last: ends.last.ceil_div(grain),
   })
 
   Span {
-    first: max(ends.first, (steps.first - 1) * step + 1),
-    last: min(ends.last, steps.last * step),
+    first: max(ends.first, (grains.first - 1) * grain + 1),
+    last: min(ends.last, grains.last * grain),
   }
 }
 
@@ -183,21 +183,21 @@ inline fn check_block<n>(
 
 inline fn block_may_hit<n>(history: History, band: Band, first: Size) -> Bool {
   spec last = first + n * lanes - 1
-  proved require not history.is_wide() and history.has_fresh_steps()
+  proved require not history.is_wide() and history.has_fresh_grains()
   proved require band.longest <= first and last <= history.newest and band.is_valid()
-  claim result or is_quiet(history, band, first, last)
+  claim result or is_ruled_out(history, band, first, last)
 
-  if n < step or not band.is_coarse {
+  if n < grain or not band.is_coarse {
     return rows.any_reach<n>(history.narrow, first - band.longest, first, band.limit)
   }
 
-  (from, to) = ((first - band.longest).floor_div(step), (first + step - 1).ceil_div(step))
+  (from, to) = ((first - band.longest).floor_div(grain), (first + grain - 1).ceil_div(grain))
   prove every end in history.oldest + first..=history.oldest + last {
     stream.window(history.counts, band.longest, end)
-      <= rows.window_total(history.coarse, to - from, to + (end - history.oldest - first) / step)
+      <= rows.window_total(history.coarse, to - from, to + (end - history.oldest - first) / grain)
   }
 
-  rows.any_reach<n / step>(history.coarse, from, to, band.limit)
+  rows.any_reach<n / grain>(history.coarse, from, to, band.limit)
 }
 
 // The claims above are written in these terms.
@@ -209,7 +209,7 @@ pub spec fn can_sift(
   bands: [Band],
   ends: Span,
 ) -> Bool {
-  history.has_fresh_steps()
+  history.has_fresh_grains()
     and search.can_look(
       history,
       schedule,
@@ -244,8 +244,8 @@ pub spec fn has_sifted(
 }
 
 // Whether the band's longest window is below its lowest threshold, at each of these positions.
-spec fn is_quiet(history: History, band: Band, first: Int, last: Int) -> Bool {
-  stream.is_quiet(
+spec fn is_ruled_out(history: History, band: Band, first: Int, last: Int) -> Bool {
+  stream.stays_below(
     history.counts,
     band.longest,
     band.lowest_count,

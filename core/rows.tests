@@ -7,7 +7,7 @@ test "the vector loops agree with looking at each window" (
   skipped: u8,
 ) {
   var totals: List<Total> = List.filled(lanes + length + 1, 0)
-  for step in drawn + drawn + drawn { totals.push(totals[totals.size - 1] + step % 16) }
+  for events in drawn + drawn + drawn { totals.push(totals[totals.size - 1] + events % 16) }
   span = Span { first: min(lanes + length + skipped % 32, totals.size - 1), last: totals.size - 1 }
   totals.grow_by(lanes, max_total)  // What lies past a span mustn't matter.
 

@@ -41,7 +41,7 @@ pub spec fn is_due(hit: Hit, counts: [Int], first_end: Int, last_end: Int) -> Bo
 }
 
 // Whether each window of `length` ticks that ends in `first_end..=last_end` is below `count`.
-pub spec fn is_quiet(
+pub spec fn stays_below(
   counts: [Int],
   length: Int,
   count: Int,
@@ -113,14 +113,14 @@ pub proof fn zeros_add_up(first: Int, second: Int) {
 
 // Why a region may be skipped: no count is negative, so no window inside it holds more than it
 // does.
-pub proof fn quiet_regions_hide_no_hits(
+pub proof fn low_regions_hide_no_hits(
   counts: [Int],
   length: Int,
   count: Int,
   first_end: Int,
   last_end: Int,
 ) {
-  require are_valid(counts) and is_quiet(counts, length, count, first_end, last_end)
+  require are_valid(counts) and stays_below(counts, length, count, first_end, last_end)
   claim every hit: Hit {
     if is_due(hit, counts, first_end, last_end) and hit.end - hit.start <= length {
       hit.threshold < count

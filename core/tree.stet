@@ -102,7 +102,7 @@ pub fn Tree.change(edit self, thresholds: [Threshold], _open: OpenEpisodes) {
   @schedule.change(thresholds, now)
   (@levels, @screen) = (levels_of(thresholds), Screen(thresholds))
   (@short_suspect, @medium_suspect, @next_check) = (now, now, now + 1)
-  @allow_quiet_ticks()
+  @allow_routine_ticks()
 }
 
 fn levels_of(thresholds: [Threshold]) -> List<Level> {
@@ -173,9 +173,9 @@ fn Tree.checked(self, shift: Shift, now: Int) -> Int {
   now - ((now - @flushed) & (shift - 1))
 }
 
-// Appends one tick if that's all there is to do, as it is for most. It never takes a negative
-// count. `_open` is only for the claims.
-pub inline fn Tree.push_quietly(edit self, count: Int, _open: OpenEpisodes) -> Bool {
+// Appends one tick if it's routine, as most are: whatever its count, it needs no check, so there's
+// nothing else to do. It never takes a negative count. `_open` is only for the claims.
+pub inline fn Tree.push_routine(edit self, count: Int, _open: OpenEpisodes) -> Bool {
   proved require @is_ready(_open)
   claim @is_ready(_open) and @keeps_schedule(old self)
   claim @closes_nothing_since(old self, _open)
@@ -191,7 +191,7 @@ pub inline fn Tree.push_quietly(edit self, count: Int, _open: OpenEpisodes) -> B
     (earlier, total) => not @screen.may_have_short_hit(earlier, count, total),
   )
   proof if is_taken {
-    (old self).quiet_tick_has_no_short_hit(count)
+    (old self).routine_tick_has_no_short_hit(count)
     @appending_changes_no_hits(old self, [count], _open)
     @unplanned_tick_needs_no_check(_open)  // The allowance ends before the next check.
   }
@@ -219,7 +219,7 @@ pub inline fn Tree.push(edit self, count: Int, edit open: OpenEpisodes, on_hit: 
 
   if now < @next_check {
     proof @unplanned_tick_needs_no_check(open)
-    @allow_quiet_ticks()
+    @allow_routine_ticks()
     return false
   }
 
@@ -257,7 +257,7 @@ pub fn Tree.extend(edit self, counts: [Int], edit open: OpenEpisodes, on_hit: fn
       invariant @counts() == old @counts() + counts[..at] and @keeps_schedule(old self)
       invariant @is_ready(open) and open.closed == old open.closed
 
-      if not @push_quietly(count, open) { _ = @push(count, edit open, on_hit) }
+      if not @push_routine(count, open) { _ = @push(count, edit open, on_hit) }
     }
 
     return
@@ -324,23 +324,23 @@ pub fn Tree.extend_quiet(edit self, ticks: Size, edit open: OpenEpisodes, on_hit
   if fed == ticks { return }
   proof stream.zeros_add_no_events(old @counts(), fed)
   proof stream.zeros_add_up(fed, ticks - fed)
-  @skip(ticks - fed, open)
+  @skip_zeros(ticks - fed, open)
 }
 
 // Appends some zeros without looking at them. The tree has to have just been flushed, and to have
 // no event in its longest window or the margin before it. `_open` is only for the claims.
-fn Tree.skip(edit self, ticks: Size, _open: OpenEpisodes) {
+fn Tree.skip_zeros(edit self, ticks: Size, _open: OpenEpisodes) {
   proved require @is_ready(_open) and @flushed == @counts().size and ticks > 0
   proved require stream.window(@counts(), @longest() + margin, @counts().size) == 0
   claim @is_ready(_open) and @keeps_schedule(old self)
   claim @counts() == old @counts() + stream.zeros(ticks) and @flushed == @counts().size
 
   proof @skipped_zeros_have_no_hits(ticks, _open)
-  @history.skip(ticks, @levels[@levels.size - 1].longest)
+  @history.skip_zeros(ticks, @levels[@levels.size - 1].longest)
   now = @now()
   proof @schedule.open_windows_have_a_length_in_force(now)
   (@flushed, @short_suspect, @medium_suspect, @next_check) = (now, now, now, now + 1)
-  @allow_quiet_ticks()
+  @allow_routine_ticks()
 }
 
 // Checks each node that has ended since the tick `before`, and in a flush those that haven't ended.
@@ -392,7 +392,7 @@ simd fn Tree.check_levels(
   shift = @shift_to_watch(open.size() > 0)
   @next_check = @checked(shift, now) + shift
   @history.make_room(max_shift, @horizon())
-  @allow_quiet_ticks()
+  @allow_routine_ticks()
 }
 
 fn Tree.last_suspect(self, level: Level) -> Int {
@@ -417,10 +417,10 @@ fn Tree.shift_to_watch(self, has_episodes: Bool) -> Shift {
   if has_episodes and @levels.last() is some(top) { min(shift, top.shift) } else { shift }
 }
 
-// Lets `push_quietly` take the ticks before the next one that ends a row or needs a check.
-inline fn Tree.allow_quiet_ticks(edit self) {
+// Lets `push_routine` take the ticks before the next one that ends a row or needs a check.
+inline fn Tree.allow_routine_ticks(edit self) {
   proved require @flushed <= @counts().size
-  claim @allows_only_quiet_ticks()
+  claim @allows_only_routine_ticks()
     and @counts() == old @counts()
     and @history.oldest == old @history.oldest
 
@@ -444,7 +444,7 @@ pub spec fn Tree.is_ready(self, open: OpenEpisodes) -> Bool {
   @has_reported(open, now)
     and @has_screened(now)
     and @is_soon_enough(@next_check, now)
-    and @allows_only_quiet_ticks()
+    and @allows_only_routine_ticks()
     and (open.size() == 0 or @sees_horizon_move(@next_check, now))
 }
 

@@ -95,8 +95,8 @@ spec fn Tree.sees_horizon_move(self, check: Int, tick: Int) -> Bool {
   check <= node_end(shift, @flushed, tick) + shift
 }
 
-// Whether `push_quietly` will stop short of the next check, and of the row's end.
-spec fn Tree.allows_only_quiet_ticks(self) -> Bool {
+// Whether `push_routine` will stop short of the next check, and of the row's end.
+spec fn Tree.allows_only_routine_ticks(self) -> Bool {
   (now, until) = (@counts().size, @history.allowed_until())
   @history.has_fresh_allowance()
     and (until <= now or until < min(@next_check, node_end(lanes, @flushed, now) + lanes))
@@ -118,7 +118,7 @@ proof fn Tree.appending_changes_no_hits(self, earlier: Tree, more: [Int], open: 
   }
 }
 
-proof fn Tree.quiet_tick_has_no_short_hit(self, count: Int) {
+proof fn Tree.routine_tick_has_no_short_hit(self, count: Int) {
   require not @history.is_wide()
 
   earlier = @history.latest(longest_short)

@@ -98,7 +98,7 @@ test "a window that only just qualifies is found on time, wherever it lies" {
   length = each(2, 3, 6, 7, 11, 13, 14, 20, 25, 26, 49, 50, 130, 200, 201, 202, 393, 394)
   call = each(Call.push, Call.feed(1000))
 
-  // A flush moves the nodes against the history's steps. A late one gets past the stream's start,
+  // A flush moves the nodes against the history's grains. A late one gets past the stream's start,
   // which has code of its own.
   flush_at = each(0, 400, 401, 404)
   for delay in [0, 1, 7, 8, 9, 15, 16, 17, 249, 250, 251, 252, 253, 254, 255, 256, 257, 330] {
