@@ -9,6 +9,7 @@ pub module
 import ./core/changes { in_force, is_held, is_open }
 import ./core/episodes { OpenEpisodes }
 import ./core/hit
+import ./core/levels
 import ./core/rows
 import ./core/stream
 import ./core/tree { Tree }
@@ -24,7 +25,7 @@ pub BadThresholds is Shown {
     match self {
       :empty => "there are no thresholds to watch"
       :bad_length(given) =>
-        "a window's length must be from 1 to {tree.max_length}, not {given.length}"
+        "a window's length must be from 1 to {levels.max_length}, not {given.length}"
       :bad_count(given) =>
         "the threshold for length {given.length} must be at least 1, not {given.count}"
       :repeated_length(length) => "length {length} has more than one threshold"
@@ -83,7 +84,7 @@ fn check_thresholds(thresholds: [Threshold]) fails BadThresholds {
       lengths.has(length) == any earlier in 0..at { thresholds[earlier].length == length }
     }
 
-    if not (1 <= threshold.length <= tree.max_length) { fail :bad_length(threshold) }
+    if not (1 <= threshold.length <= levels.max_length) { fail :bad_length(threshold) }
     if threshold.count < 1 { fail :bad_count(threshold) }
     if lengths.has(threshold.length) { fail :repeated_length(threshold.length) }
     lengths.add(threshold.length)

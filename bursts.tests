@@ -76,7 +76,7 @@ test "an episode keeps a huge peak after the totals are small again" {
 }
 
 test "a window has to fit inside the stream" {
-  var detector = Detector(set_of([(3, 1), (tree.max_length, 1)]))
+  var detector = Detector(set_of([(3, 1), (levels.max_length, 1)]))
   expect detector.feed([9, 9]).is_empty()
   expect detector.finish().is_empty()
 }

@@ -1,23 +1,14 @@
-// The shifted aggregation tree, which decides where a close look is needed.
-//
-// Each level has nodes twice the size of the level below. A node is the total of `size` ticks, and
-// a new one ends every `shift` ticks, so neighbors overlap. With a size of 8 and a shift of 2:
-//
-//     ticks   0 1 2 3 4 5 6 7 8 9 10 11
-//     nodes   [-------------]
-//                 [-------------]
-//                     [---------------]
-//
-// A window of up to `size - shift + 1` ticks lies inside the first node that reaches its end. No
-// count is negative, so a node that's below a threshold rules out all such windows at once.
+// The shifted aggregation tree, which decides where a close look is needed. levels.stet explains
+// its nodes.
 
 part tree_lemmas
 
-import ./bands { Band }
+import ./bands
 import ./changes { Change, is_set }
 import ./episodes { OpenEpisodes }
 import ./history { History, margin }
 import ./hit { Hit, Threshold }
+import ./levels { Level, Shift, are_levels_of, levels_of, longest_below, max_shift }
 import ./nodes
 import ./rows { Span, lanes }
 import ./schedule { Schedule }
@@ -25,31 +16,11 @@ import ./screen { Screen, longest_medium, longest_short }
 import ./shifts { is_shift, node_end, shift_for }
 import ./stream { has_no_hits }
 
-// How many of a level's nodes cover each tick. More of them fit the windows more closely, and
-// report hits sooner, but each costs a check.
-const overlap = 4
-
-// Large nodes are shifted by no more than this, which bounds how late a hit is reported.
-const max_shift = 256
-
 // A smaller batch than this is quicker to take a tick at a time.
 const min_batch = 32
 
 // A large batch is taken in pieces of this size, so that history doesn't pile up.
 const max_piece = 4096
-
-// The history of a longer window would take petabytes. The limit keeps node sizes inside an Int.
-pub const max_length = 1 << 47
-
-// A shift is a power of two.
-type Shift = Int where 1 <= it <= max_shift
-
-type Level {
-  shift: Shift,
-  // The lengths for which this level's nodes are the smallest that will do.
-  bands: List<Band>,
-  longest: Int,
-}
 
 pub type Tree {
   history: History,
@@ -103,52 +74,6 @@ pub fn Tree.change(edit self, thresholds: [Threshold], _open: OpenEpisodes) {
   (@levels, @screen) = (levels_of(thresholds), Screen(thresholds))
   (@short_suspect, @medium_suspect, @next_check) = (now, now, now + 1)
   @allow_routine_ticks()
-}
-
-fn levels_of(thresholds: [Threshold]) -> List<Level> {
-  require every threshold in thresholds {
-    1 <= threshold.length <= max_length and threshold.count >= 1
-  }
-
-  proved require thresholds.size > 0
-  claim are_levels_of(result, thresholds) and result.size > 0
-  claim every threshold in thresholds { threshold.length <= longest_below(result, result.size) }
-
-  by_length = thresholds.sorted_by(threshold => threshold.length)
-  var levels = List<Level>(), size = 1, placed: Size = 0
-  while placed < by_length.size {
-    spec below = longest_below(levels, levels.size)
-
-    invariant (is_shift(size) or size == 512 or size >= 1024) and 0 <= below * 2 <= size
-
-    // The levels so far have just the lengths that have been placed.
-    invariant placed <= by_length.size and are_levels_of(levels, thresholds)
-    invariant every at, threshold in by_length {
-      (at < placed) == (threshold.length <= below)
-        and (at < placed or shift_for(threshold.length) >= min(size / overlap, max_shift))
-    }
-
-    shift = (size / overlap).clamp(1, max_shift)
-    covered = by_length.partition_point(threshold => threshold.length <= size - shift + 1)
-    if covered > placed {
-      own = by_length[placed..covered]
-      level = Level { shift, longest: own[own.size - 1].length, bands: bands.of(own) }
-      proof stretch_has_its_lengths(
-        by_length,
-        placed,
-        covered,
-        longest_below(levels, levels.size),
-        level.longest,
-      )
-      prove level.has_lengths_above(longest_below(levels, levels.size), thresholds)
-      levels.push(level)
-    }
-
-    placed = covered
-    size *= 2
-  }
-
-  levels
 }
 
 pub fn Tree.now(self) -> Int { @history.now() }

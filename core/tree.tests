@@ -39,11 +39,6 @@ test "a window that only just qualifies is found, however it lies across the nod
   }
 }
 
-test "the nodes double in size" {
-  tree = Tree(List.filled_by(97, at => Threshold { length: at + 1, count: 1 }))
-  expect tree.levels.map(level => level.longest + level.shift - 1) == [1, 2, 4, 8, 16, 32, 64, 128]
-}
-
 test "a hit waits for its node, unless it's flushed" {
   var tree = Tree([Threshold { length: 10, count: 10 }])
   expect tree.hits_from([1; 10]).is_empty()
