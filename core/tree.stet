@@ -69,22 +69,22 @@ pub fn Tree.change(edit self, thresholds: [Threshold], _open: OpenEpisodes) {
 
   spec change = Change { tick: @counts().size, thresholds }
   proof changes.only_the_past_matters(@given(), @given() + [change], @counts().size)
-  now = @now()
-  @schedule.change(thresholds, now)
+  @schedule.change(thresholds, @now())
   (@levels, @screen) = (levels_of(thresholds), Screen(thresholds))
-  (@short_suspect, @medium_suspect, @next_check) = (now, now, now + 1)
-  @allow_routine_ticks()
+  @restart_checks()
 }
 
 pub fn Tree.now(self) -> Int { @history.now() }
 
-// No hit that's still to be reported starts before this tick. The top level is checked least often.
+// The level with the longest windows, which is checked least often.
+inline fn Tree.top(self) -> read Level { @levels[@levels.size - 1] }
+
+// No hit that's still to be reported starts before this tick.
 pub inline fn Tree.horizon(self) -> Int {
   proved require @flushed <= @counts().size
   claim result == @horizon_at(@counts().size)
 
-  top = @levels.last() else return @now()
-  @schedule.horizon(@checked(top.shift, @now()))
+  @schedule.horizon(@checked(@top().shift, @now()))
 }
 
 // The end of a level's latest node at the tick `now`. Every window of the level that ends by then
@@ -102,7 +102,7 @@ fn Tree.checked(self, shift: Shift, now: Int) -> Int {
 // nothing else to do. It never takes a negative count. `_open` is only for the claims.
 pub inline fn Tree.push_routine(edit self, count: Int, _open: OpenEpisodes) -> Bool {
   proved require @is_ready(_open)
-  claim @is_ready(_open) and @keeps_schedule(old self)
+  claim @carries_on(old self, _open, _open)
   claim @closes_nothing_since(old self, _open)
   claim if result {
     count >= 0 and @counts() == old @counts() + [count]
@@ -128,7 +128,7 @@ pub inline fn Tree.push_routine(edit self, count: Int, _open: OpenEpisodes) -> B
 // no episode can have become final.
 pub inline fn Tree.push(edit self, count: Int, edit open: OpenEpisodes, on_hit: fn(Hit)) -> Bool {
   proved require @is_ready(open) and count >= 0
-  claim @is_ready(open) and @keeps_schedule(old self) and open.closed == old open.closed
+  claim @carries_on(old self, open, old open)
   claim @counts() == old @counts() + [count]
   claim result or (identical(open, old open) and @closes_nothing_since(old self, open))
 
@@ -148,7 +148,7 @@ pub inline fn Tree.push(edit self, count: Int, edit open: OpenEpisodes, on_hit: 
     return false
   }
 
-  @check_levels(now - 1, false, edit open, on_hit)
+  @check_levels(now - 1, :complete_nodes, edit open, on_hit)
   true
 }
 
@@ -173,14 +173,12 @@ inline fn Tree.may_see_medium_hit(self) -> Bool {
 // Appends some ticks, and reports the hits from each node that they complete.
 pub fn Tree.extend(edit self, counts: [Int], edit open: OpenEpisodes, on_hit: fn(Hit)) {
   proved require @is_ready(open) and stream.are_valid(counts)
-  claim @counts() == old @counts() + counts and @keeps_schedule(old self)
-  claim @is_ready(open) and open.closed == old open.closed
+  claim @carries_on(old self, open, old open) and @counts() == old @counts() + counts
 
   if counts.size < min_batch {
     for at, count in counts {
       // The claims hold of the counts that have been taken so far.
-      invariant @counts() == old @counts() + counts[..at] and @keeps_schedule(old self)
-      invariant @is_ready(open) and open.closed == old open.closed
+      invariant @carries_on(old self, open, old open) and @counts() == old @counts() + counts[..at]
 
       if not @push_routine(count, open) { _ = @push(count, edit open, on_hit) }
     }
@@ -195,9 +193,7 @@ pub fn Tree.extend(edit self, counts: [Int], edit open: OpenEpisodes, on_hit: fn
     // The prover can find this, but only by a long search, which each importer would repeat.
     invariant done <= counts.size
       and @counts() == old @counts() + counts[..done]
-      and @is_ready(open)
-      and @keeps_schedule(old self)
-      and open.closed == old open.closed
+      and @carries_on(old self, open, old open)
 
     piece = counts[done..].first_items(if @is_crowded { max_shift } else { max_piece })
     done += piece.size
@@ -206,7 +202,7 @@ pub fn Tree.extend(edit self, counts: [Int], edit open: OpenEpisodes, on_hit: fn
     @history.extend(piece, @horizon())
     proof @appending_changes_no_hits(earlier, piece, open)
     (@short_suspect, @medium_suspect) = (@now(), @now())
-    @check_levels(before, false, edit open, on_hit)
+    @check_levels(before, :complete_nodes, edit open, on_hit)
     @is_crowded = open.size() - episodes_before > piece.size / max_shift
   }
 }
@@ -214,28 +210,28 @@ pub fn Tree.extend(edit self, counts: [Int], edit open: OpenEpisodes, on_hit: fn
 // Reports the hits from the nodes that aren't complete yet. The next nodes are shifted from here.
 pub fn Tree.flush(edit self, edit open: OpenEpisodes, on_hit: fn(Hit)) {
   proved require @is_ready(open)
-  claim @is_ready(open) and @keeps_schedule(old self) and open.closed == old open.closed
+  claim @carries_on(old self, open, old open)
   claim @counts() == old @counts() and @flushed == @counts().size
 
   @medium_suspect = @now()  // The screen hasn't seen a row that's incomplete.
-  @check_levels(@now(), true, edit open, on_hit)
+  @check_levels(@now(), :all_nodes, edit open, on_hit)
 }
 
 // Appends some zeros, and flushes. Only the first of them can share a window with an event, so the
 // rest are skipped.
 pub fn Tree.extend_quiet(edit self, ticks: Size, edit open: OpenEpisodes, on_hit: fn(Hit)) {
   proved require @is_ready(open)
-  claim @is_ready(open) and @keeps_schedule(old self) and open.closed == old open.closed
+  claim @carries_on(old self, open, old open)
   claim @counts() == old @counts() + stream.zeros(ticks) and @flushed == @counts().size
 
-  longest = @levels[@levels.size - 1].longest
+  longest = @top().longest
   fed = min(ticks, longest + margin)
   zeros = List.filled(min(fed, max_piece), 0)
   var done: Size = 0
   while done < fed {
     decreases fed - done
     invariant done <= fed and @counts() == old @counts() + stream.zeros(done)
-    invariant @is_ready(open) and @keeps_schedule(old self) and open.closed == old open.closed
+    invariant @carries_on(old self, open, old open)
     invariant @longest() == longest
 
     piece = zeros.first_items(fed - done)
@@ -257,30 +253,31 @@ pub fn Tree.extend_quiet(edit self, ticks: Size, edit open: OpenEpisodes, on_hit
 fn Tree.skip_zeros(edit self, ticks: Size, _open: OpenEpisodes) {
   proved require @is_ready(_open) and @flushed == @counts().size and ticks > 0
   proved require stream.window(@counts(), @longest() + margin, @counts().size) == 0
-  claim @is_ready(_open) and @keeps_schedule(old self)
+  claim @carries_on(old self, _open, _open)
   claim @counts() == old @counts() + stream.zeros(ticks) and @flushed == @counts().size
 
   proof @skipped_zeros_have_no_hits(ticks, _open)
-  @history.skip_zeros(ticks, @levels[@levels.size - 1].longest)
-  now = @now()
-  proof @schedule.open_windows_have_a_length_in_force(now)
-  (@flushed, @short_suspect, @medium_suspect, @next_check) = (now, now, now, now + 1)
-  @allow_routine_ticks()
+  @history.skip_zeros(ticks, @top().longest)
+  proof @schedule.open_windows_have_a_length_in_force(@counts().size)
+  @restart_checks()
 }
 
-// Checks each node that has ended since the tick `before`, and in a flush those that haven't ended.
+// Which of the new nodes a check takes in. A flush cuts short those that aren't complete yet.
+type Scope = complete_nodes | all_nodes
+
+// Checks the nodes that end after the tick `before`, and plans the next check.
 simd fn Tree.check_levels(
   edit self,
   before: Int,
-  is_flush: Bool,
+  scope: Scope,
   edit open: OpenEpisodes,
   on_hit: fn(Hit),
 ) {
   proved require @has_reported(open, before)
   proved require @has_screened(@counts().size)
-    and (not is_flush or @medium_suspect == @counts().size)
-  claim @is_ready(open) and @keeps_schedule(old self) and open.closed == old open.closed
-  claim @counts() == old @counts() and (not is_flush or @flushed == @counts().size)
+    and (scope == :complete_nodes or @medium_suspect == @counts().size)
+  claim @carries_on(old self, open, old open)
+  claim @counts() == old @counts() and (scope == :complete_nodes or @flushed == @counts().size)
 
   now = @now()
   @history.update_coarse()
@@ -289,21 +286,15 @@ simd fn Tree.check_levels(
   // The longest windows go first, since their hits make an episode that covers most of the others.
   for at, level in reverse @levels {
     invariant open.closed == old open.closed and open.waiting.size == 0
-    invariant @has_checked_above(longest_below(@levels, at), open.hits, before, is_flush)
+    invariant @has_checked_above(longest_below(@levels, at), open.hits, before, scope)
 
     prove level.has_lengths_above(longest_below(@levels, at), @schedule.thresholds)
     prove level.longest <= longest_below(@levels, @levels.size)
     proof bands.listed_bands_are_from(level.bands, @schedule.thresholds)
     checked = @checked(level.shift, before)
-    end = if is_flush { now } else { @checked(level.shift, now) }
+    end = if scope == :all_nodes { now } else { @checked(level.shift, now) }
     if end == checked or checked >= @last_suspect(level) {
-      proof @skipped_level_has_no_hits(
-        level,
-        longest_below(@levels, at),
-        open.hits,
-        before,
-        is_flush,
-      )
+      proof @skipped_level_has_no_hits(level, longest_below(@levels, at), open.hits, before, scope)
       continue
     }
 
@@ -312,7 +303,7 @@ simd fn Tree.check_levels(
     nodes.check(@history, @schedule, level.bands, ends, edit open, on_hit)
   }
 
-  if is_flush { @flushed = now }
+  if scope == :all_nodes { @flushed = now }
   prove @has_reported(open, now) and @has_screened(now)
   shift = @shift_to_watch(open.size() > 0)
   @next_check = @checked(shift, now) + shift
@@ -339,7 +330,22 @@ fn Tree.shift_to_watch(self, has_episodes: Bool) -> Shift {
   now = @now()
   if @checked(lanes / 2, now) < @short_suspect { return 1 }
   shift: Shift = if @checked(max_shift / 2, now) < @medium_suspect { lanes } else { max_shift }
-  if has_episodes and @levels.last() is some(top) { min(shift, top.shift) } else { shift }
+  if has_episodes { min(shift, @top().shift) } else { shift }
+}
+
+// Starts the checks afresh from this tick, when every hit so far has been reported but the old plan
+// no longer fits the levels or the history.
+inline fn Tree.restart_checks(edit self) {
+  now = @now()
+  @flushed = now
+
+  // The screen has ruled nothing out, so it can only vouch for the windows that end after now.
+  @short_suspect = now
+  @medium_suspect = now
+
+  // The next tick is soon enough for any level, and its check plans the one after.
+  @next_check = now + 1
+  @allow_routine_ticks()
 }
 
 // Lets `push_routine` take the ticks before the next one that ends a row or needs a check.
@@ -359,10 +365,6 @@ pub spec fn Tree.counts(self) -> [Int] { @history.counts }
 // Every set of thresholds that it has had.
 pub spec fn Tree.given(self) -> [Change] { @schedule.given }
 
-pub spec fn Tree.keeps_schedule(self, earlier: Tree) -> Bool {
-  identical(@schedule, earlier.schedule)
-}
-
 // What holds between calls.
 pub spec fn Tree.is_ready(self, open: OpenEpisodes) -> Bool {
   now = @counts().size
@@ -371,6 +373,17 @@ pub spec fn Tree.is_ready(self, open: OpenEpisodes) -> Bool {
     and @is_soon_enough(@next_check, now)
     and @allows_only_routine_ticks()
     and (open.size() == 0 or @sees_horizon_move(@next_check, now))
+}
+
+// What each call but `change` promises: the tree is ready again, it has kept its schedule, and no
+// episode has been closed.
+pub spec fn Tree.carries_on(
+  self,
+  earlier: Tree,
+  open: OpenEpisodes,
+  earlier_open: OpenEpisodes,
+) -> Bool {
+  @is_ready(open) and identical(@schedule, earlier.schedule) and open.closed == earlier_open.closed
 }
 
 // Whether `hits` are just those of the nodes that end by `tick`.

@@ -57,7 +57,7 @@ proof fn Tree.appending_changes_no_hits(self, earlier: Tree, more: [Int], open: 
   tick = earlier.counts().size
 
   require earlier.is_ready(open), @counts() == earlier.counts() + more
-  require @keeps_schedule(earlier), @flushed == earlier.flushed
+  require identical(@schedule, earlier.schedule), @flushed == earlier.flushed
   require @short_suspect == earlier.short_suspect, @medium_suspect == earlier.medium_suspect
 
   claim are_reported(open.hits, @given(), @counts(), @flushed, tick) and @has_screened(tick)
@@ -113,12 +113,12 @@ proof fn Tree.skipped_zeros_have_no_hits(self, ticks: Int, open: OpenEpisodes) {
 
 // Partway through a check, the lengths above `below` are up to date, and the rest are as they were
 // at the tick `before`.
-spec fn Tree.has_checked_above(self, below: Int, hits: [Hit], before: Int, is_flush: Bool) -> Bool {
+spec fn Tree.has_checked_above(self, below: Int, hits: [Hit], before: Int, scope: Scope) -> Bool {
   every hit: Hit {
     length = hit.end - hit.start
     tick = if length > below { @counts().size } else { before }
-    is_checked =
-      (is_flush and length > below) or hit.end <= node_end(shift_for(length), @flushed, tick)
+    is_checked = (scope == :all_nodes and length > below)
+      or hit.end <= node_end(shift_for(length), @flushed, tick)
     hits.count_of(hit) == Int(is_checked and stream.is_hit(@given(), @counts(), hit))
   }
 }
@@ -130,20 +130,22 @@ proof fn Tree.skipped_level_has_no_hits(
   below: Int,
   hits: [Hit],
   before: Int,
-  is_flush: Bool,
+  scope: Scope,
 ) {
   now = @counts().size
   checked = node_end(level.shift, @flushed, before)
-  end = if is_flush { now } else { node_end(level.shift, @flushed, now) }
+  end = if scope == :all_nodes { now } else { node_end(level.shift, @flushed, now) }
 
-  require @flushed <= before <= now, @has_screened(now), not is_flush or @medium_suspect == now
+  require @flushed <= before <= now,
+    @has_screened(now),
+    scope == :complete_nodes or @medium_suspect == now
   require level.has_lengths_above(below, @schedule.thresholds)
-  require @has_checked_above(level.longest, hits, before, is_flush)
+  require @has_checked_above(level.longest, hits, before, scope)
   require checked >= end
     or (level.longest <= longest_short and checked >= @short_suspect)
     or (longest_short < level.longest <= longest_medium and checked >= @medium_suspect)
 
-  claim @has_checked_above(below, hits, before, is_flush)
+  claim @has_checked_above(below, hits, before, scope)
 
   @hits_are_suspected(now)
   prove every hit: Hit {
