@@ -1,7 +1,8 @@
 // The shifted aggregation tree, which decides where a close look is needed. levels.stet explains
-// its nodes.
+// its nodes. Counts come in through tree_ticks.stet and tree_batches.stet, and both leave it to
+// tree_checks.stet to look for hits.
 
-part tree_lemmas
+part tree_batches, tree_checks, tree_lemmas, tree_ticks
 
 import ./bands
 import ./changes { Change, is_set }
@@ -15,12 +16,6 @@ import ./schedule { Schedule }
 import ./screen { Screen, longest_medium, longest_short }
 import ./shifts { is_shift, node_end, shift_for }
 import ./stream { has_no_hits }
-
-// A smaller batch than this is quicker to take a tick at a time.
-const min_batch = 32
-
-// A large batch is taken in pieces of this size, so that history doesn't pile up.
-const max_piece = 4096
 
 pub type Tree {
   history: History,
@@ -56,6 +51,16 @@ pub fn Tree.new(thresholds: [Threshold]) -> Tree {
     screen: Screen(thresholds),
     levels: levels_of(thresholds),
   }
+}
+
+// Reports the hits from the nodes that aren't complete yet. The next nodes are shifted from here.
+pub fn Tree.flush(edit self, edit open: OpenEpisodes, on_hit: fn(Hit)) {
+  proved require @is_ready(open)
+  claim @carries_on(old self, open, old open)
+  claim @counts() == old @counts() and @flushed == @counts().size
+
+  @medium_suspect = @now()  // The screen hasn't seen a row that's incomplete.
+  @check_levels(@now(), :all_nodes, edit open, on_hit)
 }
 
 // Replaces the thresholds from the next tick on. The tree has to have just been flushed. `_open` is
@@ -98,266 +103,7 @@ fn Tree.checked(self, shift: Shift, now: Int) -> Int {
   now - ((now - @flushed) & (shift - 1))
 }
 
-// Appends one tick if it's routine, as most are: whatever its count, it needs no check, so there's
-// nothing else to do. It never takes a negative count. `_open` is only for the claims.
-pub inline fn Tree.push_routine(edit self, count: Int, _open: OpenEpisodes) -> Bool {
-  proved require @is_ready(_open)
-  claim @carries_on(old self, _open, _open)
-  claim @closes_nothing_since(old self, _open)
-  claim if result {
-    count >= 0 and @counts() == old @counts() + [count]
-  } else {
-    identical(self, old self)
-  }
-
-  is_taken = @history.push_if(
-    count,
-    longest_short,
-    (earlier, total) => not @screen.may_have_short_hit(earlier, count, total),
-  )
-  proof if is_taken {
-    (old self).routine_tick_has_no_short_hit(count)
-    @appending_changes_no_hits(old self, [count], _open)
-    @unplanned_tick_needs_no_check(_open)  // The allowance ends before the next check.
-  }
-
-  is_taken
-}
-
-// Appends one tick, and reports the hits from each node that it completes. It returns false only if
-// no episode can have become final.
-pub inline fn Tree.push(edit self, count: Int, edit open: OpenEpisodes, on_hit: fn(Hit)) -> Bool {
-  proved require @is_ready(open) and count >= 0
-  claim @carries_on(old self, open, old open)
-  claim @counts() == old @counts() + [count]
-  claim result or (identical(open, old open) and @closes_nothing_since(old self, open))
-
-  @history.push(count)
-  proof @appending_changes_no_hits(old self, [count], open)
-  now = @now()
-  if @history.is_wide() or @sees_short_hit() { (@short_suspect, @next_check) = (now, now) }
-
-  ends_row = @checked(lanes, now) == now
-  if @history.is_wide() or (ends_row and @may_see_medium_hit()) {
-    (@medium_suspect, @next_check) = (now, now)
-  }
-
-  if now < @next_check {
-    proof @unplanned_tick_needs_no_check(open)
-    @allow_routine_ticks()
-    return false
-  }
-
-  @check_levels(now - 1, :complete_nodes, edit open, on_hit)
-  true
-}
-
-inline fn Tree.sees_short_hit(self) -> Bool {
-  spec now = @counts().size
-  proved require not @history.is_wide()
-  claim result or @has_no_short_hits(now, now)
-
-  @screen.has_short_hit(@history.latest(longest_short + 1))
-}
-
-inline fn Tree.may_see_medium_hit(self) -> Bool {
-  spec now = @counts().size
-  proved require not @history.is_wide()
-  claim result or @has_no_medium_hits(now + 1 - lanes, now)
-
-  // What the screen says of these totals holds of the stream.
-  proof @history.latest_are_exact(longest_medium + lanes)
-  @screen.may_have_medium_hit(@history.latest(longest_medium + lanes))
-}
-
-// Appends some ticks, and reports the hits from each node that they complete.
-pub fn Tree.extend(edit self, counts: [Int], edit open: OpenEpisodes, on_hit: fn(Hit)) {
-  proved require @is_ready(open) and stream.are_valid(counts)
-  claim @carries_on(old self, open, old open) and @counts() == old @counts() + counts
-
-  if counts.size < min_batch {
-    for at, count in counts {
-      // The claims hold of the counts that have been taken so far.
-      invariant @carries_on(old self, open, old open) and @counts() == old @counts() + counts[..at]
-
-      if not @push_routine(count, open) { _ = @push(count, edit open, on_hit) }
-    }
-
-    return
-  }
-
-  var done: Size = 0
-  while done < counts.size {
-    decreases counts.size - done
-
-    // The prover can find this, but only by a long search, which each importer would repeat.
-    invariant done <= counts.size
-      and @counts() == old @counts() + counts[..done]
-      and @carries_on(old self, open, old open)
-
-    piece = counts[done..].first_items(if @is_crowded { max_shift } else { max_piece })
-    done += piece.size
-    (before, episodes_before) = (@now(), open.size())
-    spec earlier = self
-    @history.extend(piece, @horizon())
-    proof @appending_changes_no_hits(earlier, piece, open)
-    (@short_suspect, @medium_suspect) = (@now(), @now())
-    @check_levels(before, :complete_nodes, edit open, on_hit)
-    @is_crowded = open.size() - episodes_before > piece.size / max_shift
-  }
-}
-
-// Reports the hits from the nodes that aren't complete yet. The next nodes are shifted from here.
-pub fn Tree.flush(edit self, edit open: OpenEpisodes, on_hit: fn(Hit)) {
-  proved require @is_ready(open)
-  claim @carries_on(old self, open, old open)
-  claim @counts() == old @counts() and @flushed == @counts().size
-
-  @medium_suspect = @now()  // The screen hasn't seen a row that's incomplete.
-  @check_levels(@now(), :all_nodes, edit open, on_hit)
-}
-
-// Appends some zeros, and flushes. Only the first of them can share a window with an event, so the
-// rest are skipped.
-pub fn Tree.extend_quiet(edit self, ticks: Size, edit open: OpenEpisodes, on_hit: fn(Hit)) {
-  proved require @is_ready(open)
-  claim @carries_on(old self, open, old open)
-  claim @counts() == old @counts() + stream.zeros(ticks) and @flushed == @counts().size
-
-  longest = @top().longest
-  fed = min(ticks, longest + margin)
-  zeros = List.filled(min(fed, max_piece), 0)
-  var done: Size = 0
-  while done < fed {
-    decreases fed - done
-    invariant done <= fed and @counts() == old @counts() + stream.zeros(done)
-    invariant @carries_on(old self, open, old open)
-    invariant @longest() == longest
-
-    piece = zeros.first_items(fed - done)
-    prove piece == stream.zeros(piece.size)
-    proof stream.zeros_add_up(done, piece.size)
-    @extend(piece, edit open, on_hit)
-    done += piece.size
-  }
-
-  @flush(edit open, on_hit)
-  if fed == ticks { return }
-  proof stream.zeros_add_no_events(old @counts(), fed)
-  proof stream.zeros_add_up(fed, ticks - fed)
-  @skip_zeros(ticks - fed, open)
-}
-
-// Appends some zeros without looking at them. The tree has to have just been flushed, and to have
-// no event in its longest window or the margin before it. `_open` is only for the claims.
-fn Tree.skip_zeros(edit self, ticks: Size, _open: OpenEpisodes) {
-  proved require @is_ready(_open) and @flushed == @counts().size and ticks > 0
-  proved require stream.window(@counts(), @longest() + margin, @counts().size) == 0
-  claim @carries_on(old self, _open, _open)
-  claim @counts() == old @counts() + stream.zeros(ticks) and @flushed == @counts().size
-
-  proof @skipped_zeros_have_no_hits(ticks, _open)
-  @history.skip_zeros(ticks, @top().longest)
-  proof @schedule.open_windows_have_a_length_in_force(@counts().size)
-  @restart_checks()
-}
-
-// Which of the new nodes a check takes in. A flush cuts short those that aren't complete yet.
-type Scope = complete_nodes | all_nodes
-
-// Checks the nodes that end after the tick `before`, and plans the next check.
-simd fn Tree.check_levels(
-  edit self,
-  before: Int,
-  scope: Scope,
-  edit open: OpenEpisodes,
-  on_hit: fn(Hit),
-) {
-  proved require @has_reported(open, before)
-  proved require @has_screened(@counts().size)
-    and (scope == :complete_nodes or @medium_suspect == @counts().size)
-  claim @carries_on(old self, open, old open)
-  claim @counts() == old @counts() and (scope == :complete_nodes or @flushed == @counts().size)
-
-  now = @now()
-  @history.update_coarse()
-  proof @hits_are_suspected(now)
-
-  // The longest windows go first, since their hits make an episode that covers most of the others.
-  for at, level in reverse @levels {
-    invariant open.closed == old open.closed and open.waiting.size == 0
-    invariant @has_checked_above(longest_below(@levels, at), open.hits, before, scope)
-
-    prove level.has_lengths_above(longest_below(@levels, at), @schedule.thresholds)
-    prove level.longest <= longest_below(@levels, @levels.size)
-    proof bands.listed_bands_are_from(level.bands, @schedule.thresholds)
-    checked = @checked(level.shift, before)
-    end = if scope == :all_nodes { now } else { @checked(level.shift, now) }
-    if end == checked or checked >= @last_suspect(level) {
-      proof @skipped_level_has_no_hits(level, longest_below(@levels, at), open.hits, before, scope)
-      continue
-    }
-
-    ends = Span { first: checked + 1 - @history.oldest, last: end - @history.oldest }
-    proof @schedule.each_held_hit_has_one_rule()
-    nodes.check(@history, @schedule, level.bands, ends, edit open, on_hit)
-  }
-
-  if scope == :all_nodes { @flushed = now }
-  prove @has_reported(open, now) and @has_screened(now)
-  shift = @shift_to_watch(open.size() > 0)
-  @next_check = @checked(shift, now) + shift
-  @history.make_room(max_shift, @horizon())
-  @allow_routine_ticks()
-}
-
-fn Tree.last_suspect(self, level: Level) -> Int {
-  if level.longest <= longest_short { return @short_suspect }
-  if level.longest <= longest_medium { @medium_suspect } else { @now() }
-}
-
-// The least shift among the nodes that matter even if the screen sees nothing more: those that hold
-// a suspect, and those that move the horizon toward an open episode's end.
-fn Tree.shift_to_watch(self, has_episodes: Bool) -> Shift {
-  proved require @flushed <= @counts().size
-  claim if has_episodes {
-    @sees_horizon_move(node_end(result, @flushed, @counts().size) + result, @counts().size)
-  }
-
-  claim is_shift(result)
-    and @is_soon_enough(node_end(result, @flushed, @counts().size) + result, @counts().size)
-
-  now = @now()
-  if @checked(lanes / 2, now) < @short_suspect { return 1 }
-  shift: Shift = if @checked(max_shift / 2, now) < @medium_suspect { lanes } else { max_shift }
-  if has_episodes { min(shift, @top().shift) } else { shift }
-}
-
-// Starts the checks afresh from this tick, when every hit so far has been reported but the old plan
-// no longer fits the levels or the history.
-inline fn Tree.restart_checks(edit self) {
-  now = @now()
-  @flushed = now
-
-  // The screen has ruled nothing out, so it can only vouch for the windows that end after now.
-  @short_suspect = now
-  @medium_suspect = now
-
-  // The next tick is soon enough for any level, and its check plans the one after.
-  @next_check = now + 1
-  @allow_routine_ticks()
-}
-
-// Lets `push_routine` take the ticks before the next one that ends a row or needs a check.
-inline fn Tree.allow_routine_ticks(edit self) {
-  proved require @flushed <= @counts().size
-  claim @allows_only_routine_ticks()
-    and @counts() == old @counts()
-    and @history.oldest == old @history.oldest
-
-  now = @now()
-  @history.allow(min(@next_check, @checked(lanes, now) + lanes) - now - 1)
-}
+// The claims above and in the parts are written in these terms.
 
 // The whole stream so far.
 pub spec fn Tree.counts(self) -> [Int] { @history.counts }
