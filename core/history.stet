@@ -2,7 +2,7 @@
 // subtraction. The totals count from the oldest tick that's kept, so they nearly always fit in 32
 // bits, which suits vectors. While they don't, they're kept in 128.
 
-import ./rows { Total, item, lanes, max_total }
+import ./rows { Span, Total, item, lanes, max_total }
 import ./stream { events_before }
 
 // Long windows are first looked at coarsely, in grains of this many ticks.
@@ -16,6 +16,10 @@ pub const margin = 400
 const usual_room = 1 << 14
 
 type Running = Int where 0 <= it < 1 << 31
+
+// The ticks from `first` to `last`, including both, at which some windows end. A `Span` has
+// positions in the history's lists instead, and is only for the vector loops.
+pub data Ends { first: Size, last: Size }
 
 pub type History {
   // The tick at position 0. It starts out negative, as if the stream began with a margin of zeros.
@@ -67,6 +71,17 @@ pub fn History.new() -> History {
 pub fn History.now(self) -> Int { @oldest + @newest }
 
 pub fn History.is_wide(self) -> Bool { not @wide.is_empty() }
+
+pub inline fn History.position_of(self, tick: Size) -> Size { tick - @oldest }
+pub inline fn History.tick_at(self, position: Size) -> Size { @oldest + position }
+
+pub inline fn History.span_of(self, ends: Ends) -> Span {
+  Span { first: @position_of(ends.first), last: @position_of(ends.last) }
+}
+
+pub inline fn History.ends_of(self, span: Span) -> Ends {
+  Ends { first: @tick_at(span.first), last: @tick_at(span.last) }
+}
 
 // The number of events from tick `start` up to but not including tick `end`.
 pub fn History.total(self, start: Int, end: Int) -> i128 {
@@ -296,6 +311,16 @@ spec fn are_wide_totals(totals: [i128], counts: [Int], oldest: Int) -> Bool {
   every at, total in totals {
     total - totals[0] == events_before(counts, oldest + at) - events_before(counts, oldest)
   }
+}
+
+// Those of the ends that come before a tick. No window ends at tick 0.
+pub spec fn Ends.before(self, tick: Int) -> Ends {
+  Ends { ..self, last: max(0, min(tick - 1, @last)) }
+}
+
+// Whether it has every tick of the windows of this length with these ends.
+pub spec fn History.keeps(self, length: Int, ends: Ends) -> Bool {
+  @oldest <= ends.first - length and ends.last <= @counts.size
 }
 
 // `push_if` won't make the stream longer than this.

@@ -4,19 +4,19 @@
 
 import ./bands { Band, are_from, are_nested, band_holds_its_parts, sift, times_listed }
 import ./episodes { OpenEpisodes }
-import ./history { History, margin, grain }
+import ./history { Ends, History, grain, margin }
 import ./hit { Hit }
 import ./rows { Span, Windows, lanes }
 import ./schedule { Schedule }
 import ./search
 import ./stream
 
-// Reports a level's hits among the windows that end at these positions of the history.
+// Reports a level's hits among the windows with these ends.
 pub inline fn check(
   history: History,
   schedule: Schedule,
   bands: [Band],
-  ends: Span,
+  ends: Ends,
   edit open: OpenEpisodes,
   on_hit: fn(Hit),
 ) {
@@ -25,7 +25,7 @@ pub inline fn check(
   claim has_sifted(open, old open, history, schedule, bands, ends)
 
   size = ends.last + 1 - ends.first
-  if ends.first < margin + bands[0].longest or history.is_wide() {
+  if history.position_of(ends.first) < margin + bands[0].longest or history.is_wide() {
     check_plainly(history, schedule, bands, ends, edit open, on_hit)
   } else if size == 16 {
     check_block<1>(history, schedule, bands, ends, edit open, on_hit)
@@ -48,14 +48,13 @@ fn check_plainly(
   history: History,
   schedule: Schedule,
   bands: [Band],
-  ends: Span,
+  ends: Ends,
   edit open: OpenEpisodes,
   on_hit: fn(Hit),
 ) {
   proved require can_sift(history, schedule, open, bands, ends)
   claim has_sifted(open, old open, history, schedule, bands, ends)
 
-  (first_end, last_end) = (history.oldest + ends.first, history.oldest + ends.last)
   sift(
     bands,
     at => {
@@ -68,12 +67,12 @@ fn check_plainly(
       // If this finds nothing, none of the band's parts has a hit.
       proof if is_ruled_out(history, band, ends.first, ends.last) {
         stream.low_regions_hide_no_hits(
-          history.counts, band.longest, band.lowest_count, first_end, last_end,
+          history.counts, band.longest, band.lowest_count, ends.first, ends.last,
         )
       }
 
-      max(0, first_end - band.longest) < history.oldest
-        or history.find(band.longest, band.lowest_count, first_end, last_end) is not none
+      max(0, ends.first - band.longest) < history.oldest
+        or history.find(band.longest, band.lowest_count, ends.first, ends.last) is not none
     },
     band => search.find_held_hits(history, schedule, band.threshold(), ends, edit open, on_hit),
   )
@@ -84,7 +83,7 @@ simd fn check_span(
   history: History,
   schedule: Schedule,
   bands: [Band],
-  ends: Span,
+  ends: Ends,
   edit open: OpenEpisodes,
   on_hit: fn(Hit),
 ) {
@@ -113,9 +112,9 @@ simd fn check_span(
 }
 
 // Narrows some ends to the stretch in which a band can't be ruled out.
-inline fn suspects(history: History, band: Band, ends: Span) -> Span? {
+inline fn suspects(history: History, band: Band, ends: Ends) -> Ends? {
   proved require not history.is_wide() and history.has_fresh_grains()
-  proved require 1 <= band.longest <= ends.first and ends.last <= history.newest and band.is_valid()
+  proved require history.keeps(band.longest, ends) and band.is_valid()
   claim if result is some(left) {
     ends.first <= left.first
       and left.last <= ends.last
@@ -125,13 +124,15 @@ inline fn suspects(history: History, band: Band, ends: Span) -> Span? {
     is_ruled_out(history, band, ends.first, ends.last)
   }
 
+  span = history.span_of(ends)
   if not band.is_coarse {
-    return Windows { totals: history.narrow, length: band.longest }.trim(band.limit, ends)
+    windows = Windows { totals: history.narrow, length: band.longest }
+    return history.ends_of(try windows.trim(band.limit, span))
   }
 
   // Each region holds all the windows that end in its last grain.
   regions = Windows { totals: history.coarse, length: (band.longest - 1).ceil_div(grain) + 1 }
-  prove every end in history.oldest + ends.first..=history.oldest + ends.last {
+  prove every end in ends.first..=ends.last {
     stream.window(history.counts, band.longest, end)
       <= regions.total((end - history.oldest).ceil_div(grain))
   } by {
@@ -145,14 +146,14 @@ inline fn suspects(history: History, band: Band, ends: Span) -> Span? {
   }
 
   grains = try regions.trim(band.limit, Span {
-    first: ends.first.ceil_div(grain),
-    last: ends.last.ceil_div(grain),
+    first: span.first.ceil_div(grain),
+    last: span.last.ceil_div(grain),
   })
 
-  Span {
-    first: max(ends.first, (grains.first - 1) * grain + 1),
-    last: min(ends.last, grains.last * grain),
-  }
+  history.ends_of(Span {
+    first: max(span.first, (grains.first - 1) * grain + 1),
+    last: min(span.last, grains.last * grain),
+  })
 }
 
 // For `n` rows of ends, as one node has. They're too few to be worth narrowing.
@@ -160,7 +161,7 @@ inline fn check_block<n>(
   history: History,
   schedule: Schedule,
   bands: [Band],
-  ends: Span,
+  ends: Ends,
   edit open: OpenEpisodes,
   on_hit: fn(Hit),
 ) {
@@ -175,26 +176,27 @@ inline fn check_block<n>(
         and has_sifted(open, old open, history, schedule, bands[..at], ends)
 
       proof band_holds_its_parts(bands, at)
-      block_may_hit<n>(history, bands[at], ends.first)
+      block_may_hit<n>(history, bands[at], ends)
     },
     band => search.find_held_hits(history, schedule, band.threshold(), ends, edit open, on_hit),
   )
 }
 
-inline fn block_may_hit<n>(history: History, band: Band, first: Size) -> Bool {
-  spec last = first + n * lanes - 1
+inline fn block_may_hit<n>(history: History, band: Band, ends: Ends) -> Bool {
   proved require not history.is_wide() and history.has_fresh_grains()
-  proved require band.longest <= first and last <= history.newest and band.is_valid()
-  claim result or is_ruled_out(history, band, first, last)
+  proved require history.keeps(band.longest, ends) and band.is_valid()
+  proved require ends.last + 1 - ends.first == n * lanes
+  claim result or is_ruled_out(history, band, ends.first, ends.last)
 
+  first = history.position_of(ends.first)
   if n < grain or not band.is_coarse {
     return rows.any_reach<n>(history.narrow, first - band.longest, first, band.limit)
   }
 
   (from, to) = ((first - band.longest).floor_div(grain), (first + grain - 1).ceil_div(grain))
-  prove every end in history.oldest + first..=history.oldest + last {
+  prove every end in ends.first..=ends.last {
     stream.window(history.counts, band.longest, end)
-      <= rows.window_total(history.coarse, to - from, to + (end - history.oldest - first) / grain)
+      <= rows.window_total(history.coarse, to - from, to + (end - ends.first) / grain)
   }
 
   rows.any_reach<n / grain>(history.coarse, from, to, band.limit)
@@ -207,22 +209,16 @@ pub spec fn can_sift(
   schedule: Schedule,
   open: OpenEpisodes,
   bands: [Band],
-  ends: Span,
+  ends: Ends,
 ) -> Bool {
   history.has_fresh_grains()
-    and search.can_look(
-      history,
-      schedule,
-      open,
-      history.oldest + ends.first,
-      history.oldest + ends.last,
-    )
+    and search.can_look(history, schedule, open, ends)
     and are_nested(bands)
     and are_from(bands, schedule.thresholds)
 }
 
-spec fn can_use_vectors(history: History, bands: [Band], ends: Span) -> Bool {
-  not history.is_wide() and every band in bands { band.longest <= ends.first }
+spec fn can_use_vectors(history: History, bands: [Band], ends: Ends) -> Bool {
+  not history.is_wide() and every band in bands { history.keeps(band.longest, ends) }
 }
 
 // Like `search.has_found_held`, for each threshold that the bands list.
@@ -232,24 +228,17 @@ pub spec fn has_sifted(
   history: History,
   schedule: Schedule,
   bands: [Band],
-  ends: Span,
+  ends: Ends,
 ) -> Bool {
   open.closed == earlier.closed and open.waiting.size == 0 and every hit: Hit {
-    is_due =
-      stream.is_due(hit, history.counts, history.oldest + ends.first, history.oldest + ends.last)
+    is_due = stream.is_due(hit, history.counts, ends.first, ends.last)
     open.hits.count_of(hit)
       == earlier.hits.count_of(hit)
         + if is_due { times_listed(bands, schedule.rule_for(hit)) } else { 0 }
   }
 }
 
-// Whether the band's longest window is below its lowest threshold, at each of these positions.
-spec fn is_ruled_out(history: History, band: Band, first: Int, last: Int) -> Bool {
-  stream.stays_below(
-    history.counts,
-    band.longest,
-    band.lowest_count,
-    history.oldest + first,
-    history.oldest + last,
-  )
+// Whether the band's longest window is below its lowest threshold, at each of these ends.
+spec fn is_ruled_out(history: History, band: Band, first_end: Int, last_end: Int) -> Bool {
+  stream.stays_below(history.counts, band.longest, band.lowest_count, first_end, last_end)
 }

@@ -2,31 +2,30 @@
 
 import ./changes
 import ./episodes { Episode, OpenEpisodes, are_linked }
-import ./history { History }
+import ./history { Ends, History }
 import ./hit { Hit, Threshold, is_better_peak }
 import ./reports { Reports }
 import ./rows { Span, Windows }
 import ./schedule { Schedule }
 import ./stream { is_due }
 
-// Reports a length's hits among the windows that end at these positions of the history. `threshold`
-// is the one in force, but a window that starts before it took over may be held to a higher one.
+// Reports a length's hits among the windows with these ends. `threshold` is the one in force, but a
+// window that starts before it took over may be held to a higher one.
 pub inline fn find_held_hits(
   history: History,
   schedule: Schedule,
   threshold: Threshold,
-  ends: Span,
+  ends: Ends,
   edit open: OpenEpisodes,
   on_hit: fn(Hit),
 ) {
-  spec first_end = history.oldest + ends.first
-  spec last_end = history.oldest + ends.last
   proved require schedule.thresholds.has(threshold)
-  proved require can_look(history, schedule, open, first_end, last_end)
-  claim has_found_held(open, old open, history.counts, schedule, threshold, first_end, last_end)
+  proved require can_look(history, schedule, open, ends)
+  claim has_found_held(open, old open, history.counts, schedule, threshold, ends)
 
-  if history.oldest + ends.first - threshold.length >= schedule.began {
-    proof schedule.later_windows_have_one_threshold(threshold, first_end - threshold.length)
+  first_start = ends.first - threshold.length
+  if first_start >= schedule.began {
+    proof schedule.later_windows_have_one_threshold(threshold, first_start)
     find_hits(history, threshold, ends, edit open, on_hit)
   } else {
     find_hits_by_step(history, schedule, threshold, ends, edit open, on_hit)
@@ -38,143 +37,136 @@ fn find_hits_by_step(
   history: History,
   schedule: Schedule,
   threshold: Threshold,
-  ends: Span,
+  ends: Ends,
   edit open: OpenEpisodes,
   on_hit: fn(Hit),
 ) {
-  spec first_end = history.oldest + ends.first
-  spec last_end = history.oldest + ends.last
   proved require schedule.thresholds.has(threshold)
-  proved require can_look(history, schedule, open, first_end, last_end)
-  claim has_found_held(open, old open, history.counts, schedule, threshold, first_end, last_end)
+  proved require can_look(history, schedule, open, ends)
+  claim has_found_held(open, old open, history.counts, schedule, threshold, ends)
 
-  (length, oldest) = (threshold.length, history.oldest)
-  last_start = oldest + ends.last - length
-  var start = oldest + ends.first - length
+  length = threshold.length
+  last_start = ends.last - length
+  var start = ends.first - length
   while start <= last_start {
     decreases last_start + 1 - start
-    invariant start + length >= first_end
+    invariant start + length >= ends.first
     invariant has_found_held(
       open,
       old open,
       history.counts,
       schedule,
       threshold,
-      first_end,
-      min(start + length - 1, last_end),
+      ends.before(start + length),
     )
 
     step = schedule.step_from(threshold, start)
     start = min(step.end, last_start + 1)
     if step.start >= start { continue }
-    span = Span { first: step.start + length - oldest, last: start - 1 + length - oldest }
-    find_hits(history, Threshold { length, count: step.count }, span, edit open, on_hit)
+    step_ends = Ends { first: step.start + length, last: start - 1 + length }
+    find_hits(history, Threshold { length, count: step.count }, step_ends, edit open, on_hit)
   }
 }
 
-// Reports the hits among the windows that end at these positions of the history, and adds them to
-// their episodes.
+// Reports the hits among the windows with these ends, and adds them to their episodes.
 pub simd fn find_hits(
   history: History,
   threshold: Threshold,
-  ends: Span,
+  ends: Ends,
   edit open: OpenEpisodes,
   on_hit: fn(Hit),
 ) {
-  spec first_end = history.oldest + ends.first
-  spec last_end = history.oldest + ends.last
   proved require threshold.length >= 1 and threshold.count >= 1
-  proved require can_search(history, open, threshold.length, first_end, last_end)
-  claim has_found(open, old open, history.counts, threshold, first_end, last_end)
-
-  (length, oldest) = (threshold.length, history.oldest)
+  proved require can_search(history, open, threshold.length, ends)
+  claim has_found(open, old open, history.counts, threshold, ends)
 
   // No window starts before tick 0.
-  var rest = Span { ..ends, first: max(ends.first, length - oldest) }
+  length = threshold.length
+  possible = Ends { ..ends, first: max(ends.first, length) }
   if history.is_wide() {
-    find_wide_hits(history, threshold, oldest + rest.first, oldest + rest.last, edit open, on_hit)
+    find_wide_hits(history, threshold, possible, edit open, on_hit)
     return
   }
 
   // Hits inside an episode all join it, whether or not they overlap each other.
-  if rest.first <= rest.last
-      and open.latest_covers(oldest + rest.first - length, oldest + rest.last) {
-    report_run(history, threshold, rest, edit open, on_hit)
+  if possible.first <= possible.last
+      and open.latest_covers(possible.first - length, possible.last) {
+    report_run(history, threshold, possible, edit open, on_hit)
     return
   }
 
   windows = Windows { totals: history.narrow, length }
   limit = rows.to_total(threshold.count)
   proof history.narrow_windows_are_exact(length)
+  var rest = history.span_of(possible)
+  spec whole = rest
   while windows.find(limit, rest) is some(first) {
-    invariant rest.last == ends.last and rest.first >= max(ends.first, length - oldest)
+    invariant rest.last == whole.last and rest.first >= whole.first
     invariant has_found(
       open,
       old open,
       history.counts,
       threshold,
-      first_end,
-      min(oldest + rest.first - 1, last_end),
+      ends.before(history.oldest + rest.first),
     )
 
     // Each hit that ends less than a length after the first overlaps it.
     last = windows.find_back(limit, min(first + length - 1, rest.last))
-    report_run(history, threshold, Span { first, last }, edit open, on_hit)
+    report_run(history, threshold, history.ends_of(Span { first, last }), edit open, on_hit)
     rest.first = first + length
   }
 }
 
-// Reports the hits that end in a span, which all belong to one episode. Either that episode already
-// covers the span's windows, or the first and last of them are hits that overlap.
+// Reports the hits with these ends, which all belong to one episode. Either that episode already
+// covers the run's windows, or the first and last of them are hits that overlap.
 simd fn report_run(
   history: History,
   threshold: Threshold,
-  run: Span,
+  run: Ends,
   edit open: OpenEpisodes,
   on_hit: fn(Hit),
 ) {
-  spec first_end = history.oldest + run.first
-  spec last_end = history.oldest + run.last
   require threshold.length >= 1 and threshold.count >= 1
-  proved require not history.is_wide() and threshold.length <= first_end <= last_end
-  proved require can_search(history, open, threshold.length, first_end, last_end)
-  proved require are_linked(first_end - threshold.length, last_end, open.hits)
-    or (last_end - first_end < threshold.length
-      and stream.window(history.counts, threshold.length, first_end) >= threshold.count
-      and stream.window(history.counts, threshold.length, last_end) >= threshold.count)
-  claim has_found(open, old open, history.counts, threshold, first_end, last_end)
+  proved require not history.is_wide() and threshold.length <= run.first <= run.last
+  proved require can_search(history, open, threshold.length, run)
+  proved require are_linked(run.first - threshold.length, run.last, open.hits)
+    or (run.last - run.first < threshold.length
+      and stream.window(history.counts, threshold.length, run.first) >= threshold.count
+      and stream.window(history.counts, threshold.length, run.last) >= threshold.count)
+  claim has_found(open, old open, history.counts, threshold, run)
 
+  span = history.span_of(run)
   windows = Windows { totals: history.narrow, length: threshold.length }
   (length, count, limit) = (windows.length, threshold.count, rows.to_total(threshold.count))
-  (hit_count, most) = windows.tally(limit, run)
+  (hit_count, most) = windows.tally(limit, span)
   proof history.narrow_windows_are_exact(length)
-  proof windows.none_reach_if_all_are_below(limit, run.first, run.last + 1)
+  proof windows.none_reach_if_all_are_below(limit, span.first, span.last + 1)
   if hit_count == 0 { return }
 
-  start: Size = history.oldest + run.first - length
-  end = history.oldest + run.last
-  open.record(report_each(windows, count, run, start, on_hit))
+  start: Size = run.first - length
+  end = run.last
+  open.record(report_each(windows, count, span, start, on_hit))
   prove hit_count == open.waiting.size and limit == count
   prove every hit: Hit {
     open.waiting.count_of(hit)
-      == Int(is_due(hit, history.counts, first_end, last_end) and hit.rule() == threshold)
+      == Int(is_due(hit, history.counts, run.first, run.last) and hit.rule() == threshold)
   }
 
   prove every hit in open.waiting {
     open.waiting.count_of(hit) > 0
-      and is_due(hit, history.counts, first_end, last_end)
+      and is_due(hit, history.counts, run.first, run.last)
       and hit.rule() == threshold
   }
 
   proof if not are_linked(start, end, open.hits) {
-    first = Hit { start, end: start + length, total: windows.total(run.first), threshold: count }
-    last = Hit { start: end - length, end, total: windows.total(run.last), threshold: count }
+    first = Hit { start, end: start + length, total: windows.total(span.first), threshold: count }
+    last = Hit { start: end - length, end, total: windows.total(span.last), threshold: count }
     overlapping_hits_are_linked(first, last, open.waiting)
   }
 
   if not open.add_lesser(start, end, hit_count, most, limit) {
     peak_end =
-      history.oldest + (windows.find(most, run) else panic("a run holds its greatest total"))
+      history.tick_at(windows.find(most, span) else panic("a run holds its greatest total"))
     peak = Hit { start: peak_end - length, end: peak_end, total: most, threshold: count }
     prove open.waiting.count_of(peak) > 0
     prove every hit in open.waiting { not is_better_peak(hit, peak) }
@@ -186,24 +178,25 @@ simd fn report_run(
 inline fn report_each(
   windows: Windows,
   count: Int,
-  run: Span,
+  span: Span,
   start: Size,
   on_hit: fn(Hit),
 ) -> Reports {
-  proved require run.first <= run.last
-  claim result.hits.size == windows.count_reaching(count, run.first, run.last + 1)
+  proved require span.first <= span.last
+  claim result.hits.size == windows.count_reaching(count, span.first, span.last + 1)
   claim every hit: Hit {
-    result.hits.count_of(hit) == Int(is_in_run(hit, windows, count, run.first, run.last + 1, start))
+    result.hits.count_of(hit)
+      == Int(is_in_run(hit, windows, count, span.first, span.last + 1, start))
   }
 
   // If `on_hit` does nothing, this loop is compiled away, as long as it has no guards and isn't
   // inlined into another loop.
   length = windows.length
-  at_ends = windows.totals[run.first..=run.last]
-  at_starts = windows.totals[run.first - length..][..at_ends.size]
+  at_ends = windows.totals[span.first..=span.last]
+  at_starts = windows.totals[span.first - length..][..at_ends.size]
   var reports = Reports()
   for at in 0..at_ends.size {
-    invariant reports.hits.size == windows.count_reaching(count, run.first, run.first + at)
+    invariant reports.hits.size == windows.count_reaching(count, span.first, span.first + at)
 
     total = at_ends[at] - at_starts[at]
     if total >= count {
@@ -217,27 +210,26 @@ inline fn report_each(
   reports
 }
 
-// Like `find_hits`, for totals that are too large for vectors. These ends are ticks.
+// Like `find_hits`, for totals that are too large for vectors.
 fn find_wide_hits(
   history: History,
   threshold: Threshold,
-  first_end: Int,
-  last_end: Int,
+  ends: Ends,
   edit open: OpenEpisodes,
   on_hit: fn(Hit),
 ) {
-  proved require 1 <= threshold.length <= first_end
-  proved require can_search(history, open, threshold.length, first_end, last_end)
-  claim has_found(open, old open, history.counts, threshold, first_end, last_end)
+  proved require 1 <= threshold.length <= ends.first
+  proved require can_search(history, open, threshold.length, ends)
+  claim has_found(open, old open, history.counts, threshold, ends)
 
   (length, count) = (threshold.length, threshold.count)
-  var from = first_end, run: Episode? = none
-  while history.find(length, count, from, last_end) is some(end) {
-    invariant from >= first_end and open.closed == old open.closed
+  var from = ends.first, run: Episode? = none
+  while history.find(length, count, from, ends.last) is some(end) {
+    invariant from >= ends.first and open.closed == old open.closed
     invariant every hit: Hit {
       open.hits.count_of(hit) + open.waiting.count_of(hit)
         == (old open).hits.count_of(hit) + Int(
-          is_due(hit, history.counts, first_end, min(from - 1, last_end))
+          is_due(hit, history.counts, ends.first, min(from - 1, ends.last))
             and hit.rule() == threshold
         )
     }
@@ -245,7 +237,7 @@ fn find_wide_hits(
     invariant if run is some(chain) {
       chain.sums_up(open.waiting)
         and are_linked(chain.start, chain.end, open.waiting)
-        and first_end <= chain.start + length <= chain.end < from
+        and ends.first <= chain.start + length <= chain.end < from
         and chain.peak.rule() == threshold
     } else {
       open.waiting.size == 0
@@ -280,17 +272,10 @@ fn find_wide_hits(
 
 // Whether the windows of up to `length` ticks with these ends are all in the history, and clear of
 // every closed episode.
-pub spec fn can_search(
-  history: History,
-  open: OpenEpisodes,
-  length: Int,
-  first_end: Int,
-  last_end: Int,
-) -> Bool {
-  first_start = max(0, first_end - length)
-  first_end >= 0
-    and history.oldest <= first_start
-    and last_end <= history.counts.size
+pub spec fn can_search(history: History, open: OpenEpisodes, length: Int, ends: Ends) -> Bool {
+  first_start = max(0, ends.first - length)
+  history.oldest <= first_start
+    and ends.last <= history.counts.size
     and episodes.end_by(open.closed, first_start)
     and open.waiting.size == 0
 }
@@ -302,29 +287,22 @@ pub spec fn has_found(
   earlier: OpenEpisodes,
   counts: [Int],
   threshold: Threshold,
-  first_end: Int,
-  last_end: Int,
+  ends: Ends,
 ) -> Bool {
   open.closed == earlier.closed and open.waiting.size == 0 and every hit: Hit {
     open.hits.count_of(hit)
       == earlier.hits.count_of(hit)
-        + Int(is_due(hit, counts, first_end, last_end) and hit.rule() == threshold)
+        + Int(is_due(hit, counts, ends.first, ends.last) and hit.rule() == threshold)
   }
 }
 
 // Whether these ends come under the thresholds in force, and any hit that has one of them is in the
 // history, and clear of every closed episode.
-pub spec fn can_look(
-  history: History,
-  schedule: Schedule,
-  open: OpenEpisodes,
-  first_end: Int,
-  last_end: Int,
-) -> Bool {
-  horizon = changes.horizon(schedule.given, first_end - 1)
-  schedule.began < first_end
+pub spec fn can_look(history: History, schedule: Schedule, open: OpenEpisodes, ends: Ends) -> Bool {
+  horizon = changes.horizon(schedule.given, ends.first - 1)
+  schedule.began < ends.first
     and history.oldest <= horizon
-    and last_end <= history.counts.size
+    and ends.last <= history.counts.size
     and episodes.end_by(open.closed, horizon)
     and open.waiting.size == 0
 }
@@ -336,13 +314,12 @@ pub spec fn has_found_held(
   counts: [Int],
   schedule: Schedule,
   threshold: Threshold,
-  first_end: Int,
-  last_end: Int,
+  ends: Ends,
 ) -> Bool {
   open.closed == earlier.closed and open.waiting.size == 0 and every hit: Hit {
     open.hits.count_of(hit)
       == earlier.hits.count_of(hit)
-        + Int(is_due(hit, counts, first_end, last_end) and schedule.rule_for(hit) == threshold)
+        + Int(is_due(hit, counts, ends.first, ends.last) and schedule.rule_for(hit) == threshold)
   }
 }
 

@@ -7,7 +7,7 @@ type Limit = Int where 1 <= it <= 30
 fn search_all(threshold: Threshold, counts: [Int]) -> List<Hit> {
   var history = History(), open = OpenEpisodes(), hits = List<Hit>()
   history.extend(counts, 0)
-  ends = Span { first: 1 - history.oldest, last: history.newest }
+  ends = Ends { first: 1, last: counts.size }
   find_hits(history, threshold, ends, edit open, hit => hits.push(hit))
   expect open.list() == model.gather(hits)
   hits

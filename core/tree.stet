@@ -7,11 +7,11 @@ part tree_batches, tree_checks, tree_lemmas, tree_ticks
 import ./bands
 import ./changes { Change, is_set }
 import ./episodes { OpenEpisodes }
-import ./history { History, margin }
+import ./history { Ends, History, margin }
 import ./hit { Hit, Threshold }
 import ./levels { Level, Shift, are_levels_of, levels_of, longest_below, max_shift }
 import ./nodes
-import ./rows { Span, lanes }
+import ./rows { lanes }
 import ./schedule { Schedule }
 import ./screen { Screen, longest_medium, longest_short }
 import ./shifts { is_shift, node_end, shift_for }

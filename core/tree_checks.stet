@@ -38,7 +38,7 @@ simd fn Tree.check_levels(
       continue
     }
 
-    ends = Span { first: checked + 1 - @history.oldest, last: end - @history.oldest }
+    ends = Ends { first: checked + 1, last: end }
     proof @schedule.each_held_hit_has_one_rule()
     nodes.check(@history, @schedule, level.bands, ends, edit open, on_hit)
   }
