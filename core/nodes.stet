@@ -1,18 +1,19 @@
-// Sifts the windows inside a level's new nodes, a band of lengths at a time. Each way of doing it
-// skips a region only if the region's total is below the band's lowest threshold in force. No
-// window is held to less than that, since its last tick had it.
+// The top layer of the search, which sifts the windows inside a level's new nodes a band of lengths
+// at a time, and passes the lengths that are left to held.stet. Each way of doing it skips a region
+// only if the region's total is below the band's lowest threshold in force. No window is held to
+// less than that, since its last tick had it.
 
 import ./bands { Band, are_from, are_nested, band_holds_its_parts, sift, times_listed }
 import ./episodes { OpenEpisodes }
+import ./held
 import ./history { Ends, History, grain, margin }
 import ./hit { Hit }
 import ./rows { Span, Windows, lanes }
 import ./schedule { Schedule }
-import ./search
 import ./stream
 
 // Reports a level's hits among the windows with these ends.
-pub inline fn check(
+pub inline fn find_band_hits(
   history: History,
   schedule: Schedule,
   bands: [Band],
@@ -20,9 +21,9 @@ pub inline fn check(
   edit open: OpenEpisodes,
   on_hit: fn(Hit),
 ) {
-  proved require can_sift(history, schedule, open, bands, ends)
+  proved require can_find_band_hits(history, schedule, open, bands, ends)
   proved require every band in bands { band.longest <= bands[0].longest }
-  claim has_sifted(open, old open, history, schedule, bands, ends)
+  claim has_found_band_hits(open, old open, history, schedule, bands, ends)
 
   size = ends.last + 1 - ends.first
   if history.position_of(ends.first) < margin + bands[0].longest or history.is_wide() {
@@ -38,7 +39,7 @@ pub inline fn check(
   } else if size == 256 {
     check_block<16>(history, schedule, bands, ends, edit open, on_hit)
   } else {
-    check_span(history, schedule, bands, ends, edit open, on_hit)
+    check_any_ends(history, schedule, bands, ends, edit open, on_hit)
   }
 }
 
@@ -52,14 +53,14 @@ fn check_plainly(
   edit open: OpenEpisodes,
   on_hit: fn(Hit),
 ) {
-  proved require can_sift(history, schedule, open, bands, ends)
-  claim has_sifted(open, old open, history, schedule, bands, ends)
+  proved require can_find_band_hits(history, schedule, open, bands, ends)
+  claim has_found_band_hits(open, old open, history, schedule, bands, ends)
 
   sift(
     bands,
     at => {
       invariant 0 <= at <= bands.size
-        and has_sifted(open, old open, history, schedule, bands[..at], ends)
+        and has_found_band_hits(open, old open, history, schedule, bands[..at], ends)
 
       band = bands[at]
       proof band_holds_its_parts(bands, at)
@@ -74,12 +75,12 @@ fn check_plainly(
       max(0, ends.first - band.longest) < history.oldest
         or history.find(band.longest, band.lowest_count, ends.first, ends.last) is not none
     },
-    band => search.find_held_hits(history, schedule, band.threshold(), ends, edit open, on_hit),
+    band => held.find_held_hits(history, schedule, band.threshold(), ends, edit open, on_hit),
   )
 }
 
 // For any number of ends. A band's parts only look at those that the band itself can't rule out.
-simd fn check_span(
+simd fn check_any_ends(
   history: History,
   schedule: Schedule,
   bands: [Band],
@@ -89,21 +90,22 @@ simd fn check_span(
 ) {
   decreases bands.size
   proved require can_use_vectors(history, bands, ends)
-  proved require can_sift(history, schedule, open, bands, ends)
-  claim has_sifted(open, old open, history, schedule, bands, ends)
+  proved require can_find_band_hits(history, schedule, open, bands, ends)
+  claim has_found_band_hits(open, old open, history, schedule, bands, ends)
 
   var at: Size = 0
   while at < bands.size {
-    invariant at <= bands.size and has_sifted(open, old open, history, schedule, bands[..at], ends)
+    invariant at <= bands.size
+      and has_found_band_hits(open, old open, history, schedule, bands[..at], ends)
 
     band = bands[at]
     proof band_holds_its_parts(bands, at)
     if suspects(history, band, ends) is some(left) {
       if band.extent == 1 {
-        search.find_held_hits(history, schedule, band.threshold(), left, edit open, on_hit)
+        held.find_held_hits(history, schedule, band.threshold(), left, edit open, on_hit)
       } else {
         // allow(deep-input): each part has about a third of its band's lengths.
-        check_span(history, schedule, bands[at + 1..at + band.extent], left, edit open, on_hit)
+        check_any_ends(history, schedule, bands[at + 1..at + band.extent], left, edit open, on_hit)
       }
     }
 
@@ -111,7 +113,7 @@ simd fn check_span(
   }
 }
 
-// Narrows some ends to the stretch in which a band can't be ruled out.
+// Narrows some ends to those at which a band can't be ruled out.
 inline fn suspects(history: History, band: Band, ends: Ends) -> Ends? {
   proved require not history.is_wide() and history.has_fresh_grains()
   proved require history.keeps(band.longest, ends) and band.is_valid()
@@ -166,19 +168,19 @@ inline fn check_block<n>(
   on_hit: fn(Hit),
 ) {
   proved require can_use_vectors(history, bands, ends) and ends.last + 1 - ends.first == n * lanes
-  proved require can_sift(history, schedule, open, bands, ends)
-  claim has_sifted(open, old open, history, schedule, bands, ends)
+  proved require can_find_band_hits(history, schedule, open, bands, ends)
+  claim has_found_band_hits(open, old open, history, schedule, bands, ends)
 
   sift(
     bands,
     at => {
       invariant 0 <= at <= bands.size
-        and has_sifted(open, old open, history, schedule, bands[..at], ends)
+        and has_found_band_hits(open, old open, history, schedule, bands[..at], ends)
 
       proof band_holds_its_parts(bands, at)
       block_may_hit<n>(history, bands[at], ends)
     },
-    band => search.find_held_hits(history, schedule, band.threshold(), ends, edit open, on_hit),
+    band => held.find_held_hits(history, schedule, band.threshold(), ends, edit open, on_hit),
   )
 }
 
@@ -204,7 +206,7 @@ inline fn block_may_hit<n>(history: History, band: Band, ends: Ends) -> Bool {
 
 // The claims above are written in these terms.
 
-pub spec fn can_sift(
+pub spec fn can_find_band_hits(
   history: History,
   schedule: Schedule,
   open: OpenEpisodes,
@@ -212,7 +214,7 @@ pub spec fn can_sift(
   ends: Ends,
 ) -> Bool {
   history.has_fresh_grains()
-    and search.can_look(history, schedule, open, ends)
+    and held.can_find_held_hits(history, schedule, open, ends)
     and are_nested(bands)
     and are_from(bands, schedule.thresholds)
 }
@@ -221,8 +223,8 @@ spec fn can_use_vectors(history: History, bands: [Band], ends: Ends) -> Bool {
   not history.is_wide() and every band in bands { history.keeps(band.longest, ends) }
 }
 
-// Like `search.has_found_held`, for each threshold that the bands list.
-pub spec fn has_sifted(
+// Like `held.has_found_held_hits`, for each threshold that the bands list.
+pub spec fn has_found_band_hits(
   open: OpenEpisodes,
   earlier: OpenEpisodes,
   history: History,

@@ -1,75 +1,22 @@
-// The close look, which finds the hits of one window length in a stretch of the stream.
+// The bottom layer of the search: the close look, which finds the hits of one length against one
+// fixed threshold. Each layer calls the one below it:
+//
+//     nodes.find_band_hits     many lengths, most of which it rules out a band at a time
+//     held.find_held_hits      one length, whose threshold may have changed during a window
+//     search.find_fixed_hits   one length and one threshold
+//
+// Each takes its windows' ends as ticks. What it needs is named `can_find_…`, and what it promises
+// is named `has_found_…`.
 
-import ./changes
 import ./episodes { Episode, OpenEpisodes, are_linked }
 import ./history { Ends, History }
 import ./hit { Hit, Threshold, is_better_peak }
 import ./reports { Reports }
 import ./rows { Span, Windows }
-import ./schedule { Schedule }
 import ./stream { is_due }
 
-// Reports a length's hits among the windows with these ends. `threshold` is the one in force, but a
-// window that starts before it took over may be held to a higher one.
-pub inline fn find_held_hits(
-  history: History,
-  schedule: Schedule,
-  threshold: Threshold,
-  ends: Ends,
-  edit open: OpenEpisodes,
-  on_hit: fn(Hit),
-) {
-  proved require schedule.thresholds.has(threshold)
-  proved require can_look(history, schedule, open, ends)
-  claim has_found_held(open, old open, history.counts, schedule, threshold, ends)
-
-  first_start = ends.first - threshold.length
-  if first_start >= schedule.began {
-    proof schedule.later_windows_have_one_threshold(threshold, first_start)
-    find_hits(history, threshold, ends, edit open, on_hit)
-  } else {
-    find_hits_by_step(history, schedule, threshold, ends, edit open, on_hit)
-  }
-}
-
-// This is apart from `find_held_hits`, so that its callers need only hold the usual case.
-fn find_hits_by_step(
-  history: History,
-  schedule: Schedule,
-  threshold: Threshold,
-  ends: Ends,
-  edit open: OpenEpisodes,
-  on_hit: fn(Hit),
-) {
-  proved require schedule.thresholds.has(threshold)
-  proved require can_look(history, schedule, open, ends)
-  claim has_found_held(open, old open, history.counts, schedule, threshold, ends)
-
-  length = threshold.length
-  last_start = ends.last - length
-  var start = ends.first - length
-  while start <= last_start {
-    decreases last_start + 1 - start
-    invariant start + length >= ends.first
-    invariant has_found_held(
-      open,
-      old open,
-      history.counts,
-      schedule,
-      threshold,
-      ends.before(start + length),
-    )
-
-    step = schedule.step_from(threshold, start)
-    start = min(step.end, last_start + 1)
-    if step.start >= start { continue }
-    step_ends = Ends { first: step.start + length, last: start - 1 + length }
-    find_hits(history, Threshold { length, count: step.count }, step_ends, edit open, on_hit)
-  }
-}
-
 // Reports the hits among the windows with these ends, and adds them to their episodes.
-pub simd fn find_hits(
+pub simd fn find_fixed_hits(
   history: History,
   threshold: Threshold,
   ends: Ends,
@@ -77,8 +24,8 @@ pub simd fn find_hits(
   on_hit: fn(Hit),
 ) {
   proved require threshold.length >= 1 and threshold.count >= 1
-  proved require can_search(history, open, threshold.length, ends)
-  claim has_found(open, old open, history.counts, threshold, ends)
+  proved require can_find_fixed_hits(history, open, threshold.length, ends)
+  claim has_found_fixed_hits(open, old open, history.counts, threshold, ends)
 
   // No window starts before tick 0.
   length = threshold.length
@@ -102,7 +49,7 @@ pub simd fn find_hits(
   spec whole = rest
   while windows.find(limit, rest) is some(first) {
     invariant rest.last == whole.last and rest.first >= whole.first
-    invariant has_found(
+    invariant has_found_fixed_hits(
       open,
       old open,
       history.counts,
@@ -128,12 +75,12 @@ simd fn report_run(
 ) {
   require threshold.length >= 1 and threshold.count >= 1
   proved require not history.is_wide() and threshold.length <= run.first <= run.last
-  proved require can_search(history, open, threshold.length, run)
+  proved require can_find_fixed_hits(history, open, threshold.length, run)
   proved require are_linked(run.first - threshold.length, run.last, open.hits)
     or (run.last - run.first < threshold.length
       and stream.window(history.counts, threshold.length, run.first) >= threshold.count
       and stream.window(history.counts, threshold.length, run.last) >= threshold.count)
-  claim has_found(open, old open, history.counts, threshold, run)
+  claim has_found_fixed_hits(open, old open, history.counts, threshold, run)
 
   span = history.span_of(run)
   windows = Windows { totals: history.narrow, length: threshold.length }
@@ -143,8 +90,7 @@ simd fn report_run(
   proof windows.none_reach_if_all_are_below(limit, span.first, span.last + 1)
   if hit_count == 0 { return }
 
-  start: Size = run.first - length
-  end = run.last
+  (start, end) = (run.first - length, run.last)
   open.record(report_each(windows, count, span, start, on_hit))
   prove hit_count == open.waiting.size and limit == count
   prove every hit: Hit {
@@ -210,7 +156,7 @@ inline fn report_each(
   reports
 }
 
-// Like `find_hits`, for totals that are too large for vectors.
+// Like `find_fixed_hits`, for totals that are too large for vectors.
 fn find_wide_hits(
   history: History,
   threshold: Threshold,
@@ -219,8 +165,8 @@ fn find_wide_hits(
   on_hit: fn(Hit),
 ) {
   proved require 1 <= threshold.length <= ends.first
-  proved require can_search(history, open, threshold.length, ends)
-  claim has_found(open, old open, history.counts, threshold, ends)
+  proved require can_find_fixed_hits(history, open, threshold.length, ends)
+  claim has_found_fixed_hits(open, old open, history.counts, threshold, ends)
 
   (length, count) = (threshold.length, threshold.count)
   var from = ends.first, run: Episode? = none
@@ -272,7 +218,12 @@ fn find_wide_hits(
 
 // Whether the windows of up to `length` ticks with these ends are all in the history, and clear of
 // every closed episode.
-pub spec fn can_search(history: History, open: OpenEpisodes, length: Int, ends: Ends) -> Bool {
+pub spec fn can_find_fixed_hits(
+  history: History,
+  open: OpenEpisodes,
+  length: Int,
+  ends: Ends,
+) -> Bool {
   first_start = max(0, ends.first - length)
   history.oldest <= first_start
     and ends.last <= history.counts.size
@@ -282,7 +233,7 @@ pub spec fn can_search(history: History, open: OpenEpisodes, length: Int, ends: 
 
 // Whether all that has happened since `earlier` is that each of a threshold's hits with these ends
 // was reported once, and gathered.
-pub spec fn has_found(
+pub spec fn has_found_fixed_hits(
   open: OpenEpisodes,
   earlier: OpenEpisodes,
   counts: [Int],
@@ -293,33 +244,6 @@ pub spec fn has_found(
     open.hits.count_of(hit)
       == earlier.hits.count_of(hit)
         + Int(is_due(hit, counts, ends.first, ends.last) and hit.rule() == threshold)
-  }
-}
-
-// Whether these ends come under the thresholds in force, and any hit that has one of them is in the
-// history, and clear of every closed episode.
-pub spec fn can_look(history: History, schedule: Schedule, open: OpenEpisodes, ends: Ends) -> Bool {
-  horizon = changes.horizon(schedule.given, ends.first - 1)
-  schedule.began < ends.first
-    and history.oldest <= horizon
-    and ends.last <= history.counts.size
-    and episodes.end_by(open.closed, horizon)
-    and open.waiting.size == 0
-}
-
-// Like `has_found`, for the hits of a threshold's length, whatever they're held to.
-pub spec fn has_found_held(
-  open: OpenEpisodes,
-  earlier: OpenEpisodes,
-  counts: [Int],
-  schedule: Schedule,
-  threshold: Threshold,
-  ends: Ends,
-) -> Bool {
-  open.closed == earlier.closed and open.waiting.size == 0 and every hit: Hit {
-    open.hits.count_of(hit)
-      == earlier.hits.count_of(hit)
-        + Int(is_due(hit, counts, ends.first, ends.last) and schedule.rule_for(hit) == threshold)
   }
 }
 

@@ -8,7 +8,7 @@ fn search_all(threshold: Threshold, counts: [Int]) -> List<Hit> {
   var history = History(), open = OpenEpisodes(), hits = List<Hit>()
   history.extend(counts, 0)
   ends = Ends { first: 1, last: counts.size }
-  find_hits(history, threshold, ends, edit open, hit => hits.push(hit))
+  find_fixed_hits(history, threshold, ends, edit open, hit => hits.push(hit))
   expect open.list() == model.gather(hits)
   hits
 }

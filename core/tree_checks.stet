@@ -40,7 +40,7 @@ simd fn Tree.check_levels(
 
     ends = Ends { first: checked + 1, last: end }
     proof @schedule.each_held_hit_has_one_rule()
-    nodes.check(@history, @schedule, level.bands, ends, edit open, on_hit)
+    nodes.find_band_hits(@history, @schedule, level.bands, ends, edit open, on_hit)
   }
 
   if scope == :all_nodes { @flushed = now }
