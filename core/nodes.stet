@@ -171,6 +171,7 @@ inline fn check_block<n>(
   proved require can_find_band_hits(history, schedule, open, bands, ends)
   claim has_found_band_hits(open, old open, history, schedule, bands, ends)
 
+  position = history.position_of(ends.first)
   sift(
     bands,
     at => {
@@ -178,27 +179,28 @@ inline fn check_block<n>(
         and has_found_band_hits(open, old open, history, schedule, bands[..at], ends)
 
       proof band_holds_its_parts(bands, at)
-      block_may_hit<n>(history, bands[at], ends)
+      block_may_hit<n>(history, bands[at], position)
     },
     band => held.find_held_hits(history, schedule, band.threshold(), ends, edit open, on_hit),
   )
 }
 
-inline fn block_may_hit<n>(history: History, band: Band, ends: Ends) -> Bool {
+// Whether a band may have a hit in the `n` rows of ends from this position on.
+inline fn block_may_hit<n>(history: History, band: Band, position: Size) -> Bool {
+  spec first_end = history.oldest + position
+  spec last_end = first_end + n * lanes - 1
   proved require not history.is_wide() and history.has_fresh_grains()
-  proved require history.keeps(band.longest, ends) and band.is_valid()
-  proved require ends.last + 1 - ends.first == n * lanes
-  claim result or is_ruled_out(history, band, ends.first, ends.last)
+  proved require band.longest <= position and last_end <= history.counts.size and band.is_valid()
+  claim result or is_ruled_out(history, band, first_end, last_end)
 
-  first = history.position_of(ends.first)
   if n < grain or not band.is_coarse {
-    return rows.any_reach<n>(history.narrow, first - band.longest, first, band.limit)
+    return rows.any_reach<n>(history.narrow, position - band.longest, position, band.limit)
   }
 
-  (from, to) = ((first - band.longest).floor_div(grain), (first + grain - 1).ceil_div(grain))
-  prove every end in ends.first..=ends.last {
+  (from, to) = ((position - band.longest).floor_div(grain), (position + grain - 1).ceil_div(grain))
+  prove every end in first_end..=last_end {
     stream.window(history.counts, band.longest, end)
-      <= rows.window_total(history.coarse, to - from, to + (end - ends.first) / grain)
+      <= rows.window_total(history.coarse, to - from, to + (end - first_end) / grain)
   }
 
   rows.any_reach<n / grain>(history.coarse, from, to, band.limit)
