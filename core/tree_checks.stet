@@ -76,6 +76,8 @@ fn Tree.shift_to_watch(self, has_episodes: Bool) -> Shift {
 // Starts the checks afresh from this tick, when every hit so far has been reported but the old plan
 // no longer fits the levels or the history.
 inline fn Tree.restart_checks(edit self) {
+  proved require @flushed <= @counts().size
+
   now = @now()
   @flushed = now
 
