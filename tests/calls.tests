@@ -4,99 +4,122 @@
 import bursts { Detector, Episode, Hit, Threshold }
 import random
 import ./model { Change, Progress }
+import ./scripts { Call, Choice, any_choice }
 import ./streams { Stream, hour }
 
-// `quiet` takes the zeros that come next, up to some number of them.
-type Call = push | feed(Size) | quiet(Size) | flush
+// Plays a stream by the calls that are chosen, and flushes at its end.
+fn expect_like_model(stream: Stream, choose: fn() -> Choice) {
+  expect_calls_like_model(stream, scripts.calls_for(stream, choose))
+}
 
-fn any_call(edit rng: random.Rng) -> Call {
-  match rng.below(60) {
-    0 => :flush
-    1..=3 => :feed(rng.below(2 << rng.below(10)))
-    else => :push
+// The calls have to make up the whole stream.
+fn expect_calls_like_model(stream: Stream, calls: [Call]) {
+  var detector = Detector(stream.thresholds), returned = List<Episode>()
+  var expected = Expected(stream)
+  for call in calls {
+    var heard = List<Hit>()
+    returned += make(call, edit detector, hit => heard.push(hit))
+    due = expected.advance(call)
+    open = detector.open_episodes()
+
+    expect detector.ticks() == expected.progress.now
+    expect model.in_order(heard) == due
+    expect returned == expected.final_episodes()
+    expect returned + open == expected.episodes
+    expect open.all(episode => expected.may_still_be_open(episode))
+    if expected.is_long_stretch(call) { expect open.is_empty() }
+  }
+
+  var heard = List<Hit>()
+  returned += detector.finish(hit => heard.push(hit))
+  expect model.in_order(heard) == expected.advance(:flush)
+  expect returned == expected.episodes
+  expect expected.future.is_empty()
+}
+
+fn make(call: Call, edit detector: Detector, on_hit: fn(Hit)) -> List<Episode> {
+  match call {
+    :push(count) => detector.push(count, on_hit)
+    :feed(counts) => detector.feed(counts, on_hit)
+    :quiet(ticks) => detector.feed_quiet(ticks, on_hit)
+    :flush => detector.flush(on_hit)
+    :change(thresholds) => detector.change_thresholds(thresholds, on_hit)
   }
 }
 
-fn expect_like_model(stream: Stream, next_call: fn() -> Call) {
-  (thresholds, counts) = (stream.thresholds, stream.counts)
-  var future = Deque.of(model.hits(thresholds, counts, stream.changes).sorted_by(hit => hit.end))
-  var waiting = List<Hit>(), found = List<Hit>(), episodes = List<Episode>(), progress = Progress {}
-  var detector = Detector(thresholds), closed = List<Episode>(), made = List<Change>()
-  while progress.flushed < counts.size or made.size < stream.changes.size {
-    var heard = List<Hit>()
-    change = stream.changes.get(made.size)
-    until = change?.tick else counts.size
-    call = if progress.now < until { next_call() } else { Call.flush }
-    match call {
-      :push => {
-        closed += detector.push(counts[progress.now], hit => heard.push(hit))
-        progress.now += 1
-      }
-      :feed(size) => {
-        batch = counts[progress.now..until].first_items(size)
-        closed += detector.feed(batch, hit => heard.push(hit))
-        progress.now += batch.size
-      }
-      :quiet(most) => {
-        ahead = counts[progress.now..until].first_items(most)
-        ticks = ahead.find_where(count => count != 0) else ahead.size
-        closed += detector.feed_quiet(ticks, hit => heard.push(hit))
-        progress.now += ticks
-        progress.flushed = progress.now
-        if model.in_force(thresholds, made, progress.now).all(each => ticks >= 2 * each.length) {
-          expect detector.open_episodes().is_empty()
-        }
-      }
-      :flush => {
-        if change is some(due) and due.tick == progress.now {
-          closed += detector.change_thresholds(due.thresholds, hit => heard.push(hit))
-          made.push(due)
-        } else {
-          closed += detector.flush(hit => heard.push(hit))
-        }
+// What the model says of a stream, after the calls so far. It never sees the detector.
+type Expected {
+  first: List<Threshold>,
+  changes: List<Change> = [],
+  progress: Progress = Progress {},
+  // Each of the stream's hits is in one of these: it hasn't ended yet, it's waiting for its
+  // length's next check, or it has been reported.
+  future: Deque<Hit>,
+  waiting: List<Hit> = [],
+  reported: List<Hit> = [],
+  // The episodes of the hits that have been reported.
+  episodes: List<Episode> = [],
+}
 
-        progress.flushed = progress.now
-      }
-    }
+fn Expected.new(stream: Stream) -> Expected {
+  hits = model.hits(stream.thresholds, stream.counts, stream.changes)
+  Expected { first: stream.thresholds, future: Deque.of(hits.sorted_by(hit => hit.end)) }
+}
 
-    while not future.is_empty() and future[0].end <= progress.now { waiting.push(future.remove(0)) }
-    due = waiting.filter(hit => hit.end <= progress.checked(hit.length()))
-    if not due.is_empty() {
-      waiting.retain(hit => hit.end > progress.checked(hit.length()))
-      found += due
-      episodes = model.gather(found)
-    }
+// Moves on by one call, and returns the hits that the call should report, in order.
+fn Expected.advance(edit self, call: Call) -> List<Hit> {
+  @progress.now += call.ticks()
+  if call.flushes() { @progress.flushed = @progress.now }
+  if call is :change(thresholds) { @changes.push(Change { tick: @progress.now, thresholds }) }
 
-    expect detector.ticks() == progress.now
-    expect model.in_order(heard) == model.in_order(due)
-    expect closed == episodes.filter(episode => progress.is_final(episode, thresholds, made))
-    expect closed + detector.open_episodes() == episodes
-    for episode in episodes[closed.size..] {
-      expect model.in_force(thresholds, made, episode.end - 1)
-        .any(watched => progress.now < episode.end + watched.length + 256)
-    }
+  progress = @progress
+  while not @future.is_empty() and @future[0].end <= progress.now {
+    @waiting.push(@future.remove(0))
   }
 
-  expect closed + detector.finish() == episodes
+  due = @waiting.filter(hit => hit.end <= progress.checked(hit.length()))
+  if not due.is_empty() {
+    @waiting.retain(hit => hit.end > progress.checked(hit.length()))
+    @reported += due
+    @episodes = model.gather(@reported)
+  }
+
+  model.in_order(due)
+}
+
+fn Expected.final_episodes(self) -> List<Episode> {
+  @episodes.filter(episode => @progress.is_final(episode, @first, @changes))
+}
+
+// An episode is returned within 256 ticks, plus the longest length at its last tick, of its end.
+fn Expected.may_still_be_open(self, episode: Episode) -> Bool {
+  model.in_force(@first, @changes, episode.end - 1)
+    .any(watched => @progress.now < episode.end + watched.length + 256)
+}
+
+// Whether the call just made was a quiet stretch of at least twice the longest length.
+fn Expected.is_long_stretch(self, call: Call) -> Bool {
+  call is :quiet(ticks)
+    and model.in_force(@first, @changes, @progress.now).all(watched => ticks >= 2 * watched.length)
 }
 
 test "each call does what the model does, on a short stream" (seed: u64) {
   var rng = random.new(seed)
   stream = streams.draw(edit rng)
-  expect_like_model(stream, () => any_call(edit rng))
+  expect_like_model(stream, () => any_choice(edit rng))
 }
 
 test "each call does what the model does, on a long stream with surges" (seed: u64) {
   set_time_limit(120s)
   var rng = random.new(seed)
   stream = streams.draw_surges(edit rng)
-  expect_like_model(stream, () => any_call(edit rng))
+  expect_like_model(stream, () => any_choice(edit rng))
 }
 
 test "a window that only just qualifies is found on time, wherever it lies" {
   set_time_limit(120s)
   length = each(2, 3, 6, 7, 11, 13, 14, 20, 25, 26, 49, 50, 130, 200, 201, 202, 393, 394)
-  call = each(Call.push, Call.feed(1000))
+  choice = each(Choice.push, Choice.feed(1000))
 
   // A flush moves the nodes against the history's grains. A late one gets past the stream's start,
   // which has code of its own.
@@ -108,8 +131,8 @@ test "a window that only just qualifies is found on time, wherever it lies" {
     })
 
     thresholds = [length - 1, length].map(own => Threshold { length: own, count: 2 })
-    var opening = Deque.of([Call.feed(flush_at), Call.flush])
-    expect_like_model(Stream { thresholds, counts }, () => opening.pop_front() else call)
+    var opening = Deque.of([Choice.feed(flush_at), Choice.flush])
+    expect_like_model(Stream { thresholds, counts }, () => opening.pop_front() else choice)
   }
 }
 
@@ -118,7 +141,7 @@ test "each call does what the model does, on hours of ticks in large batches" (s
   var rng = random.new(seed)
   stream = streams.draw_hours(edit rng)
   expect_like_model(stream, () => {
-    if rng.chance(0.05) { Call.feed(rng.below(4 * hour)) } else { any_call(edit rng) }
+    if rng.chance(0.05) { Choice.feed(rng.below(4 * hour)) } else { any_choice(edit rng) }
   })
 }
 
@@ -126,19 +149,19 @@ test "an hour that only just qualifies is found on time, on either side of a bat
   set_time_limit(120s)
   piece = 4096
   end = each(piece, piece + 1, 2 * piece - 1, 2 * piece, 2 * piece + 1)
-  call = each(Call.push, Call.feed(piece + 1), Call.feed(3 * piece))
+  choice = each(Choice.push, Choice.feed(piece + 1), Choice.feed(3 * piece))
   counts = List.filled_by(end + hour + 260, tick => Int(tick == end - hour or tick == end - 1))
   thresholds = [hour - 1, hour].map(length => Threshold { length, count: 2 })
-  expect_like_model(Stream { thresholds, counts }, () => call)
+  expect_like_model(Stream { thresholds, counts }, () => choice)
 }
 
 const wide = 1 << 31
 
 test "hits that only touch stay apart, however large their totals" {
   count = each(1, wide - 2, wide - 1, wide, 1 << 40)
-  call = each(Call.push, Call.feed(40))
+  choice = each(Choice.push, Choice.feed(40))
   thresholds = [Threshold { length: 1, count }]
-  expect_like_model(Stream { thresholds, counts: List.filled(40, count) }, () => call)
+  expect_like_model(Stream { thresholds, counts: List.filled(40, count) }, () => choice)
 }
 
 test "totals and thresholds on either side of 2^31 are told apart" {
@@ -153,7 +176,7 @@ test "totals and thresholds on either side of 2^31 are told apart" {
       var counts = List.filled(80, 0)
       (counts[place], counts[place + 1]) = (total - last_part, last_part)
       stream = Stream { thresholds: [Threshold { length, count }], counts }
-      for call in [Call.push, Call.feed(80)] { expect_like_model(stream, () => call) }
+      for choice in [Choice.push, Choice.feed(80)] { expect_like_model(stream, () => choice) }
     }
   }
 }
@@ -162,13 +185,13 @@ test "each call does what the model does, as totals keep crossing 2^31" (seed: u
   set_time_limit(120s)
   var rng = random.new(seed)
   stream = streams.draw_near_overflow(edit rng)
-  expect_like_model(stream, () => any_call(edit rng))
+  expect_like_model(stream, () => any_choice(edit rng))
 }
 
 test "each call does what the model does, as a short stream's thresholds change" (seed: u64) {
   var rng = random.new(seed)
   stream = streams.with_changes(streams.draw(edit rng), edit rng)
-  expect_like_model(stream, () => any_call(edit rng))
+  expect_like_model(stream, () => any_choice(edit rng))
 }
 
 test "each call does what the model does, as thresholds change among surges or huge totals" (
@@ -182,7 +205,7 @@ test "each call does what the model does, as thresholds change among surges or h
     streams.draw_near_overflow(edit rng)
   }
 
-  expect_like_model(streams.with_changes(plain, edit rng), () => any_call(edit rng))
+  expect_like_model(streams.with_changes(plain, edit rng), () => any_choice(edit rng))
 }
 
 test "each call does what the model does, as thresholds change over hours" (seed: u64) {
@@ -190,7 +213,7 @@ test "each call does what the model does, as thresholds change over hours" (seed
   var rng = random.new(seed)
   stream = streams.with_changes(streams.draw_hours(edit rng), edit rng)
   expect_like_model(stream, () => {
-    if rng.chance(0.05) { Call.feed(rng.below(4 * hour)) } else { any_call(edit rng) }
+    if rng.chance(0.05) { Choice.feed(rng.below(4 * hour)) } else { any_choice(edit rng) }
   })
 }
 
@@ -198,7 +221,7 @@ test "an added length's first window is found on time, however little history th
   set_time_limit(120s)
   length = each(30, 385, 386, 410, 700, 1500)
   count = each(1, wide)
-  call = each(Call.push, Call.feed(1000))
+  choice = each(Choice.push, Choice.feed(1000))
   for tick in [1, 399, 900, 1100, 1300] {
     // The window that starts a tick sooner reaches the threshold too, but wasn't watched.
     counts = List.filled_by(tick + length + 300, at => if at == tick { count } else { 0 })
@@ -206,7 +229,7 @@ test "an added length's first window is found on time, however little history th
     changes: List<Change> = [Change { tick, thresholds: added }]
     expect_like_model(
       Stream { thresholds: [Threshold { length: 1, count }], counts, changes },
-      () => call,
+      () => choice,
     )
   }
 }
@@ -223,7 +246,7 @@ test "each call does what the model does, on a stream that sleeps" (seed: u64) {
   var stream = streams.with_sleeps(plain, edit rng)
   if rng.chance(0.5) { stream = streams.with_changes(stream, edit rng) }
   expect_like_model(stream, () => {
-    if rng.chance(0.1) { Call.quiet(rng.below(2 << rng.below(20))) } else { any_call(edit rng) }
+    if rng.chance(0.1) { Choice.quiet(rng.below(2 << rng.below(20))) } else { any_choice(edit rng) }
   })
 }
 
@@ -231,14 +254,14 @@ test "the windows on either side of a stretch are found, however much of it is s
   set_time_limit(120s)
   length = each(1, 2, 25, 26, 385, 386)
   count = each(1, wide)
-  call = each(Call.push, Call.feed(1000))
+  choice = each(Choice.push, Choice.feed(1000))
   thresholds = [Threshold { length, count }]
 
   // The skipping starts 400 ticks after the longest length.
   for ticks in [length - 1, length, 2 * length - 2, length + 400, length + 401, length + 1000] {
     burst = List.filled(length - 1, 0) + [count]
     counts = burst + List.filled(ticks, 0) + [count] + List.filled(20, 0)
-    var opening = Deque.of([Call.feed(length), Call.quiet(ticks)])
-    expect_like_model(Stream { thresholds, counts }, () => opening.pop_front() else call)
+    var opening = Deque.of([Choice.feed(length), Choice.quiet(ticks)])
+    expect_like_model(Stream { thresholds, counts }, () => opening.pop_front() else choice)
   }
 }
