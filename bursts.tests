@@ -2,7 +2,6 @@ import random
 import ./tests/model
 import ./tests/runs { Run, show_episodes, show_hits }
 import ./tests/sets { set_of }
-import ./tests/streams
 
 test "the README's first example" {
   var run = Run([(1, 50), (4, 80)])
@@ -112,26 +111,6 @@ test "the largest counts and thresholds don't overflow" {
   expect detector.feed([huge; 4]).is_empty()
   peak = Hit { start: 0, end: 3, total: i128(huge) * 3, threshold: huge }
   expect detector.finish() == [Episode { start: 0, end: 4, hit_count: 5, peak }]
-}
-
-test "it agrees with the model, however the counts are batched and flushed" (seed: u64) {
-  var rng = random.new(seed)
-  stream = streams.draw(edit rng)
-  expected = model.hits(stream.thresholds, stream.counts)
-  var detector = Detector(stream.thresholds), hits = List<Hit>(), closed = List<Episode>()
-  for batch in streams.batches(stream.counts, edit rng) {
-    closed += detector.feed(batch, found => hits.push(found))
-    if rng.chance(0.2) {
-      closed += detector.flush(found => hits.push(found))
-      expect model.in_order(hits) == expected.filter(found => found.end <= detector.ticks())
-    }
-
-    expect closed + detector.open_episodes() == model.gather(hits)
-  }
-
-  closed += detector.finish(found => hits.push(found))
-  expect model.in_order(hits) == expected
-  expect closed == model.gather(expected)
 }
 
 test "without a flush, hits and episodes still come promptly" {

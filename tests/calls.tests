@@ -109,6 +109,20 @@ test "each call does what the model does, on a short stream" (seed: u64) {
   expect_like_model(stream, () => any_choice(edit rng))
 }
 
+// The other tests flush first, which leaves `finish` no hits to report.
+test "each call does what the model does, on small batches that finish without a flush" (
+  seed: u64,
+) {
+  var rng = random.new(seed), calls = List<Call>()
+  stream = streams.draw(edit rng)
+  for batch in streams.batches(stream.counts, edit rng) {
+    calls.push(:feed(batch))
+    if rng.chance(0.2) { calls.push(:flush) }
+  }
+
+  expect_calls_like_model(stream, calls)
+}
+
 test "each call does what the model does, on a long stream with surges" (seed: u64) {
   set_time_limit(120s)
   var rng = random.new(seed)
