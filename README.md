@@ -164,4 +164,4 @@ Some of the proofs depend on which closure is passed, so `stet prove` and `stet 
 - Exactly which call returns each episode. tests/calls.tests compares each call with a plain version that checks every length at every tick. Its streams have totals on either side of 2^31, windows of up to two hours, batches of many thousand ticks, quiet stretches, and changes that raise, lower, add and drop lengths.
 - That a program that imports the package can be proved and released. slow/release.sh tries each call by itself, with and without a closure, and all of them together. It takes about half an hour, so `stet test` doesn't run it.
 
-test/year.sh checks the benchmarks' answers in optimized builds, and by bench/noise.stet that no call is much slower after a noisy day. How much work the tree saves is only measured.
+test/benchmarks.sh checks the benchmarks' answers in optimized builds, and by bench/noise.stet that no call is much slower after a noisy day. How much work the tree saves is only measured.

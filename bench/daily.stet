@@ -1,10 +1,11 @@
-// Times the detector against checking everything, on a month of year.stet's traffic, with all 500
+// Times the detector against checking everything, on a month of traffic.stet's counts, with all 500
 // thresholds changed every quarter of an hour to follow the day. It checks that the two find the
 // same hits.
 
 import bursts { Detector, Hit, Threshold }
 import random
-import ./year { Digest, day }
+import ./measure { Digest, timed }
+import ./traffic { day }
 
 const quarter = 900
 const days = 30
@@ -12,7 +13,7 @@ const days = 30
 // A set for each quarter of the day, made for the rate at its busier end.
 fn daily_sets() -> List<List<Threshold>> {
   List.filled_by(day / quarter, at => {
-    year.thresholds(max(year.rate_at(at * quarter), year.rate_at((at + 1) * quarter)))
+    traffic.thresholds(max(traffic.rate_at(at * quarter), traffic.rate_at((at + 1) * quarter)))
   })
 }
 
@@ -56,20 +57,12 @@ fn check_everything(sets: [List<Threshold>], counts: [Int]) -> Digest {
   digest
 }
 
-fn timed<E>(label: Str, run: fn() -> Digest fails E) -> Digest fails E {
-  started = Clock.monotonic()
-  digest = run()
-  nanoseconds = F64((Clock.monotonic() - started).micros()) * 1000.0 / F64(days * day)
-  Console.print("{label}: {nanoseconds.to_fixed(1)} ns a tick, {digest.hits_heard} hits")
-  digest
-}
-
 fn main() {
   var rng = random.new(1), counts = List.filled(days * day, 0)
-  for at in 0..days { year.draw_day(edit counts[at * day..][..day], edit rng) }
+  for at in 0..days { traffic.draw_day(edit counts[at * day..][..day], edit rng) }
   sets = daily_sets()
-  plain = timed("check everything", () => check_everything(sets, counts))
-  whole = timed("feed", () => detect(sets, counts, true))
-  single = timed("push", () => detect(sets, counts, false))
+  plain = timed("check everything", counts.size, () => check_everything(sets, counts))
+  whole = timed("feed", counts.size, () => detect(sets, counts, true))
+  single = timed("push", counts.size, () => detect(sets, counts, false))
   if whole != plain or single != plain { panic("the detector found different hits") }
 }

@@ -1,8 +1,9 @@
-// Times quiet stretches between bursts, over year.stet's 500 lengths. It checks that stretches of a
-// trillion ticks give the same hits as feeding a few thousand zeros, up to the stream's limit.
+// Times quiet stretches between bursts, over traffic.stet's 500 lengths. It checks that stretches
+// of a trillion ticks give the same hits as feeding a few thousand zeros, up to the stream's limit.
 
 import bursts { Detector, Hit }
-import ./year { Digest }
+import ./measure { Digest }
+import ./traffic
 
 const trillion = 1_000_000_000_000
 const rounds = 140  // One more would pass 2^47 ticks.
@@ -12,7 +13,7 @@ const short_gap = 8000
 
 // Each round is a burst of `count` events a tick, and then a gap.
 fn watch(count: Int, is_skipped: Bool) -> Digest {
-  var detector = Detector(year.thresholds(10.0)), digest = Digest {}, spent = 0s
+  var detector = Detector(traffic.thresholds(10.0)), digest = Digest {}, spent = 0s
   (burst, zeros) = (List.filled(30, count), List.filled(short_gap, 0))
   for round in 0..rounds {
     extra = if is_skipped { round * (trillion - short_gap) } else { 0 }

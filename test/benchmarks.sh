@@ -1,6 +1,6 @@
 #!/bin/sh
-# Runs the benchmarks' streams through optimized builds, since the other tests don't use the
-# processor's vector instructions.
+# Runs each benchmark as an optimized build and checks its answers, since the other tests don't use
+# the processor's vector instructions.
 set -eu
 built=$(mktemp -d)
 trap 'rm -rf "$built"' EXIT
@@ -19,7 +19,8 @@ stet build bench/sleep.stet -o "$built/sleep"
 stet build bench/noise.stet -o "$built/noise"
 "$built/noise"
 
-# These are the answers that the package gave before it was tuned, when they were proved.
+# A year is too long to check every window of, so its answers are written out. The package gave the
+# same ones before it was tuned.
 stet build bench/year.stet -o "$built/year"
 "$built/year" | grep episodes > "$built/answers"
 diff - "$built/answers" <<END
