@@ -3,20 +3,17 @@
 import bursts { Hit }
 
 // Stands for a set of hits that's too large to keep. Their order doesn't matter.
-pub data Digest {
-  hits_heard: Int = 0,
-  checksum: u64 = 0,
-  // The checksum can't tell apart the ends of windows that start at tick 0, but this can.
-  total_length: Int = 0,
-}
+pub data Digest { hits_heard: Int = 0, checksum: u64 = 0 }
 
 pub fn Digest.hear(edit self, hit: Hit) {
   @hits_heard += 1
   @checksum +%= fingerprint(hit)
-  @total_length +%= hit.length()
 }
 
-pub fn fingerprint(hit: Hit) -> u64 { (u64(hit.start) *% u64(hit.end)) ^ u64.wrap(hit.total) }
+// A start of 0 would wipe out the window's end, so it counts as 1.
+pub fn fingerprint(hit: Hit) -> u64 {
+  (u64(max(hit.start, 1)) *% u64(hit.end)) ^ u64.wrap(hit.total)
+}
 
 // Prints how long a run over this many ticks took for each.
 pub fn timed<E>(label: Str, ticks: Int, run: fn() -> Digest fails E) -> Digest fails E {
