@@ -59,6 +59,7 @@ fn check_plainly(
   sift(
     bands,
     at => {
+      // The hits of the bands before this one have been reported.
       invariant 0 <= at <= bands.size
         and has_found_band_hits(open, old open, history, schedule, bands[..at], ends)
 

@@ -131,6 +131,7 @@ pub simd fn Screen.may_have_medium_hit(self, totals: [Total]) -> Bool {
       last_row_is_below(totals, threshold.length, threshold.count)
     }
   } by {
+    // Without this step, each importer would have to search for it.
     @groups_rule_out_their_lengths(totals, threshold.length, threshold.count)
   }
 
