@@ -169,13 +169,13 @@ These hold for any counts and any sets of thresholds, however they're pushed, fe
 - **Your closure.** A proof can't see what a closure does, so "reported" means sent through `Reports.send`, in core/reports.stet. Only that can add a hit to the record that the claims call `hits()`, and it's proved to give a closure just what it records. It's only tested that `push`, `feed`, `feed_quiet`, `flush`, `change_thresholds` and `finish` pass your closure down to it, and that nothing else calls the closure.
 - **Panics.** The proofs are about calls that return. Indexes and arithmetic that the compiler hasn't proved safe are checked at run time, and it's only tested that no call panics or runs forever.
 
-Some of the proofs depend on which closure is passed, so `stet prove` and `stet release` make those again for each closure in your program. On four cores, a first release took about a minute and a half for a small program, and 4 minutes for one with six different closures.
+Some of the proofs depend on which closure is passed, so `stet prove` and `stet release` make those again for each closure in your program. On four cores, a first release took two to five minutes for a small program, and longer for one with six different closures.
 
 ## What's only tested
 - Tests check which failure a refusal gives and what it says, and what `length()` and `ratio()` return.
 - They check that old ticks, old changes, dropped lengths and returned episodes stop taking up memory.
 - They check that a quiet stretch's time and memory stop growing with its size, and that the cost of `open_episodes()` follows how many are open.
 - They check exactly which call returns each episode. tests/calls.tests compares each call with a plain version that checks every length at every tick. Its streams have totals on either side of 2^31, windows of up to two hours, batches of many thousand ticks, quiet stretches, and changes that raise, lower, add and drop lengths.
-- slow/release.sh checks that a program that imports the package can be proved and released. It tries each call by itself, with and without a closure, and all of them together. It takes about half an hour, so `stet test` doesn't run it.
+- slow/release.sh checks that a program that imports the package can be proved and released. It tries each call by itself, with and without a closure, and all of them together. It can take an hour, so `stet test` doesn't run it.
 
 test/benchmarks.sh checks the benchmarks' answers in optimized builds, and by bench/noise.stet that no call is much slower after a noisy day. How much work the tree saves is only measured.
